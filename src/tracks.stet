@@ -1,0 +1,34 @@
+// The tracks that restrictions apply to. A controller adds them, and they never change.
+import error
+import json { Json }
+import sql { Row }
+import server/db { Tx }
+import server/http { Created }
+import server/row_ids { Id }
+import server/verbs { Verbs }
+import ./access { Controller, Tracks }
+import ./units { Post, Speed }
+
+pub fn add_routes(edit router: http.Router<Text>) { router.change("POST /tracks", add_track) }
+
+pub data Track is Json, Row {
+  id: Id<Tracks>,
+  name: Text,
+  from_m: Post,
+  to_m: Post,
+  line_speed: Speed,
+} where from_m < to_m
+
+type Name = Text where 1 <= it.char_count() <= 100
+
+data NewTrack is Json { name: Name, from_m: Post, to_m: Post, line_speed: Speed }
+  where from_m < to_m, "from_m must be less than to_m"
+
+fn add_track(controller: Controller, edit tx: Tx, new: NewTrack) -> Created<Track> {
+  added = tx.execute_one<Track>("""
+    insert into {access.tracks_to_change(controller)} (name, from_m, to_m, line_speed)
+    values ({new.name}, {new.from_m}, {new.to_m}, {new.line_speed})
+    on conflict (name) do nothing returning *
+    """)
+  Created(added else fail error.conflict("a track already has that name", code: "name_taken"))
+}

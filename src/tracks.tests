@@ -1,0 +1,25 @@
+import server/scenarios
+import ./scenes { new_account, new_track, admin, with_server }
+
+with scenarios
+
+test "only a controller adds a track" {
+  with_server(() => {
+    for other in [new_account("cy", "crew"), new_account("eve", "engineer"), admin()] {
+      expect new_track(other, "Main").status() == 403
+    }
+
+    expect new_track(new_account("cal", "controller"), "Main").body
+      == `{"id":1,"name":"Main","from_m":0,"to_m":20000,"line_speed":160}`
+  })
+}
+
+test "a track needs a length, a speed and a name of its own" {
+  with_server(() => {
+    cal = new_account("cal", "controller")
+    expect new_track(cal, "Main", to_m: 0).status() == 400
+    expect new_track(cal, "Main", speed: 0).status() == 400
+    expect new_track(cal, "Main").status() == 201
+    expect new_track(cal, "Main").text_at("code") == "name_taken"
+  })
+}

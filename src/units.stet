@@ -1,0 +1,7 @@
+// The quantities that come in from callers. Their limits are well past those of any railway.
+
+// A place on a track, in meters from the line's zero. Meter n lies between posts n and n + 1.
+pub type Post = Int where 0 <= it <= 20_000_000
+
+// A speed limit, in km/h.
+pub type Speed = Int where 1 <= it <= 600
