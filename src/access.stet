@@ -41,6 +41,15 @@ pub fn sign_in(request: http.SignInRequest, admin_token: keys.Key) -> auth.SignI
   })
 }
 
+pub check Engineer { pub readonly id: Int }
+
+pub Engineer is verbs.Caller<Text> {
+  checks = ["engineer"]
+  fn admit(take by: SignedIn<Text>, _given: (), edit _tx: verbs.NoDatabase) -> Engineer {
+    Engineer { id: id_if_role(by, :engineer) }
+  }
+}
+
 pub check Controller { pub readonly id: Int }
 
 pub Controller is verbs.Caller<Text> {
@@ -76,4 +85,21 @@ pub Tracks is row_ids.Table {
   fn column() -> row_ids.Column { Tracks.whole().ids_in("id") }
 }
 
+pub fn tracks() -> sql.Rows<Tracks> { Tracks.rows().read_only() }
 pub fn tracks_to_change(_: Controller) -> sql.Writable<Tracks, sql.Everyone> { Tracks.rows() }
+
+pub type Restrictions {}
+
+Restrictions is tables.Shared { name = "restriction" }
+
+pub Restrictions is row_ids.Table {
+  Key = Int
+  fn column() -> row_ids.Column { Restrictions.whole().ids_in("id") }
+}
+
+pub fn restrictions() -> sql.Rows<Restrictions> { Restrictions.rows().read_only() }
+
+// An engineer can only write their own restrictions, and can't leave one approved.
+pub fn own_proposals(engineer: Engineer) -> sql.Writable<Restrictions, sql.Everyone> {
+  Restrictions.rows().restrict_to("proposed_by = {engineer.id} and approved_at is null")
+}

@@ -1,6 +1,7 @@
 // The tables, and the rules that the database itself enforces.
 import server/db
 import server/idempotency_sql
+import server/row
 
 pub type Migrations {}
 
@@ -34,5 +35,39 @@ pub Migrations is db.Schema {
           line_speed bigint not null check (line_speed > 0))
         """,
     ),
+    db.step(
+      "create_restriction",
+      """
+        create table restriction (
+          id bigserial primary key,
+          track_id bigint not null references track,
+          direction text not null check (direction in ('increasing', 'decreasing')),
+          from_m bigint not null,
+          to_m bigint not null check (from_m < to_m),
+          speed bigint not null check (speed > 0),
+          starts_at timestamptz not null,
+          ends_at timestamptz check (starts_at < ends_at),
+          job text not null,
+          status text not null default 'proposed',
+          proposed_by bigint not null references account,
+          approved_by bigint references account,
+          approved_at timestamptz,
+          closed_by bigint references account,
+          closed_at timestamptz,
+          over_at timestamptz not null
+            generated always as (least(ends_at, closed_at, 'infinity')) stored,
+          check (status in ('proposed', 'approved', 'rejected', 'withdrawn', 'lifted')),
+          check ((approved_at is not null) = (status in ('approved', 'lifted'))),
+          check ((closed_at is null) = (status in ('proposed', 'approved'))));
+        create index restriction_by_track on restriction (track_id, id);
+        create index restriction_by_end on restriction (track_id, over_at)
+        """,
+    ),
   ]
+}
+
+// All copies of the server go by the database's clock, so what one has just approved is in force
+// for the others. It's cut to the millisecond, so that a time in a reply is the one that's stored.
+pub fn now(edit tx: db.Tx) -> Moment {
+  row.required(tx.one<Moment>("select now()")).round_down(1ms)
 }

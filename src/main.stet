@@ -12,11 +12,13 @@ import server/http
 import ./access { Role }
 import ./accounts
 import ./database
+import ./proposals
 import ./tracks
 
 fn add_routes(edit router: http.Router<Text>) {
   accounts.add_routes(edit router)
   tracks.add_routes(edit router)
+  proposals.add_routes(edit router)
   router.health("/healthz", () => true)
 }
 

@@ -1,6 +1,7 @@
 // Helpers for the tests that run the real server beside an empty database, on a simulated network
 // and clock. The clock starts just after 2027-03-01T09:00Z.
 import json
+import sql
 import server/db { Schema }
 import server/scenarios { Reply, TestClient, as_user }
 import server/test_db
@@ -11,6 +12,22 @@ const admin_token: Str = "the admin's token for tests"
 
 pub fn with_server(scene: fn()) {
   test_db.run(main.main, database.Migrations.steps, settings: ["ADMIN_TOKEN={admin_token}"], scene)
+}
+
+// Has track 1, from 0 to 20,000 m at 160 km/h. The scene gets a controller and an engineer.
+pub fn with_railway(scene: fn(TestClient, TestClient)) {
+  with_server(() => {
+    (controller, engineer) = (new_account("cal", "controller"), new_account("eve", "engineer"))
+    expect new_track(controller, "Main").status() == 201
+    scene(controller, engineer)
+  })
+}
+
+// Runs a statement on the scene's database, as another program might.
+pub fn execute(statement: Sql) {
+  with db.Pool = db.new_pool(), db.Db = test_db.of_scene() {
+    db.transaction(tx => tx.execute(db.unchecked(statement)))
+  }
 }
 
 fn with_token(name: Str, token: Str) -> TestClient {
@@ -28,4 +45,18 @@ pub fn new_account(name: Str, role: Str) -> TestClient {
 pub fn new_track(client: TestClient, name: Str, to_m: Int = 20_000, speed: Int = 160) -> Reply {
   body = json.object().put("name", name).put("from_m", 0).put("to_m", to_m).put("line_speed", speed)
   client.post("/tracks", body.finish())
+}
+
+pub data Terms is json.Json {
+  direction: Text = "increasing",
+  from_m: Int = 5000,
+  to_m: Int = 6000,
+  speed: Int = 60,
+  starts_at: Text = "2027-03-01T00:00:00Z",
+  ends_at: Text? = none,
+  job: Text = "Renew cables",
+}
+
+pub fn send_proposal(client: TestClient, terms: Terms = Terms {}, track: Int = 1) -> Reply {
+  client.post("/tracks/{track}/restrictions", json.encode(terms))
 }

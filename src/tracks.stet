@@ -2,14 +2,19 @@
 import error
 import json { Json }
 import sql { Row }
-import server/db { Tx }
-import server/http { Created }
+import server/db { Page, Tx }
+import server/http { Created, SignedIn }
+import server/owned
 import server/row_ids { Id }
 import server/verbs { Verbs }
 import ./access { Controller, Tracks }
 import ./units { Post, Speed }
 
-pub fn add_routes(edit router: http.Router<Text>) { router.change("POST /tracks", add_track) }
+pub fn add_routes(edit router: http.Router<Text>) {
+  router.change("POST /tracks", add_track)
+  router.read("GET /tracks", list_tracks)
+  router.query("GET /tracks/:id", show_track)
+}
 
 pub data Track is Json, Row {
   id: Id<Tracks>,
@@ -18,6 +23,8 @@ pub data Track is Json, Row {
   to_m: Post,
   line_speed: Speed,
 } where from_m < to_m
+
+pub fn find(edit tx: Tx, id: Int) -> Track { error.found(tx.find<Track>(access.tracks(), id)) }
 
 type Name = Text where 1 <= it.char_count() <= 100
 
@@ -32,3 +39,9 @@ fn add_track(controller: Controller, edit tx: Tx, new: NewTrack) -> Created<Trac
     """)
   Created(added else fail error.conflict("a track already has that name", code: "name_taken"))
 }
+
+fn list_tracks(_: SignedIn<Text>, paging: owned.Wanted<100>) -> Page<Track> {
+  db.page<Track>(access.tracks(), "id", paging.page())
+}
+
+fn show_track(_: SignedIn<Text>, edit tx: Tx, id: Int) -> Track { find(edit tx, id) }

@@ -1,5 +1,5 @@
 import server/scenarios
-import ./scenes { new_account, new_track, admin, with_server }
+import ./scenes { new_account, new_track, admin, with_railway, with_server }
 
 with scenarios
 
@@ -21,5 +21,13 @@ test "a track needs a length, a speed and a name of its own" {
     expect new_track(cal, "Main", speed: 0).status() == 400
     expect new_track(cal, "Main").status() == 201
     expect new_track(cal, "Main").text_at("code") == "name_taken"
+  })
+}
+
+test "any account reads the tracks" {
+  with_railway((_, eve) => {
+    expect eve.get("/tracks").text_at("items.0.name") == "Main"
+    expect eve.get("/tracks/1").int_at("line_speed") == 160
+    expect eve.get("/tracks/2").status() == 404
   })
 }

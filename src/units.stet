@@ -1,7 +1,14 @@
 // The quantities that come in from callers. Their limits are well past those of any railway.
+import json { Json }
+import sql { Row }
 
 // A place on a track, in meters from the line's zero. Meter n lies between posts n and n + 1.
 pub type Post = Int where 0 <= it <= 20_000_000
 
 // A speed limit, in km/h.
 pub type Speed = Int where 1 <= it <= 600
+
+// The way that a train runs: toward higher posts, or toward lower ones.
+pub type Direction = increasing | decreasing
+pub Direction is Json
+pub Direction is Row
