@@ -103,3 +103,7 @@ pub fn restrictions() -> sql.Rows<Restrictions> { Restrictions.rows().read_only(
 pub fn own_proposals(engineer: Engineer) -> sql.Writable<Restrictions, sql.Everyone> {
   Restrictions.rows().restrict_to("proposed_by = {engineer.id} and approved_at is null")
 }
+
+pub fn restrictions_to_decide(_: Controller) -> sql.Writable<Restrictions, sql.Everyone> {
+  Restrictions.rows()
+}

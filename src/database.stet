@@ -1,5 +1,6 @@
 // The tables, and the rules that the database itself enforces.
 import server/db
+import server/db_rules
 import server/idempotency_sql
 import server/row
 
@@ -63,6 +64,26 @@ pub Migrations is db.Schema {
         create index restriction_by_end on restriction (track_id, over_at)
         """,
     ),
+    db_rules.on_update(
+      "terms_never_change",
+      "restriction",
+      """
+        (new.track_id, new.direction, new.from_m, new.to_m, new.speed, new.starts_at, new.ends_at,
+          new.job, new.proposed_by)
+        is not distinct from
+        (old.track_id, old.direction, old.from_m, old.to_m, old.speed, old.starts_at, old.ends_at,
+          old.job, old.proposed_by)
+        """,
+    ),
+    db_rules.on_update(
+      "decisions_are_final",
+      "restriction",
+      """
+        old.status = 'proposed' or (old.status = 'approved' and new.status = 'lifted'
+          and new.approved_by = old.approved_by and new.approved_at = old.approved_at)
+        """,
+    ),
+    db_rules.on_delete("restrictions_are_kept", "restriction", "false"),
   ]
 }
 

@@ -12,6 +12,7 @@ import server/http
 import ./access { Role }
 import ./accounts
 import ./database
+import ./decisions
 import ./proposals
 import ./tracks
 
@@ -19,6 +20,7 @@ fn add_routes(edit router: http.Router<Text>) {
   accounts.add_routes(edit router)
   tracks.add_routes(edit router)
   proposals.add_routes(edit router)
+  decisions.add_routes(edit router)
   router.health("/healthz", () => true)
 }
 

@@ -60,3 +60,10 @@ pub data Terms is json.Json {
 pub fn send_proposal(client: TestClient, terms: Terms = Terms {}, track: Int = 1) -> Reply {
   client.post("/tracks/{track}/restrictions", json.encode(terms))
 }
+
+// Proposes a restriction on track 1, approves it and returns its id.
+pub fn impose(controller: TestClient, engineer: TestClient, terms: Terms = Terms {}) -> Int {
+  id = send_proposal(engineer, terms).int_at("id")
+  expect controller.post("/restrictions/{id}/approve", "").status() == 200
+  id
+}
