@@ -13,6 +13,7 @@ import ./access { Role }
 import ./accounts
 import ./database
 import ./decisions
+import ./moments
 import ./proposals
 import ./tracks
 
@@ -21,6 +22,7 @@ fn add_routes(edit router: http.Router<Text>) {
   tracks.add_routes(edit router)
   proposals.add_routes(edit router)
   decisions.add_routes(edit router)
+  moments.add_routes(edit router)
   router.health("/healthz", () => true)
 }
 

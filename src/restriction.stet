@@ -1,8 +1,9 @@
-// A temporary speed restriction, as it's stored and shown.
+// A temporary speed restriction, and when it's in force.
 import json { Json }
 import sql { Row }
 import server/row_ids { Id }
 import ./access { Restrictions }
+import ./speeds { Stretch }
 import ./units { Direction, Post, Speed }
 
 pub type Status = proposed | approved | rejected | withdrawn | lifted
@@ -26,3 +27,99 @@ pub data Restriction is Json, Row {
   closed_by: Int?,  // Who rejected, withdrew or lifted it.
   closed_at: Moment?,
 } where from_m < to_m
+
+// An approval or a lifting only counts from when it's made, so neither changes an earlier moment.
+pub fn Restriction.is_in_force(self, at: Moment) -> Bool {
+  claim result
+    == (@approved_at is some(approval)
+      and approval <= at
+      and @starts_at <= at
+      and not (@ends_at is some(end) and end <= at)
+      and not (@closed_at is some(lifting) and lifting <= at))
+
+  since = max(@starts_at, @approved_at else return false)
+  since <= at and [@ends_at, @closed_at].all(stop => stop is not some(until) or at < until)
+}
+
+pub spec fn Restriction.applies(self, direction: Direction, at: Moment, meter: Int) -> Bool {
+  @direction == direction and @is_in_force(at) and @from_m <= meter < @to_m
+}
+
+// The lowest applicable limit on one meter of a track, at one moment.
+pub spec fn lowest(
+  line_speed: Int,
+  all: [Restriction],
+  direction: Direction,
+  at: Moment,
+  meter: Int,
+) -> Int {
+  claim result <= line_speed
+  claim every one in all {
+    if one.applies(direction, at, meter) { result <= one.speed }
+  }
+
+  claim result == line_speed
+    or any one in all { one.applies(direction, at, meter) and result == one.speed }
+
+  last = all.last() else return line_speed
+  others = lowest(line_speed, all[..all.size - 1], direction, at, meter)
+  if last.applies(direction, at, meter) { min(others, last.speed) } else { others }
+}
+
+// Returns the speed profile of one direction of a track at one moment, from its lowest post up.
+pub fn profile_at(
+  line: Stretch,
+  all: [Restriction],
+  direction: Direction,
+  at: Moment,
+) -> List<Stretch> {
+  claim result.size > 0 and speeds.is_chain(result)
+  claim result[0].from_m == line.from_m and result[result.size - 1].to_m == line.to_m
+  claim every meter in line.from_m..line.to_m {
+    any stretch in result { stretch.covers(meter) }
+  }
+
+  claim every stretch in result {
+    every meter in stretch.from_m..stretch.to_m {
+      stretch.speed == lowest(line.speed, all, direction, at, meter)
+    }
+  }
+
+  var limits = List<Stretch>()
+  for done, one in all {
+    invariant every meter in line.from_m..line.to_m {
+      speeds.governing(line.speed, limits, meter)
+        == lowest(line.speed, all[..done], direction, at, meter)
+    }
+
+    if one.direction == direction and one.is_in_force(at) {
+      limits.push(Stretch { from_m: one.from_m, to_m: one.to_m, speed: one.speed })
+    }
+  }
+
+  speeds.profile(line, limits)
+}
+
+// When one restriction is lifted, each of the others still holds on all of its meters, and no
+// meter outside the lifted one changes speed.
+pub proof fn lifting_spares_the_others(
+  line_speed: Int,
+  all: [Restriction],
+  index: Int,
+  when: Moment,
+  direction: Direction,
+  at: Moment,
+  meter: Int,
+) {
+  require 0 <= index < all.size
+
+  spec after = all.with_item_at(index, Restriction { ..all[index], closed_at: when })
+  spec speed_after = lowest(line_speed, after, direction, at, meter)
+  claim every place, other in all {
+    if place != index and other.applies(direction, at, meter) { speed_after <= other.speed }
+  }
+
+  claim if not (all[index].from_m <= meter < all[index].to_m) {
+    speed_after == lowest(line_speed, all, direction, at, meter)
+  }
+}

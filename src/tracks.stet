@@ -8,6 +8,7 @@ import server/owned
 import server/row_ids { Id }
 import server/verbs { Verbs }
 import ./access { Controller, Tracks }
+import ./speeds { Stretch }
 import ./units { Post, Speed }
 
 pub fn add_routes(edit router: http.Router<Text>) {
@@ -23,6 +24,8 @@ pub data Track is Json, Row {
   to_m: Post,
   line_speed: Speed,
 } where from_m < to_m
+
+pub fn Track.line(self) -> Stretch { Stretch { from_m: @from_m, to_m: @to_m, speed: @line_speed } }
 
 pub fn find(edit tx: Tx, id: Int) -> Track { error.found(tx.find<Track>(access.tracks(), id)) }
 
