@@ -107,3 +107,12 @@ pub fn own_proposals(engineer: Engineer) -> sql.Writable<Restrictions, sql.Every
 pub fn restrictions_to_decide(_: Controller) -> sql.Writable<Restrictions, sql.Everyone> {
   Restrictions.rows()
 }
+
+pub type BrakingRows {}
+BrakingRows is tables.Shared { name = "braking" }
+
+pub fn braking() -> sql.Rows<BrakingRows> { BrakingRows.rows().read_only() }
+
+pub fn braking_to_change(_: Controller) -> sql.Writable<BrakingRows, sql.Everyone> {
+  BrakingRows.rows()
+}

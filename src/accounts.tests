@@ -1,11 +1,12 @@
 import server/scenarios { anonymous }
-import ./scenes { new_account, new_track, admin, with_server }
+import ./scenes { new_account, new_track, admin, put_table, with_server }
 
 with scenarios
 
 test "only an admin hands out tokens, and a new token ends the last one" {
   with_server(() => {
     cal = new_account("cal", "controller")
+    _ = put_table(cal)
     expect new_track(cal, "Main").status() == 201 and new_track(anonymous(), "Loop").status() == 401
     expect cal.post("/accounts/2/token", "").status() == 403
     expect admin().post("/accounts/2/token", "").status() == 201

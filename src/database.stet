@@ -84,6 +84,24 @@ pub Migrations is db.Schema {
         """,
     ),
     db_rules.on_delete("restrictions_are_kept", "restriction", "false"),
+    db.step(
+      "create_braking",
+      """
+        create table braking (
+          from_speed bigint not null,
+          to_speed bigint not null check (0 <= to_speed and to_speed < from_speed),
+          distance_m bigint not null check (distance_m > 0),
+          primary key (from_speed, to_speed))
+        """,
+    ),
+
+    // Such a row covers every drop that the track can have, so none is left without a warning.
+    db_rules.always(
+      "trains_can_stop",
+      "track",
+      "exists (select 1 from braking where to_speed = 0 and from_speed >= track.line_speed)",
+      message: "the braking table needs a row from each track's line speed, or more, to 0",
+    ),
   ]
 }
 

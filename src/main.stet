@@ -11,6 +11,7 @@ import server/db { Db, Tx }
 import server/http
 import ./access { Role }
 import ./accounts
+import ./braking
 import ./database
 import ./decisions
 import ./moments
@@ -19,6 +20,7 @@ import ./tracks
 
 fn add_routes(edit router: http.Router<Text>) {
   accounts.add_routes(edit router)
+  braking.add_routes(edit router)
   tracks.add_routes(edit router)
   proposals.add_routes(edit router)
   decisions.add_routes(edit router)

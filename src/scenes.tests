@@ -14,10 +14,12 @@ pub fn with_server(scene: fn()) {
   test_db.run(main.main, database.Migrations.steps, settings: ["ADMIN_TOKEN={admin_token}"], scene)
 }
 
-// Has track 1, from 0 to 20,000 m at 160 km/h. The scene gets a controller and an engineer.
+// Has the usual braking table, and track 1, from 0 to 20,000 m at 160 km/h. The scene gets a
+// controller and an engineer.
 pub fn with_railway(scene: fn(TestClient, TestClient)) {
   with_server(() => {
     (controller, engineer) = (new_account("cal", "controller"), new_account("eve", "engineer"))
+    expect put_table(controller).status() == 200
     expect new_track(controller, "Main").status() == 201
     scene(controller, engineer)
   })
@@ -40,6 +42,23 @@ pub fn new_account(name: Str, role: Str) -> TestClient {
   body = json.object().put("name", name).put("role", role).finish()
   id = admin().post("/accounts", body).int_at("id")
   with_token(name, admin().post("/accounts/{id}/token", "").text_at("token"))
+}
+
+const usual_table: List<(Int, Int, Int)> = [
+  (160, 100, 1200),
+  (160, 60, 1700),
+  (160, 0, 2000),
+  (100, 60, 500),
+  (100, 0, 800),
+  (60, 0, 300),
+]
+
+pub fn put_table(client: TestClient, rows: [(Int, Int, Int)] = usual_table) -> Reply {
+  written = rows.map(((from, to, distance)) => {
+    json.object().put("from_speed", from).put("to_speed", to).put("distance_m", distance).finish()
+  })
+
+  client.put("/braking-table", "\{\"rows\":[{written.join(",")}]}")
 }
 
 pub fn new_track(client: TestClient, name: Str, to_m: Int = 20_000, speed: Int = 160) -> Reply {

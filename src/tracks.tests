@@ -1,5 +1,5 @@
 import server/scenarios
-import ./scenes { new_account, new_track, admin, with_railway, with_server }
+import ./scenes { new_account, new_track, admin, put_table, with_railway, with_server }
 
 with scenarios
 
@@ -9,7 +9,9 @@ test "only a controller adds a track" {
       expect new_track(other, "Main").status() == 403
     }
 
-    expect new_track(new_account("cal", "controller"), "Main").body
+    cal = new_account("cal", "controller")
+    _ = put_table(cal)
+    expect new_track(cal, "Main").body
       == `{"id":1,"name":"Main","from_m":0,"to_m":20000,"line_speed":160}`
   })
 }
@@ -17,6 +19,7 @@ test "only a controller adds a track" {
 test "a track needs a length, a speed and a name of its own" {
   with_server(() => {
     cal = new_account("cal", "controller")
+    _ = put_table(cal)
     expect new_track(cal, "Main", to_m: 0).status() == 400
     expect new_track(cal, "Main", speed: 0).status() == 400
     expect new_track(cal, "Main").status() == 201

@@ -5,8 +5,15 @@ import sql { Row }
 // A place on a track, in meters from the line's zero. Meter n lies between posts n and n + 1.
 pub type Post = Int where 0 <= it <= 20_000_000
 
+pub const longest_distance = 50_000
+
+// A distance to brake in, or to keep between signs, in meters.
+pub type Distance = Int where 1 <= it <= longest_distance
+
+pub const top_speed = 600
+
 // A speed limit, in km/h.
-pub type Speed = Int where 1 <= it <= 600
+pub type Speed = Int where 1 <= it <= top_speed
 
 // The way that a train runs: toward higher posts, or toward lower ones.
 pub type Direction = increasing | decreasing
