@@ -1,17 +1,20 @@
-// The routes that show one direction of a track as it is at one moment, past or future.
+// The routes that show a track as it is at one moment, past or future.
 import json { Json }
 import server/db { Tx }
 import server/http { SignedIn }
 import server/verbs { Verbs }
 import ./access
+import ./braking
 import ./database
 import ./restriction { Restriction }
 import ./speeds { Stretch }
 import ./tracks { Track }
 import ./units { Direction }
+import ./warnings { Warning }
 
 pub fn add_routes(edit router: http.Router<Text>) {
   router.query("GET /tracks/:id/profile", show_profile)
+  router.query("GET /tracks/:id/signs", show_signs)
 }
 
 // Returns the track's restrictions that may be in force at some time from `first` to `last`. This
@@ -38,4 +41,21 @@ fn show_profile(_: SignedIn<Text>, edit tx: Tx, id: Int, asked: Asked) -> Profil
   restrictions = restrictions_during(edit tx, track, at, at)
   stretches = restriction.profile_at(track.line(), restrictions, asked.direction, at)
   Profile { direction: asked.direction, at, stretches }
+}
+
+data When is http.Query { at: Moment? = none }
+data SignsAt is Json { at: Moment, signs: List<Warning> }
+
+fn show_signs(_: SignedIn<Text>, edit tx: Tx, id: Int, when: When) -> SignsAt {
+  track = tracks.find(edit tx, id)
+  at = when.at else database.now(edit tx)
+  SignsAt { at, signs: required_signs(edit tx, track, at) }
+}
+
+// Returns the warnings that a track needs at a moment, in both directions.
+pub fn required_signs(edit tx: Tx, track: Track, at: Moment) -> List<Warning> {
+  (restrictions, table) = (restrictions_during(edit tx, track, at, at), braking.load(edit tx))
+  Direction.all.flat_map(
+    direction => warnings.warnings_at(track.line(), restrictions, table, direction, at)
+  )
 }

@@ -1,6 +1,6 @@
 import json
 import server/scenarios { TestClient, move_clock }
-import ./scenes { Terms, impose, new_track, send_proposal, with_railway }
+import ./scenes { Terms, impose, new_track, put_table, send_proposal, with_railway }
 
 with scenarios
 
@@ -70,5 +70,19 @@ test "approving and lifting don't rewrite the past" {
     expect profile(eve, lifted.text_at("approved_at")) == "0:160 5000:60 6000:160"
     expect profile(eve, "2027-03-01T10:00:00Z") == "0:160 5000:60 6000:160"
     expect profile(eve, lifted.text_at("closed_at")) == "0:160"
+  })
+}
+
+test "the signs follow the restrictions in both directions, and the latest braking table" {
+  with_railway((cal, eve) => {
+    _ = impose(cal, eve, Terms { direction: "decreasing", speed: 100 })
+    _ = impose(cal, eve, Terms { ends_at: "2027-03-02T00:00:00Z" })
+    up = `{"direction":"increasing","at_m":3300,"drop_m":5000,"speed":60}`
+    down = `{"direction":"decreasing","at_m":7200,"drop_m":6000,"speed":100}`
+    expect eve.get("/tracks/1/signs").json_at("signs") == "[{up},{down}]"
+    expect eve.get("/tracks/1/signs?at=2027-03-02T00:00:00Z").json_at("signs") == "[{down}]"
+
+    _ = put_table(cal, [(200, 0, 3000)])
+    expect eve.get("/tracks/1/signs").int_at("signs.0.at_m") == 2000
   })
 }

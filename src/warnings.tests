@@ -1,0 +1,110 @@
+import server/row_ids { Id }
+
+const main_line = Stretch { from_m: 0, to_m: 20_000, speed: 160 }
+
+const usual_table = [
+  Braking { from_speed: 160, to_speed: 100, distance_m: 1200 },
+  Braking { from_speed: 160, to_speed: 60, distance_m: 1700 },
+  Braking { from_speed: 160, to_speed: 0, distance_m: 2000 },
+  Braking { from_speed: 100, to_speed: 60, distance_m: 500 },
+  Braking { from_speed: 100, to_speed: 0, distance_m: 800 },
+]
+
+fn in_force(
+  direction: Direction,
+  from_m: units.Post,
+  to_m: units.Post,
+  speed: Speed,
+) -> Restriction {
+  Restriction {
+    id: Id(1),
+    track_id: 1,
+    direction,
+    from_m,
+    to_m,
+    speed,
+    starts_at: Moment.epoch(),
+    ends_at: none,
+    job: "Job",
+    status: :approved,
+    proposed_by: 3,
+    approved_by: 2,
+    approved_at: Moment.epoch(),
+    closed_by: none,
+    closed_at: none,
+  }
+}
+
+// Returns each warning as "sign's post>drop's post:speed".
+fn placed(limits: [(units.Post, units.Post, Speed)], direction: Direction = :increasing) -> Text {
+  all = limits.map(((from_m, to_m, speed)) => in_force(direction, from_m, to_m, speed))
+  warnings_at(main_line, all, usual_table, direction, Moment.epoch())
+    .map(warning => "{warning.at_m}>{warning.drop_m}:{warning.speed}")
+    .join(" ")
+}
+
+expect placed([]) == ""
+
+test "a warning stands ahead of the end that trains reach first" {
+  expect placed([(5000, 6000, 60)]) == "3300>5000:60"
+  expect placed([(5000, 6000, 60)], :decreasing) == "7700>6000:60"
+}
+
+test "a rise in speed and a hidden restriction get no warning" {
+  expect placed([(5000, 6000, 60), (5500, 9000, 100)]) == "3300>5000:60"
+}
+
+test "a speed between two rows takes the longer distance" {
+  expect placed([(5000, 6000, 99)]) == "3300>5000:99"
+  expect placed([(5000, 6000, 59)]) == "3000>5000:59"
+}
+
+test "a drop soon after another is warned of from the speed before both" {
+  expect placed([(5000, 9000, 100), (5500, 6000, 60)]) == "3800>5000:100 5000>5500:60"
+  expect placed([(5000, 9000, 100), (5499, 6000, 60)]) == "3800>5000:100 3799>5499:60"
+}
+
+test "a drop near an end of the track keeps its whole distance" {
+  expect placed([(0, 20_000, 60)]) == "-1700>0:60"
+  expect placed([(0, 20_000, 60)], :decreasing) == "21700>20000:60"
+}
+
+type Small = Int where 1 <= it <= 9
+
+// Here a train takes 3 m to lose each km/h, and the table is exact. The driver goes as fast as the
+// limits allow, and only brakes for drops whose warnings they've passed.
+test "a driver who goes by the warnings alone never breaks a limit" (
+  drawn: List<(Small, Small, Small)>,
+  direction: Direction,
+) {
+  var table = List<Braking>(), limit = List.filled(60, 10), all = List<Restriction>()
+  for from_speed in 1..=10 {
+    for to_speed in 0..from_speed {
+      table.push(Braking { from_speed, to_speed, distance_m: 3 * (from_speed - to_speed) })
+    }
+  }
+
+  for (start, length, speed) in drawn {
+    all.push(in_force(direction, start * 4, start * 4 + length * 2, speed))
+    for meter in start * 4..start * 4 + length * 2 { limit[meter] = min(limit[meter], speed) }
+  }
+
+  signs =
+    warnings_at(Stretch { from_m: 0, to_m: 60, speed: 10 }, all, table, direction, Moment.epoch())
+  way = if direction == :increasing { 1 } else { -1 }
+  var thirds = 30  // The train's speed as it passes each post, in thirds of a km/h.
+  for step in -70..70 {
+    post = 30 + step * way
+    allowed = 3 * (limit.get(min(post, post + way)) else 10)
+    expect thirds <= allowed
+
+    var wanted = allowed
+    for sign in signs {
+      if sign.at_m * way <= post * way < sign.drop_m * way {
+        wanted = min(wanted, 3 * sign.speed + (sign.drop_m - post) * way - 1)
+      }
+    }
+
+    thirds = max(wanted, thirds - 1)
+  }
+}
