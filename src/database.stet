@@ -102,6 +102,10 @@ pub Migrations is db.Schema {
       "exists (select 1 from braking where to_speed = 0 and from_speed >= track.line_speed)",
       message: "the braking table needs a row from each track's line speed, or more, to 0",
     ),
+    db.step(
+      "add_sign_spacing",
+      "alter table track add sign_spacing_m bigint not null default 200 check (sign_spacing_m > 0)",
+    ),
   ]
 }
 

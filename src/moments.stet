@@ -6,6 +6,7 @@ import server/verbs { Verbs }
 import ./access
 import ./braking
 import ./database
+import ./flags { Flags }
 import ./restriction { Restriction }
 import ./speeds { Stretch }
 import ./tracks { Track }
@@ -44,12 +45,13 @@ fn show_profile(_: SignedIn<Text>, edit tx: Tx, id: Int, asked: Asked) -> Profil
 }
 
 data When is http.Query { at: Moment? = none }
-data SignsAt is Json { at: Moment, signs: List<Warning> }
+data SignsAt is Json { at: Moment, signs: List<Warning>, flags: Flags }
 
 fn show_signs(_: SignedIn<Text>, edit tx: Tx, id: Int, when: When) -> SignsAt {
   track = tracks.find(edit tx, id)
   at = when.at else database.now(edit tx)
-  SignsAt { at, signs: required_signs(edit tx, track, at) }
+  signs = required_signs(edit tx, track, at)
+  SignsAt { at, signs, flags: flags.flag(signs, track.line(), track.sign_spacing_m) }
 }
 
 // Returns the warnings that a track needs at a moment, in both directions.

@@ -86,3 +86,22 @@ test "the signs follow the restrictions in both directions, and the latest braki
     expect eve.get("/tracks/1/signs").int_at("signs.0.at_m") == 2000
   })
 }
+
+test "warnings are flagged by their track's own spacing and ends" {
+  with_railway((cal, eve) => {
+    _ = cal.post(
+      "/tracks",
+      `{"name":"Loop","from_m":3400,"to_m":9000,"line_speed":160,"sign_spacing_m":150}`,
+    )
+    for track in [1, 2] {
+      for terms in [Terms { to_m: 5050 }, Terms { from_m: 5150 }] {
+        _ = cal.post("/restrictions/{send_proposal(eve, terms, track).int_at("id")}/approve", "")
+      }
+    }
+
+    (main, other) = (eve.get("/tracks/1/signs"), eve.get("/tracks/2/signs"))
+    expect main.json_at("flags.crowded") == main.json_at("signs") and main.int_at("signs.size") == 2
+    expect main.int_at("flags.off_track.size") == 0 and other.int_at("flags.crowded.size") == 0
+    expect other.json_at("flags.off_track") == "[{other.json_at("signs.0")}]"
+  })
+}

@@ -9,7 +9,7 @@ import server/row_ids { Id }
 import server/verbs { Verbs }
 import ./access { Controller, Tracks }
 import ./speeds { Stretch }
-import ./units { Post, Speed }
+import ./units { Distance, Post, Speed }
 
 pub fn add_routes(edit router: http.Router<Text>) {
   router.change("POST /tracks", add_track)
@@ -23,6 +23,7 @@ pub data Track is Json, Row {
   from_m: Post,
   to_m: Post,
   line_speed: Speed,
+  sign_spacing_m: Distance,  // Warnings that are closer together than this crowd each other.
 } where from_m < to_m
 
 pub fn Track.line(self) -> Stretch { Stretch { from_m: @from_m, to_m: @to_m, speed: @line_speed } }
@@ -31,13 +32,18 @@ pub fn find(edit tx: Tx, id: Int) -> Track { error.found(tx.find<Track>(access.t
 
 type Name = Text where 1 <= it.char_count() <= 100
 
-data NewTrack is Json { name: Name, from_m: Post, to_m: Post, line_speed: Speed }
-  where from_m < to_m, "from_m must be less than to_m"
+data NewTrack is Json {
+  name: Name,
+  from_m: Post,
+  to_m: Post,
+  line_speed: Speed,
+  sign_spacing_m: Distance = 200,
+} where from_m < to_m, "from_m must be less than to_m"
 
 fn add_track(controller: Controller, edit tx: Tx, new: NewTrack) -> Created<Track> {
   added = tx.execute_one<Track>("""
-    insert into {access.tracks_to_change(controller)} (name, from_m, to_m, line_speed)
-    values ({new.name}, {new.from_m}, {new.to_m}, {new.line_speed})
+    insert into {access.tracks_to_change(controller)} (name, from_m, to_m, line_speed, sign_spacing_m)
+    values ({new.name}, {new.from_m}, {new.to_m}, {new.line_speed}, {new.sign_spacing_m})
     on conflict (name) do nothing returning *
     """)
   Created(added else fail error.conflict("a track already has that name", code: "name_taken"))

@@ -12,7 +12,7 @@ test "only a controller adds a track" {
     cal = new_account("cal", "controller")
     _ = put_table(cal)
     expect new_track(cal, "Main").body
-      == `{"id":1,"name":"Main","from_m":0,"to_m":20000,"line_speed":160}`
+      == `{"id":1,"name":"Main","from_m":0,"to_m":20000,"line_speed":160,"sign_spacing_m":200}`
   })
 }
 
