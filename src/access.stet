@@ -116,3 +116,9 @@ pub fn braking() -> sql.Rows<BrakingRows> { BrakingRows.rows().read_only() }
 pub fn braking_to_change(_: Controller) -> sql.Writable<BrakingRows, sql.Everyone> {
   BrakingRows.rows()
 }
+
+pub type Lists {}
+Lists is tables.Shared { name = "sign_list" }
+
+pub fn lists() -> sql.Rows<Lists> { Lists.rows().read_only() }
+pub fn lists_to_issue(_: Controller) -> sql.Writable<Lists, sql.Everyone> { Lists.rows() }

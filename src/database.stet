@@ -106,6 +106,21 @@ pub Migrations is db.Schema {
       "add_sign_spacing",
       "alter table track add sign_spacing_m bigint not null default 200 check (sign_spacing_m > 0)",
     ),
+    db.step(
+      "create_sign_list",
+      """
+        create table sign_list (
+          track_id bigint not null references track,
+          number bigint not null,
+          night date not null,
+          issued_by bigint not null references account,
+          issued_at timestamptz not null,
+          plan jsonb not null,
+          primary key (track_id, number))
+        """,
+    ),
+    db_rules.on_update("lists_never_change", "sign_list", "false"),
+    db_rules.on_delete("lists_are_kept", "sign_list", "false"),
   ]
 }
 

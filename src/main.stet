@@ -12,9 +12,11 @@ import server/http
 import ./access { Role }
 import ./accounts
 import ./braking
+import ./calendar
 import ./database
 import ./decisions
 import ./moments
+import ./nights
 import ./proposals
 import ./tracks
 
@@ -25,6 +27,7 @@ fn add_routes(edit router: http.Router<Text>) {
   proposals.add_routes(edit router)
   decisions.add_routes(edit router)
   moments.add_routes(edit router)
+  nights.add_routes(edit router)
   router.health("/healthz", () => true)
 }
 
@@ -38,6 +41,7 @@ pub fn main() {
     fail config.invalid("ADMIN_TOKEN", "it's under 16 bytes, so it could be guessed")
   }
 
+  mornings = calendar.from_settings()
   http_config = http.Config { max_body: 65_536, staff_role: Int(Role.admin) }
 
   // Check the settings first, since a migration can't be undone.
@@ -51,7 +55,7 @@ pub fn main() {
   // Up to four cores serve requests. They share what's created above, and the database's
   // connections.
   cores.each(config.core_count(port), _ => {
-    with Db = opened {
+    with Db = opened, settings.Given = settings.give(mornings) {
       http.serve(
         host,
         port,

@@ -1,0 +1,113 @@
+import tasks
+import server/scenarios { Reply, TestClient, day, kill, move_clock, start }
+import ./scenes { Terms, execute, impose, new_track, put_table, with_railway }
+import ./warnings { Warning }
+
+with scenarios
+
+fn send_issue(client: TestClient, night: Str = "2027-03-01", track: Int = 1) -> Reply {
+  client.post("/tracks/{track}/nights/{night}/issue", "")
+}
+
+fn plan_in(reply: Reply) -> Plan { json.decode<Plan>(reply.json_at("plan")) }
+
+fn Warning.brief(self) -> Text { "{@at_m}:{@speed}" }
+
+// Returns the work as "+post:speed" to install, "old>new" to change and "-post:speed" to remove.
+fn Plan.work(self) -> Text {
+  installs = @changes.install.map(sign => "+{sign.brief()}")
+  changed = @changes.change.map(one => "{one.from.brief()}>{one.to.brief()}")
+  (installs + changed + @changes.remove.map(sign => "-{sign.brief()}")).join(" ")
+}
+
+fn issued_work(client: TestClient, night: Str = "2027-03-01", track: Int = 1) -> Text {
+  plan_in(send_issue(client, night, track)).work()
+}
+
+test "a sign is installed, changed and removed as the restrictions come and go" {
+  with_railway((cal, eve) => {
+    _ = impose(cal, eve, Terms { speed: 100, ends_at: "2027-03-05T06:00:00Z" })
+    _ = impose(cal, eve, Terms {
+      starts_at: "2027-03-04T06:00:00Z",
+      ends_at: "2027-03-05T00:00:00Z",
+    })
+
+    for date, work in ["+3800:100", "", "3800:100>3300:60", "-3300:60", ""] {
+      expect issued_work(cal, "2027-03-0{date + 1}") == work
+      move_clock(day)
+    }
+  })
+}
+
+test "only a controller issues a list, and only for the night that ends next" {
+  with_railway((cal, eve) => {
+    expect send_issue(eve).status() == 403 and send_issue(cal, track: 2).status() == 404
+    for night in ["2027-02-28", "2027-03-02", "9999-12-31"] {
+      expect send_issue(cal, night).text_at("code") == "not_tonight"
+    }
+
+    move_clock(20h)
+    expect send_issue(cal).text_at("plan.morning") == "2027-03-02T06:00:00.000Z"
+    move_clock(1h)
+    expect send_issue(cal).status() == 409
+  })
+}
+
+test "a list makes up for missed nights, late decisions and a new table" {
+  with_railway((cal, eve) => {
+    first = impose(cal, eve)
+    expect issued_work(cal) == "+3300:60"
+    _ = impose(cal, eve, Terms { from_m: 9000, to_m: 9500, ends_at: "2027-03-03T00:00:00Z" })
+    expect issued_work(cal) == "+7300:60"
+    _ = put_table(cal, [(160, 0, 2500)])
+    move_clock(day * 4)
+    expect issued_work(cal, "2027-03-05") == "3300:60>2500:60 -7300:60"
+    _ = cal.post("/restrictions/{first}/lift", "")
+    _ = new_track(cal, "Loop")
+    expect issued_work(cal, "2027-03-05", track: 2) == ""
+    expect issued_work(cal, "2027-03-05") == "-2500:60"
+  })
+}
+
+test "a list flags crowding, and names the restrictions that start or end during the day" {
+  with_railway((cal, eve) => {
+    (morning, next_morning) = ("2027-03-02T06:00:00Z", "2027-03-03T06:00:00Z")
+    _ = impose(cal, eve, Terms { starts_at: morning, ends_at: next_morning })
+    _ = impose(cal, eve, Terms { starts_at: next_morning })
+    _ = impose(cal, eve, Terms { ends_at: morning })
+    brief =
+      impose(cal, eve, Terms { starts_at: "2027-03-02T10:00:00Z", ends_at: "2027-03-02T15:00:00Z" })
+    _ = impose(cal, eve, Terms { from_m: 5400, speed: 40 })
+    plan = plan_in(send_issue(cal))
+    expect plan.starting_that_day == [brief] and plan.ending_that_day == [brief]
+    expect plan.work() == "+3300:60 +5100:40" and plan.flags.crowded.is_empty()
+    _ = impose(cal, eve, Terms { from_m: 5500, speed: 20 })
+    expect plan_in(send_issue(cal)).flags.crowded.map(sign => sign.brief())
+      == ["5100:40", "5200:20"]
+  })
+}
+
+test "the morning is set by the server's settings" {
+  with_railway((cal, _) => {
+    kill()
+    start(["TIME_ZONE=Asia/Tokyo", "MORNING=04:30"])
+    expect send_issue(cal).text_at("plan.morning") == "2027-03-01T19:30:00.000Z"
+  })
+}
+
+test "when two lists are issued at once, the second starts from the first" {
+  with_railway((cal, eve) => {
+    _ = impose(cal, eve)
+    replies = simulate(only: [], () => tasks.map_index(2, _ => send_issue(cal)))
+    lists = replies.map(reply => (reply.int_at("number"), plan_in(reply).work()))
+    expect lists.sorted() == [(1, "+3300:60"), (2, "")]
+  })
+}
+
+test "the database refuses to alter or drop an issued list" {
+  with_railway((cal, _) => {
+    expect send_issue(cal).status() == 201
+    expect execute("update sign_list set number = 2") fails _
+    expect execute("delete from sign_list") fails _
+  })
+}
