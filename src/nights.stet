@@ -8,8 +8,9 @@ import json { AsText, Json }
 import settings
 import sql { Row }
 import time { Date }
-import server/db { Tx }
-import server/http { Created }
+import server/db { Page, Tx }
+import server/http { Created, SignedIn }
+import server/owned
 import server/verbs { Verbs }
 import ./access { Controller }
 import ./calendar { Calendar }
@@ -20,7 +21,10 @@ import ./moments
 import ./tracks { Track }
 
 pub fn add_routes(edit router: http.Router<Text>) {
+  router.query("GET /tracks/:id/nights/:night", preview)
   router.change("POST /tracks/:id/nights/:night/issue", issue)
+  router.query("GET /tracks/:id/lists", list_issued)
+  router.query("GET /tracks/:id/lists/:number", show_issued)
 }
 
 data Plan is Json {
@@ -45,12 +49,31 @@ data Issued is Json, Row {
   plan: AsText<Plan>,
 }
 
+data Preview is Json { track_id: Int, night: Date, plan: Plan }
+
+// For tonight, this is what `issue` would give. For a later night, it supposes that the night
+// before will have been issued.
+fn preview(_: SignedIn<Text>, edit tx: Tx, id: Int, night: Date) -> Preview {
+  track = tracks.find(edit tx, id)
+  coming = tonight(database.now(edit tx))
+  if night.is_before(coming) {
+    fail error.conflict("that night is over, so see its issued lists", code: "night_over")
+  }
+
+  previous: Signs = if night == coming {
+    last_issued(edit tx, track).1
+  } else {
+    moments.required_signs(edit tx, track, morning_after(night, later: -1))
+  }
+
+  Preview { track_id: id, night, plan: plan_night(edit tx, track, night, previous) }
+}
+
 // A night may be issued again, as after a late approval. The new list only has what's still to do.
 fn issue(controller: Controller, edit tx: Tx, id: Int, night: Date) -> Created<Issued> {
   track = tracks.find(edit tx, id)
   now = database.now(edit tx)
-  tonight = settings.Given<Calendar>.get().tonight(now)
-  if night != tonight {
+  if night != tonight(now) {
     fail error.conflict("only the night that ends next can be issued", code: "not_tonight")
   }
 
@@ -66,6 +89,30 @@ fn issue(controller: Controller, edit tx: Tx, id: Int, night: Date) -> Created<I
 
   tx.insert(access.lists_to_issue(controller), issued)
   Created(issued)
+}
+
+data Heading is Json, Row { number: Int, night: Date, issued_by: Int, issued_at: Moment }
+data Filter is http.Query { night: Date? = none }
+
+fn list_issued(
+  _: SignedIn<Text>,
+  edit tx: Tx,
+  id: Int,
+  filter: Filter,
+  paging: owned.Wanted<100>,
+) -> Page<Heading> {
+  track = tracks.find(edit tx, id)
+  var rows: sql.Rows<Heading> = """
+    select number, night, issued_by, issued_at from {access.lists()} where track_id = {track.id}
+    """
+  if filter.night is some(night) { rows = rows.where("night = {night}") }
+  tx.page<Heading>(rows, "number desc", paging.page())
+}
+
+fn show_issued(_: SignedIn<Text>, edit tx: Tx, id: Int, number: Int) -> Issued {
+  error.found(
+    tx.one<Issued>("select * from {access.lists()} where track_id = {id} and number = {number}")
+  )
 }
 
 // Returns the number of the track's last list and the signs that it leaves. A track starts bare.
@@ -93,6 +140,8 @@ fn plan_night(edit tx: Tx, track: Track, night: Date, previous: Signs) -> Plan {
       .map(one => one.id.value),
   }
 }
+
+fn tonight(now: Moment) -> Date { settings.Given<Calendar>.get().tonight(now) }
 
 fn morning_after(night: Date, later: Int = 0) -> Moment {
   settings.Given<Calendar>.get().morning_after(night, later)

@@ -1,5 +1,5 @@
 import tasks
-import server/scenarios { Reply, TestClient, day, kill, move_clock, start }
+import server/scenarios { Reply, TestClient, becomes_true, day, kill, move_clock, start }
 import ./scenes { Terms, execute, impose, new_track, put_table, with_railway }
 import ./warnings { Warning }
 
@@ -109,5 +109,50 @@ test "the database refuses to alter or drop an issued list" {
     expect send_issue(cal).status() == 201
     expect execute("update sign_list set number = 2") fails _
     expect execute("delete from sign_list") fails _
+  })
+}
+
+test "a preview shows a night's work without issuing it" {
+  with_railway((cal, eve) => {
+    _ = impose(cal, eve, Terms { ends_at: "2027-03-04T00:00:00Z" })
+    for date, work in ["+3300:60", "", "-3300:60", ""] {
+      expect plan_in(eve.get("/tracks/1/nights/2027-03-0{date + 1}")).work() == work
+    }
+
+    expect plan_in(eve.get("/tracks/1/nights/2027-03-01")) == plan_in(send_issue(cal))
+    expect plan_in(eve.get("/tracks/1/nights/2027-03-01")).work() == ""
+    expect eve.get("/tracks/1/nights/2027-02-28").text_at("code") == "night_over"
+    expect eve.get("/tracks/1/nights/9999-12-29").status() == 200
+    expect eve.get("/tracks/1/nights/9999-12-30").status() == 400
+  })
+}
+
+test "an issued list reads the same ever after, and lists come newest first" {
+  with_railway((cal, eve) => {
+    id = impose(cal, eve)
+    first = send_issue(cal)
+    _ = cal.post("/restrictions/{id}/lift", "")
+    move_clock(day)
+    _ = send_issue(cal, "2027-03-02")
+    expect eve.get("/tracks/1/lists/1").body == first.body
+    expect eve.get("/tracks/1/lists").int_at("items.0.number") == 2
+    expect eve.get("/tracks/1/lists?night=2027-03-01").int_at("items.0.number") == 1
+    expect eve.get("/tracks/1/lists?night=2027-02-28").int_at("items.size") == 0
+    expect eve.get("/tracks/1/lists?night=0000-01-01").status() == 400  // Postgres has no year 0.
+    expect eve.get("/tracks/1/lists/3").status() == 404
+      and eve.get("/tracks/2/lists").status() == 404
+  })
+}
+
+test "whatever fails while a list is issued, the lists hold each change once" {
+  with_railway((cal, eve) => {
+    _ = impose(cal, eve)
+    _ = simulate(() => send_issue(cal))
+    expect becomes_true(1m, () => send_issue(cal).end is :status(201))
+    last = eve.get("/tracks/1/lists").int_at("items.0.number")
+    for number in 1..=last {
+      expect plan_in(eve.get("/tracks/1/lists/{number}")).work()
+        == if number == 1 { "+3300:60" } else { "" }
+    }
   })
 }
