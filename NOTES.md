@@ -19,3 +19,35 @@
 5. No warning that crowds another goes unflagged.
 6. Only a controller puts a restriction in force, lifts it or sets the braking distances, and what
    was approved is never rewritten.
+
+## Other rules
+- A restriction runs from `from_m` up to `to_m`, which is the higher post in either direction. It
+  lies on its track, and is below the line speed. One for both directions is two restrictions.
+- It's in force from `starts_at` or its approval, whichever is later, until just before `ends_at` or
+  its lifting. With no `ends_at`, it lasts until it's lifted.
+- Lifting takes effect at once, and cancels a restriction that hasn't started. Its sign stays until
+  the next list.
+- A restriction can't be edited. To change one, approve another and lift the first.
+- One whose `ends_at` has passed can't be proposed, approved or lifted.
+- A controller can't propose, and an engineer can't approve. An account's role never changes.
+- A track has one line speed, and never changes. Trains are taken to arrive at that speed, so a
+  restriction at its very start is a drop. A warning that falls past an end keeps its true post,
+  which may be negative.
+- Warnings crowd each other if they're under `sign_spacing_m` apart, which is 200 unless it's given.
+  They're flagged, and never moved. Signs on different tracks aren't compared.
+- There's one braking table for all tracks. A row serves any drop that lies within its two speeds,
+  and nothing is interpolated. It must have a row to 0 from each track's line speed or more, so it
+  comes before the first track.
+- A table is refused if it repeats a pair of speeds, or gives more braking less distance.
+- Signs always go by the present table, even for a past moment. The issued lists are the record.
+- A night is named by the date on which it begins. If the clocks repeat the morning's time, the
+  first counts, and if they skip it, it comes late by as much as they jumped.
+- A list is for one track. Nothing issues it but a controller, and only for the night that ends
+  next. A missed night's work is in the next list.
+- A night can be issued again, as after a late approval. Crews do both lists, in order, since the
+  second only has what's left to do.
+- A preview of a later night supposes that the night before will have been issued.
+- A sign is known by its direction and its drop. It's a "change" if its speed or its post differs,
+  and a removal and an installation if the drop itself moves.
+- A track can have 2,000 restrictions that are proposed or approved and not yet over, and the table
+  1,000 rows. Posts go from 0 to 20,000 km, speeds up to 600 km/h, and distances up to 50 km.

@@ -1,4 +1,104 @@
 # Temporary Speeds Along the Line
 
-An HTTP service on Postgres that plans a railway's temporary speed restrictions, and the signs that
-warn of them. SPEC.md has the brief, and NOTES.md has the rules.
+An HTTP service on Postgres that plans a railway's temporary speed restrictions. Engineers propose
+them, and a controller approves them and supplies the braking distances. The service gives the speed
+profile for any moment, places a warning ahead of every drop, flags warnings that crowd each other,
+and produces each night's list of signs to install, change or remove. NOTES.md has the open
+questions and the finer rules.
+
+## Run it
+It needs Postgres 14 or later, and creates its own tables. Several copies can share a database.
+
+    stet release
+    export ADMIN_TOKEN=$(openssl rand -hex 16)
+    DATABASE_URL=postgres://localhost/speeds out/main &
+
+| Setting | Default | Meaning |
+|-|-|-|
+| `ADMIN_TOKEN` | | The first account's token, of 16 bytes or more |
+| `DATABASE_URL` | | The database |
+| `HOST`, `PORT` | `127.0.0.1`, `8080` | Where to listen |
+| `HOSTS` | | The names that it's called by, if it's deployed |
+| `MORNING`, `TIME_ZONE` | `06:00`, `UTC` | When each night ends, in a zone such as `Europe/London` |
+
+## Try it
+Distances are in meters and speeds in km/h. This needs curl and jq.
+
+```sh
+call() { curl -s "127.0.0.1:8080$3" -X "$2" -H "Authorization: Bearer $1" ${4:+--json} ${4:+"$4"}; echo; }
+account() {
+  id=$(call $ADMIN_TOKEN POST /accounts "{\"name\": \"$1\", \"role\": \"$2\"}" | jq .id)
+  call $ADMIN_TOKEN POST /accounts/$id/token | jq -r .token
+}
+cal=$(account Cal controller) eve=$(account Eve engineer)
+
+call $cal PUT /braking-table '{"rows": [
+  {"from_speed": 160, "to_speed": 60, "distance_m": 1700},
+  {"from_speed": 160, "to_speed": 0, "distance_m": 2000}]}'
+call $cal POST /tracks '{"name": "Main", "from_m": 0, "to_m": 20000, "line_speed": 160}'
+call $eve POST /tracks/1/restrictions '{"direction": "increasing", "from_m": 5000, "to_m": 6000,
+  "speed": 60, "starts_at": "2027-01-01T00:00:00Z", "job": "Renew cables"}'
+call $cal POST /restrictions/1/approve
+
+call $eve GET '/tracks/1/profile?direction=increasing'  # 160, then 60 from 5000 to 6000, then 160
+call $eve GET /tracks/1/signs                           # a warning at 3300
+tonight=$(jq -rn 'now - 6 * 3600 | strftime("%Y-%m-%d")')
+call $cal POST /tracks/1/nights/$tonight/issue          # install that warning
+```
+
+## Routes
+Each takes a bearer token. The roles are `admin`, `controller`, `engineer` and `crew`, and all of
+them may read. A list of items comes in pages, by `limit` and `after`. A write that's sent again
+with the same `Idempotency-Key` header is only done once, apart from making a token.
+
+| Route | Who | What |
+|-|-|-|
+| `POST /accounts` | admin | Adds `{name, role}` |
+| `POST /accounts/:id/token` | admin | Gives a new token, and ends the last one |
+| `PUT /braking-table` | controller | Replaces `{rows: [{from_speed, to_speed, distance_m}]}` |
+| `GET /braking-table` | | |
+| `POST /tracks` | controller | Adds `{name, from_m, to_m, line_speed, sign_spacing_m?}` |
+| `GET /tracks`, `GET /tracks/:id` | | |
+| `POST /tracks/:id/restrictions` | engineer | Proposes `{direction, from_m, to_m, speed, starts_at, ends_at?, job}` |
+| `GET /tracks/:id/restrictions?status=&direction=`, `GET /restrictions/:id` | | |
+| `POST /restrictions/:id/approve`, `/reject`, `/lift` | controller | |
+| `POST /restrictions/:id/withdraw` | its engineer | Takes back a proposal |
+| `GET /tracks/:id/profile?direction=&at=` | | The speeds at a moment, which is now by default |
+| `GET /tracks/:id/signs?at=` | | The warnings that a moment needs, and their flags |
+| `GET /tracks/:id/nights/:date` | | Previews the list for tonight or a later night |
+| `POST /tracks/:id/nights/:date/issue` | controller | Issues tonight's list, and keeps it |
+| `GET /tracks/:id/lists?night=`, `GET /tracks/:id/lists/:number` | | The lists that were issued |
+| `GET /healthz` | no token | |
+
+A `direction` is `increasing` or `decreasing`, toward higher or lower meter posts. A warning stands
+at `at_m`, and tells trains to be down to `speed` by `drop_m`. A night's `plan` has the `changes`,
+the `signs` that they leave, and `flags` for those that are `crowded` or `off_track`. Its
+`starting_that_day` and `ending_that_day` name the restrictions that will start or end before the
+morning after, which those signs don't allow for.
+
+## What's proved
+These hold of every answer that the calculations give, for whatever restrictions, table and signs
+they're handed.
+- A profile covers the whole track, and gives each meter the lowest of the line speed and the
+  restrictions in force there, at that moment and in that direction.
+- When one restriction is lifted, every other still holds on all of its meters, and no meter outside
+  the lifted one changes speed.
+- Each drop in speed has exactly one warning, which shows the lower speed, and there are no others.
+  It stands at the shortest distance in the table that's enough to brake from the highest limit
+  anywhere between the warning and the drop.
+- A warning is flagged as crowded exactly when another for the same direction is closer than the
+  spacing, and as off the track exactly when it's past an end.
+- Applying a list of changes to the previous signs gives exactly the required ones. It takes down no
+  sign that's absent or still right, and puts up none that's already there.
+
+## What's tested or checked
+- **Only tested:** loading the right rows for those calculations, joining the two directions,
+  starting each list from the last one, that a list has no item twice, when a night ends, the
+  restrictions that start or end that day, the checks on input, and who may do what. The tests
+  include a plain model of the whole service, a simulated driver, races, crashes and lost replies.
+  test/largest.py fills a track through two real copies of the server.
+- **Checked by the database at each commit:** a restriction's terms and decisions are never
+  rewritten, neither it nor an issued list is deleted, a list never changes, and the braking table
+  can stop a train on every track.
+- **Checked on every call:** that the table has that stop, and that a set of signs has at most one
+  for each drop.
