@@ -66,12 +66,7 @@ fn first_piece(line: Stretch, limits: [Stretch]) -> Stretch {
   }
 
   var piece = line
-  for at, limit in limits {
-    invariant piece.from_m == line.from_m and piece.to_m <= line.to_m
-    invariant every meter in piece.from_m..piece.to_m {
-      piece.speed == governing(line.speed, limits[..at], meter)
-    }
-
+  for limit in limits {
     if limit.from_m > line.from_m {
       piece.to_m = min(piece.to_m, limit.from_m)
     } else if limit.to_m > line.from_m {

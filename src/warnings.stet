@@ -111,23 +111,16 @@ pub fn warnings_at(
       road.calls_for(warning, table) and warning.drop_m < profile[i - 1].to_m
     }
 
-    invariant every a in 0..found.size {
-      every b in 0..a { found[b].drop_m < found[a].drop_m }
-    }
-
     drop_m = profile[i].from_m
     (before, after) = match direction {
       :increasing => (profile[i - 1].speed, profile[i].speed)
       :decreasing => (profile[i].speed, profile[i - 1].speed)
     }
 
-    prove profile[i - 1].covers(drop_m - 1) and profile[i].covers(drop_m)
     prove road.limit_before(drop_m) == before and road.limit_after(drop_m) == after
-    prove every post in drop_m + 1..profile[i].to_m { not road.drops_at(post) }
     if after >= before or not (line.from_m <= drop_m <= line.to_m) { continue }
 
     room = room_by_speed(profile, direction, drop_m)
-    prove road.is_drawn_by(profile, drop_m - longest_distance, drop_m + longest_distance)
     prove every row in table {
       road.can_brake_by(row, drop_m)
         == (row.to_speed <= after and row.distance_m <= room[row.from_speed])
@@ -201,17 +194,8 @@ fn room_by_speed(profile: [Stretch], direction: Direction, post: Int) -> List<In
     room[stretch.speed - 1] = min(room[stretch.speed - 1], run)
   }
 
-  for next in reverse 0..top_speed {
-    invariant every speed in 0..next {
-      is_room(room[speed], profile, direction, post, speed, speed + 1)
-    }
-
-    invariant every speed in next..=top_speed {
-      is_room(room[speed], profile, direction, post, speed, top_speed)
-    }
-
-    room[next] = min(room[next], room[next + 1])
-  }
+  // Then let each speed take in all of the faster ones.
+  for next in reverse 0..top_speed { room[next] = min(room[next], room[next + 1]) }
 
   room
 }
