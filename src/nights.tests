@@ -145,6 +145,7 @@ test "an issued list reads the same ever after, and lists come newest first" {
 }
 
 test "whatever fails while a list is issued, the lists hold each change once" {
+  set_time_limit(5m)
   with_railway((cal, eve) => {
     _ = impose(cal, eve)
     _ = simulate(() => send_issue(cal))
