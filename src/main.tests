@@ -1,130 +1,156 @@
 // Tests of the whole service.
 import json { Json }
-import time
+import time { Date }
 import server/access_test { Customer }
 import server/scenarios { TestClient, checkpoint, move_clock }
-import ./scenes {
-  Terms, admin, impose, new_account, new_track, put_table, send_proposal, with_railway, with_server,
-}
+import ./model { Job, Line, Table, Work }
+import ./scenes { Terms, admin, new_account, new_track, put_table, send_proposal, with_server }
 
 with scenarios
 
-// ## A plain model
-// It's written from the spec's words, and uses none of the service's code. Its track is 60 m long,
-// with a line speed of 10, and a train takes 4 m to lose each km/h.
+// ## The service against a plain model
+// Posts, speeds and times are drawn from so few that restrictions often overlap, touch or tie.
 
 type Small = Int where 0 <= it <= 8
+type Which = main_line | branch
+type Verb = approve | lift | reject | withdraw
+
+data Draft {
+  track: Which,
+  is_increasing: Bool,
+  start: Small,
+  length: Small,
+  slower: Small,
+  delay: Small,
+  lasts: Small,  // At 8, it has no end.
+}
 
 type Step =
-  | impose(
-    is_increasing: Bool,
-    start: Small,
-    length: Small,
-    speed: Small,
-    delay: Small,
-    lasts: Small,
-  )
-  | lift(Small)
+  | impose(Draft)
+  | propose(Draft, then: Verb?)
+  | decide(Verb, Which, job: Small)
+  | lift(Which, job: Small)
+  | replace_table(rate: Small, gap: Small)
   | pass(Small)
-  | issue
+  | issue(Which)
 
-data Known {
-  id: Int,
-  direction: Text,
-  from_m: Int,
-  to_m: Int,
-  speed: Int,
-  starts: Moment,
-  ends: Moment,
-}
+// The service's two clients, and what the model says that it holds.
+type Railway { cal: TestClient, eve: TestClient, lines: List<Line>, table: Table = [] }
 
-data Sign is Json { direction: Text, at_m: Int, drop_m: Int, speed: Int }
-data Swap is Json { from: Sign, to: Sign }
-data Work is Json { install: List<Sign>, change: List<Swap>, remove: List<Sign> }
+fn now() -> Moment { Moment.from_ms(checkpoint().at) }
+fn tonight() -> Date { time.date(now() - 6h) }
+fn morning_after(night: Date) -> Moment { night.start_of_day() + 30h }
 
-fn model_limit(known: [Known], direction: Str, at: Moment, meter: Int) -> Int {
-  known
-      .filter(
-        one => one.direction == direction
-          and one.starts <= at < one.ends
-          and one.from_m <= meter < one.to_m
-      )
-      .map(one => one.speed)
-      .min()
-    else 10
-}
-
-fn model_signs(known: [Known], at: Moment) -> Set<Sign> {
-  var signs = Set<Sign>()
-  for (direction, way) in [("increasing", 1), ("decreasing", -1)] {
-    for post in 0..=60 {
-      // The limit on the meter just past the post, and then on each of those that lead up to it.
-      limits = List.filled_by(
-        41,
-        back => model_limit(known, direction, at, min(post - back * way, post - back * way + way)),
-      )
-      speed = limits[0]
-      if speed >= limits[1] { continue }
-
-      var lead = 4
-      while limits[1..=lead].any(limit => 4 * (limit - speed) > lead) { lead += 4 }
-      signs.add(Sign { direction, at_m: post - lead * way, drop_m: post, speed })
-    }
+// The tracks share some of their posts, so that one's restrictions would show on the other.
+fn open_railway() -> Railway {
+  var railway = Railway {
+    cal: new_account("cal", "controller"),
+    eve: new_account("eve", "engineer"),
+    lines: [
+      Line { id: 1, from_m: 0, to_m: 60, speed: 10, spacing: 7 },
+      Line { id: 2, from_m: 17, to_m: 50, speed: 8, spacing: 4 },
+    ],
   }
 
-  signs
-}
-
-fn add_model_track(controller: TestClient) {
-  var rows: List<(Int, Int, Int)> = [(160, 0, 2000)]
-  for from in 1..=10 {
-    for to in 0..from { rows.push((from, to, 4 * (from - to))) }
+  railway.replace_table(4, 1)
+  for line in railway.lines {
+    ends = json.object().put("name", "{line.id}").put("from_m", line.from_m).put("to_m", line.to_m)
+    body = ends.put("line_speed", line.speed).put("sign_spacing_m", line.spacing).finish()
+    expect railway.cal.post("/tracks", body).int_at("id") == line.id
   }
 
-  expect put_table(controller, rows).status() == 200
-  expect new_track(controller, "Model", to_m: 60, speed: 10).int_at("id") == 2
+  railway
+}
+
+// A train takes `rate` meters to lose each km/h, and the table's speeds are `gap` apart.
+fn Railway.replace_table(edit self, rate: Int, gap: Int) {
+  var rows: Table = []
+  for from in gap..=12 by gap {
+    for to in 0..from by gap { rows.push((from, to, rate * (from - to))) }
+  }
+
+  can_stop = rows.any(((from, to, _)) => to == 0 and @lines.all(line => line.speed <= from))
+  expect put_table(@cal, rows).status() == if can_stop { 200 } else { 409 }
+  if can_stop { @table = rows }
+}
+
+fn Railway.propose(edit self, draft: Draft, then: Verb?) {
+  edit line = @lines[Int(draft.track)]
+  direction = if draft.is_increasing { "increasing" } else { "decreasing" }
+  from_m = line.from_m + draft.start * 3
+  to_m = min(from_m + 1 + draft.length * 5, line.to_m)
+  speed = max(line.speed - 1 - draft.slower, 1)
+  starts = now().round_down(1h) + 7h * draft.delay
+  ends: Moment? = if draft.lasts == 8 { none } else { starts + 21h * (draft.lasts + 1) }
+  ends_at = ends.map(end => "{end}")
+  terms = Terms { direction, from_m, to_m, speed, starts_at: "{starts}", ends_at }
+  id = send_proposal(@eve, terms, line.id).int_at("id")
+  line.jobs.push(Job { id, direction, from_m, to_m, speed, starts, ends })
+  newest = line.jobs.size - 1
+  if then is some(verb) { @decide(verb, draft.track, newest) }
+}
+
+fn Railway.decide(edit self, verb: Verb, track: Which, number: Int) {
+  edit jobs = @lines[Int(track)].jobs
+  if jobs.is_empty() { return }
+
+  edit job = jobs[number % jobs.size]
+  is_allowed = job.decide(verb.name, now())
+  client = if verb == :withdraw { @eve } else { @cal }
+  expect client.post("/restrictions/{job.id}/{verb}", "").status()
+    == if is_allowed { 200 } else { 409 }
+}
+
+data Listed is Json { id: Int, status: Text }
+
+// A decision changes its own restriction, and no other on either track.
+fn Railway.check_statuses(self) {
+  for line in @lines {
+    listed = @eve.get("/tracks/{line.id}/restrictions").json_at("items")
+    expect json.decode<List<Listed>>(listed)
+      == line.jobs.map(job => Listed { id: job.id, status: job.status })
+  }
+}
+
+fn Railway.issue(edit self, track: Which) {
+  edit line = @lines[Int(track)]
+  required = line.signs(@table, morning_after(tonight()))
+  list = @cal.post("/tracks/{line.id}/nights/{tonight()}/issue", "")
+  work = json.decode<Work>(list.json_at("plan.changes"))
+  expect work.sorted() == model.work(line.standing, required)
+
+  line.carry_out(work)
+  expect line.standing == required and list.int_at("number") == line.lists
+}
+
+fn Railway.follow(edit self, step: Step) {
+  match step {
+    :impose(draft) => @propose(draft, :approve)
+    :propose(draft, then) => @propose(draft, then)
+    :decide(verb, track, job) => @decide(verb, track, job)
+    :lift(track, job) => @decide(:lift, track, job)
+    :replace_table(rate, gap) => @replace_table(1 + rate, 1 + gap)
+    :pass(turns) => move_clock(7h * turns)
+    :issue(track) => @issue(track)
+  }
+
+  if step is :decide(_, _, _) | :lift(_, _) { @check_statuses() }
+}
+
+fn compare_with_model(steps: [Step]) {
+  with_server(() => {
+    var railway = open_railway()
+    for step in steps { railway.follow(step) }
+    railway.check_statuses()
+    for track in Which.all { railway.issue(track) }
+  })
 }
 
 type Steps = List<Step> where it.size <= 20
 
 test "a crew that follows the lists always has the signs that the model requires" (steps: Steps) {
   set_time_limit(120s)
-  with_railway((cal, eve) => {
-    add_model_track(cal)
-    var known = List<Known>(), standing = Set<Sign>()
-    for step in steps + [Step.issue] {
-      now = Moment.from_ms(checkpoint().at).round_down(1h)
-      match step {
-        :impose(is_increasing, start, length, slower, delay, lasts) => {
-          direction = if is_increasing { "increasing" } else { "decreasing" }
-          (from_m, to_m, speed) = (start * 3, start * 3 + 1 + length * 4, 9 - slower)
-          starts = now + 7h * delay
-          ends = starts + 21h * (lasts + 1)
-          terms = Terms { direction, from_m, to_m, speed, starts_at: "{starts}", ends_at: "{ends}" }
-          id = send_proposal(eve, terms, track: 2).int_at("id")
-          expect cal.post("/restrictions/{id}/approve", "").status() == 200
-          known.push(Known { id, direction, from_m, to_m, speed, starts, ends })
-        }
-        :lift(which) => if not known.is_empty() {
-          one = known.remove(which % known.size)
-          expect cal.post("/restrictions/{one.id}/lift", "").status()
-            == if now < one.ends { 200 } else { 409 }
-        }
-        :pass(turns) => move_clock(7h * turns)
-        :issue => {
-          night = time.date(now - 6h)
-          list = cal.post("/tracks/2/nights/{night}/issue", "")
-          work = json.decode<Work>(list.json_at("plan.changes"))
-          for sign in work.remove + work.change.map(one => one.from) {
-            expect standing.swap_remove(sign)
-          }
-
-          for sign in work.install + work.change.map(one => one.to) { expect standing.add(sign) }
-          expect standing == model_signs(known, night.start_of_day() + 30h)
-        }
-      }
-    }
-  })
+  compare_with_model(steps)
 }
 
 // ## Roles

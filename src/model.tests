@@ -1,0 +1,126 @@
+// A plain model of the service. It's written from the words of SPEC.md and NOTES.md, goes meter by
+// meter, and uses none of the service's code.
+import json { Json }
+
+// Each row is the speed to brake from, the speed to brake to, and the distance that takes.
+pub type Table = List<(Int, Int, Int)>
+
+pub data Job {
+  id: Int,
+  direction: Text,
+  from_m: Int,
+  to_m: Int,
+  speed: Int,
+  starts: Moment,
+  ends: Moment?,
+  status: Text = "proposed",
+  approved: Moment? = none,
+  lifted: Moment? = none,
+}
+
+pub fn Job.has_ended(self, at: Moment) -> Bool { @ends is some(end) and end <= at }
+
+fn Job.holds(self, at: Moment) -> Bool {
+  if @has_ended(at) or (@lifted is some(lifting) and lifting <= at) { return false }
+  @starts <= at and @approved is some(approval) and approval <= at
+}
+
+// Takes a decision if it's allowed, and says whether it was.
+pub fn Job.decide(edit self, verb: Str, now: Moment) -> Bool {
+  if @status != (if verb == "lift" { "approved" } else { "proposed" }) { return false }
+  match verb {
+    "approve" if not @has_ended(now) => {
+      @status = "approved"
+      @approved = now
+    }
+    "lift" if not @has_ended(now) => {
+      @status = "lifted"
+      @lifted = now
+    }
+    "reject" => @status = "rejected"
+    "withdraw" => @status = "withdrawn"
+    else => return false
+  }
+
+  true
+}
+
+pub data Sign is Json, Ordered { direction: Text, at_m: Int, drop_m: Int, speed: Int }
+
+pub data Line {
+  id: Int,
+  from_m: Int,
+  to_m: Int,
+  speed: Int,
+  spacing: Int,
+  jobs: List<Job> = [],
+  standing: List<Sign> = [],  // The signs that the crew has left up.
+  lists: Int = 0,
+}
+
+// Returns the limit on each meter of the track, from its lowest post up.
+pub fn Line.limits(self, direction: Str, at: Moment) -> List<Int> {
+  var limits = List.filled(@to_m - @from_m, @speed)
+  for job in @jobs {
+    if job.direction != direction or not job.holds(at) { continue }
+    for meter in job.from_m..job.to_m {
+      limits[meter - @from_m] = min(limits[meter - @from_m], job.speed)
+    }
+  }
+
+  limits
+}
+
+pub fn Line.signs(self, table: Table, at: Moment) -> List<Sign> {
+  var signs = List<Sign>()
+  for (direction, way) in [("increasing", 1), ("decreasing", -1)] {
+    // The limits in the order that a train meets them, and the post where it comes onto the track.
+    painted = @limits(direction, at)
+    (met, entry) = if way == 1 { (painted, @from_m) } else { (painted.reversed(), @to_m) }
+    for run, speed in met {
+      if speed >= (met.get(run - 1) else @speed) { continue }
+
+      var lead = Int.max_value()
+      for (from, to, distance) in table {
+        fastest = if distance > run { @speed } else { met[run - distance..run].max() else 0 }
+        if fastest <= from and to <= speed { lead = min(lead, distance) }
+      }
+
+      drop_m = entry + run * way
+      signs.push(Sign { direction, at_m: drop_m - lead * way, drop_m, speed })
+    }
+  }
+
+  signs.sorted()
+}
+
+pub data Swap is Json, Ordered { from: Sign, to: Sign }
+pub data Work is Json { install: List<Sign>, change: List<Swap>, remove: List<Sign> }
+
+// The service promises no order, so its answers are sorted. That keeps an item that's there twice.
+pub fn Work.sorted(self) -> Work {
+  Work { install: @install.sorted(), change: @change.sorted(), remove: @remove.sorted() }
+}
+
+pub fn work(before: [Sign], after: [Sign]) -> Work {
+  var list = Work { install: [], change: [], remove: [] }
+  var needed = Map.of(after, sign => ((copy sign.direction, sign.drop_m), copy sign))
+  for from in before {
+    match needed.swap_remove((from.direction, from.drop_m)) {
+      none => list.remove.push(from)
+      some(to) => if to != from { list.change.push(Swap { from, to }) }
+    }
+  }
+
+  list.install = needed.values()
+  list.sorted()
+}
+
+// Does each item of a list once, and fails the test at one that a crew couldn't do.
+pub fn Line.carry_out(edit self, list: Work) {
+  var standing = Set.of(@standing)
+  for sign in list.remove + list.change.map(one => one.from) { expect standing.swap_remove(sign) }
+  for sign in list.install + list.change.map(one => one.to) { expect standing.add(sign) }
+  @standing = standing.keys().sorted()
+  @lists += 1
+}
