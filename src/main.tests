@@ -1,9 +1,10 @@
 // Tests of the whole service.
 import json { Json }
+import random { Rng }
 import time { Date }
 import server/access_test { Customer }
 import server/scenarios { TestClient, checkpoint, move_clock }
-import ./model { Job, Line, Table, Work }
+import ./model { Job, Line, Marks, Night, Part, Sign, Table }
 import ./scenes { Terms, admin, new_account, new_track, put_table, send_proposal, with_server }
 
 with scenarios
@@ -28,11 +29,13 @@ data Draft {
 type Step =
   | impose(Draft)
   | propose(Draft, then: Verb?)
-  | decide(Verb, Which, job: Small)
-  | lift(Which, job: Small)
+  | decide(Verb, Which, back: Small)
+  | lift(Which, back: Small)
   | replace_table(rate: Small, gap: Small)
   | pass(Small)
   | issue(Which)
+  | look(Which, when: Small?)
+  | preview(Which, later: Small)
 
 // The service's two clients, and what the model says that it holds.
 type Railway { cal: TestClient, eve: TestClient, lines: List<Line>, table: Table = [] }
@@ -86,15 +89,15 @@ fn Railway.propose(edit self, draft: Draft, then: Verb?) {
   terms = Terms { direction, from_m, to_m, speed, starts_at: "{starts}", ends_at }
   id = send_proposal(@eve, terms, line.id).int_at("id")
   line.jobs.push(Job { id, direction, from_m, to_m, speed, starts, ends })
-  newest = line.jobs.size - 1
-  if then is some(verb) { @decide(verb, draft.track, newest) }
+  if then is some(verb) { @decide(verb, draft.track, 0) }
 }
 
-fn Railway.decide(edit self, verb: Verb, track: Which, number: Int) {
+// Decides on the track's newest restriction, or on one that's `back` places before it.
+fn Railway.decide(edit self, verb: Verb, track: Which, back: Int) {
   edit jobs = @lines[Int(track)].jobs
   if jobs.is_empty() { return }
 
-  edit job = jobs[number % jobs.size]
+  edit job = jobs[jobs.size - 1 - back % jobs.size]
   is_allowed = job.decide(verb.name, now())
   client = if verb == :withdraw { @eve } else { @cal }
   expect client.post("/restrictions/{job.id}/{verb}", "").status()
@@ -114,24 +117,51 @@ fn Railway.check_statuses(self) {
 
 fn Railway.issue(edit self, track: Which) {
   edit line = @lines[Int(track)]
-  required = line.signs(@table, morning_after(tonight()))
   list = @cal.post("/tracks/{line.id}/nights/{tonight()}/issue", "")
-  work = json.decode<Work>(list.json_at("plan.changes"))
-  expect work.sorted() == model.work(line.standing, required)
+  plan = json.decode<Night>(list.json_at("plan"))
+  expect plan.sorted() == line.night(@table, morning_after(tonight()), line.standing)
 
-  line.carry_out(work)
-  expect line.standing == required and list.int_at("number") == line.lists
+  line.carry_out(plan.changes)
+  expect line.standing == line.signs(@table, morning_after(tonight()))
+  expect @eve.get("/tracks/{line.id}/lists/{line.lists}").body == list.body
+}
+
+fn Railway.preview(self, track: Which, later: Int) {
+  line = @lines[Int(track)]
+  morning = morning_after(tonight()) + 24h * later
+  before = if later == 0 { line.standing } else { line.signs(@table, morning - 24h) }
+  reply = @eve.get("/tracks/{line.id}/nights/{time.date(morning - 24h)}")
+  expect json.decode<Night>(reply.json_at("plan")).sorted() == line.night(@table, morning, before)
+}
+
+// Reads the track as it is now, or at a whole hour of the past or the future.
+fn Railway.look(self, track: Which, when: Small?) {
+  line = @lines[Int(track)]
+  at = when.map(turn => now().round_down(1h) + 7h * (turn - 3))
+  asked = at.map(moment => "{moment}") else ""
+  for direction in ["increasing", "decreasing"] {
+    reply = @eve.get("/tracks/{line.id}/profile?direction={direction}&at={asked}")
+    expect json.decode<List<Part>>(reply.json_at("stretches"))
+      == line.profile(direction, at else now())
+  }
+
+  (reply, signs) =
+    (@eve.get("/tracks/{line.id}/signs?at={asked}"), line.signs(@table, at else now()))
+  expect json.decode<List<Sign>>(reply.json_at("signs")).sorted() == signs
+  expect json.decode<Marks>(reply.json_at("flags")).sorted() == line.marks(signs)
 }
 
 fn Railway.follow(edit self, step: Step) {
   match step {
     :impose(draft) => @propose(draft, :approve)
     :propose(draft, then) => @propose(draft, then)
-    :decide(verb, track, job) => @decide(verb, track, job)
-    :lift(track, job) => @decide(:lift, track, job)
+    :decide(verb, track, back) => @decide(verb, track, back)
+    :lift(track, back) => @decide(:lift, track, back)
     :replace_table(rate, gap) => @replace_table(1 + rate, 1 + gap)
     :pass(turns) => move_clock(7h * turns)
     :issue(track) => @issue(track)
+    :look(track, when) => @look(track, when)
+    :preview(track, later) => @preview(track, later % 4)
   }
 
   if step is :decide(_, _, _) | :lift(_, _) { @check_statuses() }
@@ -142,7 +172,11 @@ fn compare_with_model(steps: [Step]) {
     var railway = open_railway()
     for step in steps { railway.follow(step) }
     railway.check_statuses()
-    for track in Which.all { railway.issue(track) }
+    for track in Which.all {
+      railway.look(track, none)
+      railway.preview(track, 1)
+      railway.issue(track)
+    }
   })
 }
 
@@ -151,6 +185,33 @@ type Steps = List<Step> where it.size <= 20
 test "a crew that follows the lists always has the signs that the model requires" (steps: Steps) {
   set_time_limit(120s)
   compare_with_model(steps)
+}
+
+fn any_step(edit rng: Rng) -> Step {
+  [a, b, c, d, e] = List.filled_by(5, _ => rng.below(9)) else panic("there are five")
+  (track, verb) = (Which.all[rng.below(2)], Verb.all[rng.below(4)])
+  is_increasing = rng.chance(0.5)
+  draft = Draft { track, is_increasing, start: a, length: b, slower: c, delay: d, lasts: e }
+  match rng.below(16) {
+    0..=3 => :impose(draft)
+    4 => :propose(draft, none)
+    5 => :propose(draft, verb)
+    6 => :decide(verb, track, a)
+    7 => :lift(track, a)
+    8 => :replace_table(a, b)
+    9 => :pass(a / 2)
+    10..=11 => :issue(track)
+    12 => :preview(track, a)
+    13 => :look(track, none)
+    else => :look(track, a)
+  }
+}
+
+// Drawn lists of steps are mostly short, and seldom crowd a track or change a sign.
+test "the service agrees with the model through busy weeks" {
+  set_time_limit(120s)
+  var rng = random.new(each(1, 2, 3, 4, 5, 6))
+  compare_with_model(List.filled_by(160, _ => any_step(edit rng)))
 }
 
 // ## Roles

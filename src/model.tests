@@ -18,7 +18,7 @@ pub data Job {
   lifted: Moment? = none,
 }
 
-pub fn Job.has_ended(self, at: Moment) -> Bool { @ends is some(end) and end <= at }
+fn Job.has_ended(self, at: Moment) -> Bool { @ends is some(end) and end <= at }
 
 fn Job.holds(self, at: Moment) -> Bool {
   if @has_ended(at) or (@lifted is some(lifting) and lifting <= at) { return false }
@@ -59,7 +59,7 @@ pub data Line {
 }
 
 // Returns the limit on each meter of the track, from its lowest post up.
-pub fn Line.limits(self, direction: Str, at: Moment) -> List<Int> {
+fn Line.limits(self, direction: Str, at: Moment) -> List<Int> {
   var limits = List.filled(@to_m - @from_m, @speed)
   for job in @jobs {
     if job.direction != direction or not job.holds(at) { continue }
@@ -98,11 +98,11 @@ pub data Swap is Json, Ordered { from: Sign, to: Sign }
 pub data Work is Json { install: List<Sign>, change: List<Swap>, remove: List<Sign> }
 
 // The service promises no order, so its answers are sorted. That keeps an item that's there twice.
-pub fn Work.sorted(self) -> Work {
+fn Work.sorted(self) -> Work {
   Work { install: @install.sorted(), change: @change.sorted(), remove: @remove.sorted() }
 }
 
-pub fn work(before: [Sign], after: [Sign]) -> Work {
+fn work(before: [Sign], after: [Sign]) -> Work {
   var list = Work { install: [], change: [], remove: [] }
   var needed = Map.of(after, sign => ((copy sign.direction, sign.drop_m), copy sign))
   for from in before {
@@ -123,4 +123,68 @@ pub fn Line.carry_out(edit self, list: Work) {
   for sign in list.install + list.change.map(one => one.to) { expect standing.add(sign) }
   @standing = standing.keys().sorted()
   @lists += 1
+}
+
+pub data Part is Json { from_m: Int, to_m: Int, speed: Int }
+
+pub fn Line.profile(self, direction: Str, at: Moment) -> List<Part> {
+  var parts = List<Part>()
+  for offset, speed in @limits(direction, at) {
+    meter = @from_m + offset
+    if parts.last()?.speed == speed {
+      parts[parts.size - 1].to_m += 1
+    } else {
+      parts.push(Part { from_m: meter, to_m: meter + 1, speed })
+    }
+  }
+
+  parts
+}
+
+pub data Marks is Json { crowded: List<Sign>, off_track: List<Sign> }
+
+pub fn Marks.sorted(self) -> Marks {
+  Marks { crowded: @crowded.sorted(), off_track: @off_track.sorted() }
+}
+
+pub fn Line.marks(self, signs: [Sign]) -> Marks {
+  Marks {
+    // Each sign is near itself, so it takes two.
+    crowded: signs.filter(sign => {
+      near = signs.filter(other => (other.at_m - sign.at_m).abs() < @spacing)
+      near.count(other => other.direction == sign.direction) >= 2
+    }),
+    off_track: signs.filter(sign => sign.at_m.clamp(@from_m, @to_m) != sign.at_m),
+  }
+}
+
+pub data Night is Json {
+  morning: Moment,
+  changes: Work,
+  signs: List<Sign>,
+  flags: Marks,
+  starting_that_day: List<Int>,
+  ending_that_day: List<Int>,
+}
+
+pub fn Night.sorted(self) -> Night {
+  Night { ..self, changes: @changes.sorted(), signs: @signs.sorted(), flags: @flags.sorted() }
+}
+
+// Returns the plan for a night that's still to end, given the signs that stand when it begins.
+pub fn Line.night(self, table: Table, morning: Moment, before: [Sign]) -> Night {
+  signs = @signs(table, morning)
+  approved = @jobs.filter(job => job.status == "approved")
+  Night {
+    morning,
+    changes: work(before, signs),
+    flags: @marks(signs),
+    signs,
+    starting_that_day: approved.filter(job => is_in_day(job.starts, morning)).map(job => job.id),
+    ending_that_day: approved.filter(job => is_in_day(job.ends, morning)).map(job => job.id),
+  }
+}
+
+fn is_in_day(at: Moment?, morning: Moment) -> Bool {
+  at is some(moment) and morning < moment < morning + 24h
 }
