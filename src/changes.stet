@@ -1,5 +1,6 @@
 // Works out what a crew has to do to turn one set of signs into another.
 import json { Json }
+import ./units { Direction }
 import ./warnings { Warning }
 
 // A sign is known by the drop that it warns of, since two signs can stand at one post.
@@ -17,6 +18,8 @@ pub data Change is Json { from: Warning, to: Warning }
 
 pub data Changes is Json { install: List<Warning>, change: List<Change>, remove: List<Warning> }
 
+spec fn drop_of(sign: Warning) -> (Direction, Int) { (sign.direction, sign.drop_m) }
+
 spec fn Changes.puts_up(self, sign: Warning) -> Bool {
   @install.has(sign) or any change in @change { change.to == sign }
 }
@@ -25,21 +28,42 @@ spec fn Changes.takes_down(self, sign: Warning) -> Bool {
   @remove.has(sign) or any change in @change { change.from == sign }
 }
 
+// Applying the changes to the previous signs gives exactly the required ones.
+spec fn Changes.lead_to(self, previous: [Warning], required: [Warning]) -> Bool {
+  every sign: Warning {
+    required.has(sign) == (@puts_up(sign) or (previous.has(sign) and not @takes_down(sign)))
+  }
+}
+
+// No crew is sent to a sign that isn't there, or to one that's already right.
+spec fn Changes.are_all_needed(self, previous: [Warning], required: [Warning]) -> Bool {
+  (every sign: Warning {
+    if @takes_down(sign) { previous.has(sign) and not required.has(sign) }
+  })
+    and every sign: Warning {
+      if @puts_up(sign) { not previous.has(sign) }
+    }
+}
+
+// A change stays with its drop, and no drop has two items. So nothing is listed twice, and a sign
+// that could be changed is never removed and installed.
+spec fn Changes.have_one_item_per_drop(self) -> Bool {
+  (every change in @change { drop_of(change.from) == drop_of(change.to) })
+    and every drop: (Direction, Int) { @items_for(drop) <= 1 }
+}
+
+spec fn Changes.items_for(self, drop: (Direction, Int)) -> Int {
+  @install.count(sign => drop_of(sign) == drop)
+    + @change.count(change => drop_of(change.from) == drop)
+    + @remove.count(sign => drop_of(sign) == drop)
+}
+
+pub spec fn Changes.are_between(self, previous: [Warning], required: [Warning]) -> Bool {
+  @lead_to(previous, required) and @are_all_needed(previous, required) and @have_one_item_per_drop()
+}
+
 pub fn between(previous: Signs, required: Signs) -> Changes {
-  // Applying the changes to the previous signs gives exactly the required ones.
-  claim every sign: Warning {
-    required.has(sign)
-      == (result.puts_up(sign) or (previous.has(sign) and not result.takes_down(sign)))
-  }
-
-  // No crew is sent to a sign that isn't there, or to one that's already right.
-  claim every sign: Warning {
-    if result.takes_down(sign) { previous.has(sign) and not required.has(sign) }
-  }
-
-  claim every sign: Warning {
-    if result.puts_up(sign) { not previous.has(sign) }
-  }
+  claim result.are_between(previous, required)
 
   var changes = Changes { install: [], change: [], remove: [] }
   for done, sign in previous {
@@ -51,6 +75,11 @@ pub fn between(previous: Signs, required: Signs) -> Changes {
       changes.puts_up(one)
         == (required.has(one)
           and previous[..done].any(other => other != one and is_same_drop(one, other)))
+    }
+
+    invariant changes.install.is_empty() and changes.have_one_item_per_drop()
+    invariant every drop: (Direction, Int) {
+      if changes.items_for(drop) > 0 { previous[..done].any(other => drop_of(other) == drop) }
     }
 
     match required.first_where(other => is_same_drop(sign, other)) {
