@@ -5,6 +5,7 @@ import server/http { SignedIn }
 import server/verbs { Verbs }
 import ./access
 import ./braking
+import ./changes { Signs }
 import ./database
 import ./flags { Flags }
 import ./restriction { Restriction }
@@ -55,9 +56,7 @@ fn show_signs(_: SignedIn<Text>, edit tx: Tx, id: Int, when: When) -> SignsAt {
 }
 
 // Returns the warnings that a track needs at a moment, in both directions.
-pub fn required_signs(edit tx: Tx, track: Track, at: Moment) -> List<Warning> {
+pub fn required_signs(edit tx: Tx, track: Track, at: Moment) -> Signs {
   (restrictions, table) = (restrictions_during(edit tx, track, at, at), braking.load(edit tx))
-  Direction.all.flat_map(
-    direction => warnings.warnings_at(track.line(), restrictions, table, direction, at)
-  )
+  warnings.signs_at(track.line(), restrictions, table, at)
 }

@@ -1,9 +1,10 @@
 // Places a warning ahead of every drop in speed.
 import json { Json }
 import ./braking { Braking }
+import ./changes { Signs }
 import ./restriction { Restriction, lowest }
 import ./speeds { Stretch }
-import ./units { Direction, Speed, longest_distance, top_speed }
+import ./units { Direction, Distance, Speed, longest_distance, top_speed }
 
 // A sign at `at_m`, which tells trains running in `direction` to be down to `speed` by `drop_m`.
 pub data Warning is Json { direction: Direction, at_m: Int, drop_m: Int, speed: Speed }
@@ -68,8 +69,46 @@ spec fn Road.is_drawn_by(self, profile: [Stretch], from_m: Int, to_m: Int) -> Bo
     }
 }
 
+// In both directions, each drop on the track has a warning, and each warning is called for.
+pub spec fn are_required(
+  signs: [Warning],
+  line: Stretch,
+  all: [Restriction],
+  table: [Braking],
+  at: Moment,
+) -> Bool {
+  every direction: Direction {
+    road = Road { line_speed: line.speed, all, direction, at }
+    (every post in line.from_m..=line.to_m {
+      if road.drops_at(post) {
+        any sign in signs { sign.direction == direction and sign.drop_m == post }
+      }
+    })
+      and every sign in signs {
+        if sign.direction == direction { road.calls_for(sign, table) }
+      }
+  }
+}
+
+// Returns the warnings that a track needs at a moment, in both directions.
+pub fn signs_at(line: Stretch, all: [Restriction], table: [Braking], at: Moment) -> Signs {
+  claim are_required(result, line, all, table, at)
+
+  signs =
+    warnings_at(line, all, table, :increasing, at) + warnings_at(line, all, table, :decreasing, at)
+
+  // No drop has two, so the test that makes these into `Signs` can't fail.
+  prove every i in 0..signs.size {
+    every j in 0..i {
+      signs[i].direction != signs[j].direction or signs[i].drop_m != signs[j].drop_m
+    }
+  }
+
+  signs
+}
+
 // Returns one direction's warnings, in order of their drops' posts.
-pub fn warnings_at(
+fn warnings_at(
   line: Stretch,
   all: [Restriction],
   table: [Braking],
@@ -129,11 +168,9 @@ pub fn warnings_at(
     }
 
     enough = table.filter(row => row.to_speed <= after and row.distance_m <= room[row.from_speed])
-    shortest =
-      enough.min_by(row => row.distance_m) else panic("the stop from line speed is always enough")
     at_m = match direction {
-      :increasing => drop_m - shortest.distance_m
-      :decreasing => drop_m + shortest.distance_m
+      :increasing => drop_m - shortest_distance(enough)
+      :decreasing => drop_m + shortest_distance(enough)
     }
 
     warning = Warning { direction, at_m, drop_m, speed: after }
@@ -142,6 +179,14 @@ pub fn warnings_at(
   }
 
   found
+}
+
+fn shortest_distance(rows: [Braking]) -> Distance {
+  // No drop is too hard to place, since the table has a stop from line speed.
+  proved require not rows.is_empty()
+
+  shortest = rows.min_by(row => row.distance_m) else never
+  shortest.distance_m
 }
 
 // How far a train runs from the end of a stretch to a post, or none if it's past the post by then.

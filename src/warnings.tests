@@ -69,6 +69,14 @@ test "a drop near an end of the track keeps its whole distance" {
   expect placed([(0, 20_000, 60)], :decreasing) == "21700>20000:60"
 }
 
+test "two drops at one post, in opposite directions, each have a warning" {
+  all = [in_force(:decreasing, 4000, 5000, 100), in_force(:increasing, 5000, 6000, 60)]
+  expect signs_at(main_line, all, usual_table, Moment.epoch()) == [
+    Warning { direction: :increasing, at_m: 3300, drop_m: 5000, speed: 60 },
+    Warning { direction: :decreasing, at_m: 6200, drop_m: 5000, speed: 100 },
+  ]
+}
+
 type Small = Int where 1 <= it <= 9
 
 // Here a train takes 3 m to lose each km/h, and the table is exact. The driver goes as fast as the
