@@ -10,20 +10,24 @@ pub data Flags is Json {
   off_track: List<Warning>,  // These have to stand on whatever track leads to this one.
 }
 
-pub fn flag(signs: [Warning], line: Stretch, spacing_m: Distance) -> Flags {
-  claim every sign: Warning {
-    result.crowded.has(sign)
+// Exactly the signs that are too near another, or past an end, are flagged for it.
+pub spec fn Flags.are_for(self, signs: [Warning], line: Stretch, spacing_m: Int) -> Bool {
+  (every sign: Warning {
+    @crowded.has(sign)
       == (signs.has(sign) and any other in signs {
         other != sign
           and other.direction == sign.direction
           and -spacing_m < other.at_m - sign.at_m < spacing_m
       })
-  }
+  })
+    and every sign: Warning {
+      @off_track.has(sign)
+        == (signs.has(sign) and (sign.at_m < line.from_m or sign.at_m > line.to_m))
+    }
+}
 
-  claim every sign: Warning {
-    result.off_track.has(sign)
-      == (signs.has(sign) and (sign.at_m < line.from_m or sign.at_m > line.to_m))
-  }
+pub fn flag(signs: [Warning], line: Stretch, spacing_m: Distance) -> Flags {
+  claim result.are_for(signs, line, spacing_m)
 
   Flags {
     crowded: signs.filter(sign => signs.any(other => crowds(sign, other, spacing_m))),

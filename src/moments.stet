@@ -34,10 +34,46 @@ pub fn restrictions_during(
     """)
 }
 
+// These are the signs that the track needs at a moment, going by the braking table that was loaded,
+// and the restrictions that were loaded for that track and that moment.
+pub spec fn are_signs_of(signs: [Warning], track: Track, at: Moment) -> Bool {
+  any restrictions_during(_, of_track, first, last) returned all {
+    of_track == track and first <= at <= last and any braking.load(_) returned table {
+      warnings.are_required(signs, track.line(), all, table, at)
+    }
+  }
+}
+
+spec fn is_profile_of(profile: Profile, track: Track) -> Bool {
+  any restrictions_during(_, of_track, first, last) returned all {
+    of_track == track
+      and first <= profile.at <= last
+      and restriction.is_profile(
+        profile.stretches,
+        track.line(),
+        all,
+        profile.direction,
+        profile.at,
+      )
+  }
+}
+
+spec fn is_moment_asked(at: Moment, asked: Moment?) -> Bool {
+  asked == at or (asked is none and any database.now(_) returned now { now == at })
+}
+
 data Asked is http.Query { direction: Direction, at: Moment? = none }
 data Profile is Json { direction: Direction, at: Moment, stretches: List<Stretch> }
 
 fn show_profile(_: SignedIn<Text>, edit tx: Tx, id: Int, asked: Asked) -> Profile {
+  claim if succeeds {
+    result.direction == asked.direction and is_moment_asked(result.at, asked.at)
+  }
+
+  claim if succeeds {
+    any tracks.find(_, sought) returned track { sought == id and is_profile_of(result, track) }
+  }
+
   track = tracks.find(edit tx, id)
   at = asked.at else database.now(edit tx)
   restrictions = restrictions_during(edit tx, track, at, at)
@@ -49,6 +85,15 @@ data When is http.Query { at: Moment? = none }
 data SignsAt is Json { at: Moment, signs: List<Warning>, flags: Flags }
 
 fn show_signs(_: SignedIn<Text>, edit tx: Tx, id: Int, when: When) -> SignsAt {
+  claim if succeeds { is_moment_asked(result.at, when.at) }
+  claim if succeeds {
+    any tracks.find(_, sought) returned track {
+      sought == id
+        and are_signs_of(result.signs, track, result.at)
+        and result.flags.are_for(result.signs, track.line(), track.sign_spacing_m)
+    }
+  }
+
   track = tracks.find(edit tx, id)
   at = when.at else database.now(edit tx)
   signs = required_signs(edit tx, track, at)
@@ -57,6 +102,8 @@ fn show_signs(_: SignedIn<Text>, edit tx: Tx, id: Int, when: When) -> SignsAt {
 
 // Returns the warnings that a track needs at a moment, in both directions.
 pub fn required_signs(edit tx: Tx, track: Track, at: Moment) -> Signs {
+  claim if succeeds { are_signs_of(result, track, at) }
+
   (restrictions, table) = (restrictions_during(edit tx, track, at, at), braking.load(edit tx))
   warnings.signs_at(track.line(), restrictions, table, at)
 }

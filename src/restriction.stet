@@ -66,6 +66,28 @@ pub spec fn lowest(
   if last.applies(direction, at, meter) { min(others, last.speed) } else { others }
 }
 
+// The stretches run from one end of the line to the other, and give each meter its lowest limit.
+pub spec fn is_profile(
+  stretches: [Stretch],
+  line: Stretch,
+  all: [Restriction],
+  direction: Direction,
+  at: Moment,
+) -> Bool {
+  stretches.size > 0
+    and speeds.is_chain(stretches)
+    and stretches[0].from_m == line.from_m
+    and stretches[stretches.size - 1].to_m == line.to_m
+    and (every meter in line.from_m..line.to_m {
+      any stretch in stretches { stretch.covers(meter) }
+    })
+    and every stretch in stretches {
+      every meter in stretch.from_m..stretch.to_m {
+        stretch.speed == lowest(line.speed, all, direction, at, meter)
+      }
+    }
+}
+
 // Returns the speed profile of one direction of a track at one moment, from its lowest post up.
 pub fn profile_at(
   line: Stretch,
@@ -73,17 +95,7 @@ pub fn profile_at(
   direction: Direction,
   at: Moment,
 ) -> List<Stretch> {
-  claim result.size > 0 and speeds.is_chain(result)
-  claim result[0].from_m == line.from_m and result[result.size - 1].to_m == line.to_m
-  claim every meter in line.from_m..line.to_m {
-    any stretch in result { stretch.covers(meter) }
-  }
-
-  claim every stretch in result {
-    every meter in stretch.from_m..stretch.to_m {
-      stretch.speed == lowest(line.speed, all, direction, at, meter)
-    }
-  }
+  claim is_profile(result, line, all, direction, at)
 
   var limits = List<Stretch>()
   for done, one in all {

@@ -26,7 +26,12 @@ pub data Track is Json, Row {
   sign_spacing_m: Distance,  // Warnings that are closer together than this crowd each other.
 } where from_m < to_m
 
-pub fn Track.line(self) -> Stretch { Stretch { from_m: @from_m, to_m: @to_m, speed: @line_speed } }
+pub fn Track.line(self) -> Stretch {
+  // The routes' claims call this too, so they wouldn't notice a slip in it.
+  claim result.from_m == @from_m and result.to_m == @to_m and result.speed == @line_speed
+
+  Stretch { from_m: @from_m, to_m: @to_m, speed: @line_speed }
+}
 
 pub fn find(edit tx: Tx, id: Int) -> Track { error.found(tx.find<Track>(access.tracks(), id)) }
 
