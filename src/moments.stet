@@ -20,7 +20,7 @@ pub fn add_routes(edit router: http.Router<Text>) {
 }
 
 // Returns the track's restrictions that may be in force at some time from `first` to `last`. This
-// only saves work, since `is_in_force` decides.
+// only saves work, since `is_in_force` decides. Keep it in step with `Restriction.is_loaded_for`.
 pub fn restrictions_during(
   edit tx: Tx,
   track: Track,

@@ -112,6 +112,38 @@ pub fn profile_at(
   speeds.profile(line, limits)
 }
 
+// The restrictions that are loaded for a span of time. This is the condition in the SQL of
+// `moments.restrictions_during`, and a test compares the two.
+pub fn Restriction.is_loaded_for(self, first: Moment, last: Moment) -> Bool {
+  @approved_at is some(approval)
+    and approval <= last
+    and @starts_at <= last
+    and not (@ends_at is some(end) and end <= first)
+    and not (@closed_at is some(closing) and closing <= first)
+}
+
+// At any moment of the span, the rows that are loaded give each meter the limit that all of the
+// track's rows would. Profiles and signs depend on nothing else about them.
+pub proof fn loading_misses_nothing(
+  line_speed: Int,
+  stored: [Restriction],
+  loaded: [Restriction],
+  first: Moment,
+  last: Moment,
+  direction: Direction,
+  at: Moment,
+  meter: Int,
+) {
+  require first <= at <= last
+  require every one in loaded { stored.has(one) }
+  require every one in stored {
+    if one.is_loaded_for(first, last) { loaded.has(one) }
+  }
+
+  claim lowest(line_speed, loaded, direction, at, meter)
+    == lowest(line_speed, stored, direction, at, meter)
+}
+
 // When one restriction is lifted, each of the others still holds on all of its meters, and no
 // meter outside the lifted one changes speed.
 pub proof fn lifting_spares_the_others(
