@@ -29,6 +29,9 @@ pub fn Calendar.morning_after(self, night: Date, later: Int = 0) -> Moment? {
 
 // Returns the night that ends next, which in the small hours is the one that began yesterday.
 pub fn Calendar.tonight(self, now: Moment) -> Date {
+  // So no list is issued for a morning that has passed.
+  claim @morning_after(result) is some(morning) and now < morning
+
   today = @zone.to_local(now).date
   [-2, -1, 0, 1]
       .filter_map(days => today.plus_days(days))

@@ -33,3 +33,23 @@ test "a morning that the clocks skip or repeat still comes once" {
   expect london.end_of("2027-10-30") == "2027-10-31T00:30:00Z"
   expect london.night_at("2027-10-31T01:15:00Z") == "2027-10-31"
 }
+
+// Among these are a jump of half an hour, one at midnight, and the day that Samoa left out.
+test "at each hour around a change of the clocks, tonight is the first night that's still to end" {
+  (zone_name, date) = each(
+    ("Europe/London", "2027-03-28"),
+    ("Europe/London", "2027-10-31"),
+    ("Australia/Lord_Howe", "2027-10-03"),
+    ("America/Santiago", "2027-04-04"),
+    ("America/Nuuk", "2027-03-28"),
+    ("Pacific/Apia", "2011-12-30"),
+  )
+
+  local = calendar(zone_name, each("00:00", "01:30", "02:15", "06:00", "23:30"))
+  for hours in -72..72 {
+    now = time.parse("{date}T00:00:00Z").map(start => start + 1h * hours) else panic("not a date")
+    night = local.tonight(now)
+    expect local.morning_after(night, -1) is some(last_morning) and last_morning <= now
+    expect local.morning_after(night) is some(morning) and now < morning
+  }
+}

@@ -8,17 +8,18 @@ import json { AsText, Json }
 import settings
 import sql { Row }
 import time { Date }
-import server/db { Page, Tx }
+import server/db { Db, Page, Tx }
 import server/http { Created, SignedIn }
 import server/owned
 import server/verbs { Verbs }
-import ./access { Controller }
+import ./access { Controller, Lists }
 import ./calendar { Calendar }
 import ./changes { Changes, Signs }
 import ./database
 import ./flags { Flags }
 import ./moments
 import ./tracks { Track }
+import ./warnings { Warning }
 
 pub fn add_routes(edit router: http.Router<Text>) {
   router.query("GET /tracks/:id/nights/:night", preview)
@@ -39,6 +40,27 @@ data Plan is Json {
   ending_that_day: List<Int>,
 }
 
+// A plan's signs are those that the track needs when the night ends, its changes lead to them from
+// the previous signs, and its flags are theirs.
+spec fn Plan.is_for(self, track: Track, night: Date, previous: [Warning]) -> Bool {
+  ends_night(@morning, night, 0)
+    and moments.are_signs_of(@signs, track, @morning)
+    and @changes.are_between(previous, @signs)
+    and @flags.are_for(@signs, track.line(), track.sign_spacing_m)
+}
+
+spec fn ends_night(morning: Moment, night: Date, later: Int) -> Bool {
+  any Calendar.morning_after(_, date, nights_on) returned found {
+    date == night and nights_on == later and found == morning
+  }
+}
+
+spec fn is_tonight(night: Date) -> Bool {
+  any database.now(_) returned now {
+    any Calendar.tonight(_, at) returned coming { at == now and coming == night }
+  }
+}
+
 // A track's lists are numbered from 1, and each starts from the one before it.
 data Issued is Json, Row {
   track_id: Int,
@@ -49,11 +71,39 @@ data Issued is Json, Row {
   plan: AsText<Plan>,
 }
 
+// The list is the next one of the track that was asked for, and starts from that track's last.
+spec fn Issued.follows_last_list(self) -> Bool {
+  any tracks.find(_, sought) returned track {
+    sought == @track_id and any last_issued(_, of_track) returned latest {
+      of_track == track and @number == latest.0 + 1 and @plan.value.is_for(track, @night, latest.1)
+    }
+  }
+}
+
 data Preview is Json { track_id: Int, night: Date, plan: Plan }
+
+spec fn Plan.is_tonights(self, track: Track, night: Date) -> Bool {
+  is_tonight(night) and any last_issued(_, of_track) returned latest {
+    of_track == track and @is_for(track, night, latest.1)
+  }
+}
+
+spec fn Plan.is_later(self, track: Track, night: Date) -> Bool {
+  (any Calendar.tonight(_, _) returned coming { coming != night })
+    and any moments.required_signs(_, of_track, at) returned before {
+      of_track == track and ends_night(at, night, -1) and @is_for(track, night, before)
+    }
+}
 
 // For tonight, this is what `issue` would give. For a later night, it supposes that the night
 // before will have been issued.
 fn preview(_: SignedIn<Text>, edit tx: Tx, id: Int, night: Date) -> Preview {
+  claim if succeeds {
+    any tracks.find(_, sought) returned track {
+      sought == id and (result.plan.is_tonights(track, night) or result.plan.is_later(track, night))
+    }
+  }
+
   track = tracks.find(edit tx, id)
   coming = tonight(database.now(edit tx))
   if night.is_before(coming) {
@@ -71,6 +121,18 @@ fn preview(_: SignedIn<Text>, edit tx: Tx, id: Int, night: Date) -> Preview {
 
 // A night may be issued again, as after a late approval. The new list only has what's still to do.
 fn issue(controller: Controller, edit tx: Tx, id: Int, night: Date) -> Created<Issued> {
+  claim before Tx.insert<Lists, sql.Everyone, Issued>(_, _, list) {
+    list.track_id == id and list.night == night and is_tonight(night) and list.follows_last_list()
+  }
+
+  // The crew is given the list that's kept, and nothing else is written.
+  claim if succeeds {
+    any Tx.insert<Lists, sql.Everyone, Issued>(_, _, list) returned _ { list == result.value }
+  }
+
+  claim Tx.insert<Lists, sql.Everyone, Issued>.calls.size <= 1
+  claim never uses Db.write except [Tx.insert]
+
   track = tracks.find(edit tx, id)
   now = database.now(edit tx)
   if night != tonight(now) {
@@ -124,6 +186,8 @@ fn last_issued(edit tx: Tx, track: Track) -> (Int, Signs) {
 }
 
 fn plan_night(edit tx: Tx, track: Track, night: Date, previous: Signs) -> Plan {
+  claim if succeeds { result.is_for(track, night, previous) }
+
   (morning, next_morning) = (morning_after(night), morning_after(night, later: 1))
   signs: Signs = moments.required_signs(edit tx, track, morning)
   that_day = moments.restrictions_during(edit tx, track, morning, next_morning)
