@@ -1,11 +1,14 @@
 // A controller approves or rejects a proposal, unless its engineer withdraws it first. Once it's
 // approved, only a controller's lifting ends it early.
+//
+// Each decision is saved as one row's record, since a proof can't see which rows an `update`
+// reaches.
 import error
-import server/db { Tx }
+import sql { Everyone }
+import server/db { Db, Tx }
 import server/http
-import server/row
 import server/verbs { Verbs }
-import ./access { Controller, Engineer }
+import ./access { Controller, Engineer, Restrictions }
 import ./database
 import ./restriction { Restriction, Status }
 
@@ -17,51 +20,90 @@ pub fn add_routes(edit router: http.Router<Text>) {
 }
 
 fn approve(controller: Controller, edit tx: Tx, id: Int) -> Restriction {
+  claim before Tx.save<Restrictions, Everyone, Restriction>(_, _, was, _) {
+    was.id.value == id and was.status == :proposed
+  }
+
+  claim Tx.save.calls.size <= 1
+  claim never uses Db.write except [Tx.save]
+
   now = database.now(edit tx)
-  refuse_if_ended(find_with_status(edit tx, id, :proposed), now)
-  row.required(tx.execute_one<Restriction>("""
-    update {access.restrictions_to_decide(controller)}
-    set status = 'approved', approved_by = {controller.id}, approved_at = {now}
-    where id = {id} returning *
-    """))
+  found = find_with_status(edit tx, id, :proposed)
+  refuse_if_ended(found, now)
+  approved = Restriction {
+    ..found,
+    status: :approved,
+    approved_by: controller.id,
+    approved_at: now,
+  }
+
+  tx.save(access.restrictions_to_decide(controller), found, approved)
+  approved
 }
 
 fn reject(controller: Controller, edit tx: Tx, id: Int) -> Restriction {
+  claim before Tx.save<Restrictions, Everyone, Restriction>(_, _, was, _) {
+    was.id.value == id and was.status == :proposed
+  }
+
+  claim Tx.save.calls.size <= 1
+  claim never uses Db.write except [Tx.save]
+
   now = database.now(edit tx)
-  _ = find_with_status(edit tx, id, :proposed)
-  row.required(tx.execute_one<Restriction>("""
-    update {access.restrictions_to_decide(controller)}
-    set status = 'rejected', closed_by = {controller.id}, closed_at = {now}
-    where id = {id} returning *
-    """))
+  found = find_with_status(edit tx, id, :proposed)
+  rejected = Restriction { ..found, status: :rejected, closed_by: controller.id, closed_at: now }
+  tx.save(access.restrictions_to_decide(controller), found, rejected)
+  rejected
 }
 
 fn withdraw(engineer: Engineer, edit tx: Tx, id: Int) -> Restriction {
+  claim before Tx.save<Restrictions, Everyone, Restriction>(_, _, was, _) {
+    was.id.value == id and was.status == :proposed
+  }
+
+  claim Tx.save.calls.size <= 1
+  claim never uses Db.write except [Tx.save]
+
   now = database.now(edit tx)
-  if find_with_status(edit tx, id, :proposed).proposed_by != engineer.id {
+  found = find_with_status(edit tx, id, :proposed)
+  if found.proposed_by != engineer.id {
     fail error.forbidden("only its engineer may withdraw a proposal")
   }
 
-  row.required(tx.execute_one<Restriction>("""
-    update {access.own_proposals(engineer)}
-    set status = 'withdrawn', closed_by = {engineer.id}, closed_at = {now}
-    where id = {id} returning *
-    """))
+  withdrawn = Restriction { ..found, status: :withdrawn, closed_by: engineer.id, closed_at: now }
+  tx.save(access.own_proposals(engineer), found, withdrawn)
+  withdrawn
 }
 
 // This only marks the one restriction. No profile is stored, so there's none to repair.
 fn lift(controller: Controller, edit tx: Tx, id: Int) -> Restriction {
+  // Its one write is the edit that `lifting_spares_the_others` is about.
+  claim before Tx.save<Restrictions, Everyone, Restriction>(_, _, was, saved) {
+    was.id.value == id
+      and was.status == :approved
+      and any database.now(_) returned now { saved == was.lifted(controller.id, now) }
+  }
+
+  claim Tx.save.calls.size <= 1
+  claim never uses Db.write except [Tx.save]
+  claim if succeeds {
+    any Tx.save<Restrictions, Everyone, Restriction>(_, _, _, saved) returned _ { saved == result }
+  }
+
   now = database.now(edit tx)
-  refuse_if_ended(find_with_status(edit tx, id, :approved), now)
-  row.required(tx.execute_one<Restriction>("""
-    update {access.restrictions_to_decide(controller)}
-    set status = 'lifted', closed_by = {controller.id}, closed_at = {now}
-    where id = {id} returning *
-    """))
+  found = find_with_status(edit tx, id, :approved)
+  refuse_if_ended(found, now)
+  lifted = found.lifted(controller.id, now)
+  tx.save(access.restrictions_to_decide(controller), found, lifted)
+  lifted
 }
 
 fn find_with_status(edit tx: Tx, id: Int, needed: Status) -> Restriction {
   found = error.found(tx.find<Restriction>(access.restrictions(), id))
+  if found.id.value != id {
+    panic("the database gave another row than the one asked for")
+  }
+
   if found.status != needed {
     fail error.conflict("the restriction is {found.status}", code: "wrong_status")
   }

@@ -81,6 +81,21 @@ test "when an approval races a withdrawal, only one of them happens" {
   })
 }
 
+test "when two controllers lift one restriction, it's lifted once and its twin is untouched" {
+  with_railway((cal, eve) => {
+    (id, twin) = (impose(cal, eve), impose(cal, eve))
+    (controllers, before) =
+      ([cal, new_account("cat", "controller")], eve.get("/restrictions/{twin}"))
+    replies = simulate(
+      only: [],
+      () => tasks.map_index(2, at => controllers[at].post("/restrictions/{id}/lift", "")),
+    )
+    expect replies.map(reply => reply.status()).sorted() == [200, 409]
+    expect replies.any(reply => reply.body == eve.get("/restrictions/{id}").body)
+    expect eve.get("/restrictions/{twin}").body == before.body
+  })
+}
+
 test "the database refuses to rewrite what was approved" {
   with_railway((cal, eve) => {
     _ = impose(cal, eve)

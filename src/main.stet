@@ -20,6 +20,16 @@ import ./nights
 import ./proposals
 import ./tracks
 
+// An engineer's rows leave out what's been approved, so only these can reach a restriction that's
+// in force, and their claims say which row they change. In the same way, only `issue` adds a list.
+claim never uses access.restrictions_to_decide except [
+  decisions.approve,
+  decisions.reject,
+  decisions.lift,
+]
+
+claim never uses access.lists_to_issue except [nights.issue]
+
 fn add_routes(edit router: http.Router<Text>) {
   accounts.add_routes(edit router)
   braking.add_routes(edit router)

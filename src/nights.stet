@@ -130,7 +130,7 @@ fn issue(controller: Controller, edit tx: Tx, id: Int, night: Date) -> Created<I
     any Tx.insert<Lists, sql.Everyone, Issued>(_, _, list) returned _ { list == result.value }
   }
 
-  claim Tx.insert<Lists, sql.Everyone, Issued>.calls.size <= 1
+  claim Tx.insert.calls.size <= 1
   claim never uses Db.write except [Tx.insert]
 
   track = tracks.find(edit tx, id)

@@ -41,6 +41,17 @@ pub fn Restriction.is_in_force(self, at: Moment) -> Bool {
   since <= at and [@ends_at, @closed_at].all(stop => stop is not some(until) or at < until)
 }
 
+pub fn Restriction.lifted(self, controller_id: Int, when: Moment) -> Restriction {
+  // It ends at once, and is as it was at every earlier moment.
+  claim every at: Moment {
+    if @closed_at is none { result.is_in_force(at) == (@is_in_force(at) and at < when) }
+  }
+
+  claim result.id == @id
+
+  Restriction { ..self, status: :lifted, closed_by: controller_id, closed_at: when }
+}
+
 pub spec fn Restriction.applies(self, direction: Direction, at: Moment, meter: Int) -> Bool {
   @direction == direction and @is_in_force(at) and @from_m <= meter < @to_m
 }
@@ -150,6 +161,7 @@ pub proof fn lifting_spares_the_others(
   line_speed: Int,
   all: [Restriction],
   index: Int,
+  controller_id: Int,
   when: Moment,
   direction: Direction,
   at: Moment,
@@ -157,7 +169,7 @@ pub proof fn lifting_spares_the_others(
 ) {
   require 0 <= index < all.size
 
-  spec after = all.with_item_at(index, Restriction { ..all[index], closed_at: when })
+  spec after = all.with_item_at(index, all[index].lifted(controller_id, when))
   spec speed_after = lowest(line_speed, after, direction, at, meter)
   claim every place, other in all {
     if place != index and other.applies(direction, at, meter) { speed_after <= other.speed }
