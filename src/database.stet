@@ -121,6 +121,34 @@ pub Migrations is db.Schema {
     ),
     db_rules.on_update("lists_never_change", "sign_list", "false"),
     db_rules.on_delete("lists_are_kept", "sign_list", "false"),
+
+    // The proof about `issue` trusts that it's handed the track's last list. These check that it
+    // was.
+    db_rules.on_insert(
+      "lists_are_numbered_in_turn",
+      "sign_list",
+      """
+        new.number = 1 or exists (
+          select 1 from sign_list where track_id = new.track_id and number = new.number - 1)
+        """,
+    ).ignorable(),
+
+    // What stood and what goes up are together the same as what comes down and what's left.
+    db_rules.on_insert(
+      "lists_follow_on",
+      "sign_list",
+      """
+        array(select sign::text collate "C" from jsonb_array_elements(
+          coalesce((select plan -> 'signs' from sign_list
+            where track_id = new.track_id and number = new.number - 1), '[]')
+          || (new.plan -> 'changes' -> 'install')
+          || jsonb_path_query_array(new.plan, '$.changes.change[*].to')) sign order by 1)
+        = array(select sign::text collate "C" from jsonb_array_elements(
+          (new.plan -> 'signs')
+          || (new.plan -> 'changes' -> 'remove')
+          || jsonb_path_query_array(new.plan, '$.changes.change[*].from')) sign order by 1)
+        """,
+    ).ignorable(),
   ]
 }
 

@@ -1,5 +1,6 @@
 import tasks
 import server/scenarios { Reply, TestClient, becomes_true, day, kill, move_clock, start }
+import ./changes { Change }
 import ./scenes { Terms, execute, impose, new_track, put_table, with_railway }
 import ./warnings { Warning }
 
@@ -109,6 +110,45 @@ test "the database refuses to alter or drop an issued list" {
     expect send_issue(cal).status() == 201
     expect execute("update sign_list set number = 2") fails _
     expect execute("delete from sign_list") fails _
+  })
+}
+
+// Stores a list with only the parts that the database's rules read.
+fn store_list(track: Int, number: Int, changes: Changes, signs: List<Warning>) {
+  plan = json.object().put("changes", changes).put("signs", signs).finish()
+  execute(
+    "insert into sign_list values ({track}, {number}, '2027-03-01', 2, now(), {plan}::text::jsonb)"
+  )
+}
+
+test "the database refuses a list that doesn't lead from the last one's signs to its own" {
+  with_railway((cal, _) => {
+    _ = new_track(cal, "Loop")
+    sign = Warning { direction: :increasing, at_m: 3300, drop_m: 5000, speed: 60 }
+    (slower, other) = (Warning { ..sign, speed: 40 }, Warning { ..sign, direction: :decreasing })
+    nothing = Changes { install: [], change: [], remove: [] }
+    store_list(1, 1, Changes { ..nothing, install: [sign] }, [sign])
+
+    wrong: List<(Int, Int, Changes, List<Warning>)> = [
+      (1, 2, nothing, []),
+      (1, 2, nothing, [slower]),
+      (1, 2, Changes { ..nothing, install: [sign] }, [sign]),
+      (1, 2, Changes { ..nothing, remove: [other] }, [sign]),
+      (1, 2, Changes { ..nothing, remove: [sign, sign] }, []),
+      (1, 2, Changes { ..nothing, change: [Change { from: slower, to: sign }] }, [slower]),
+      (1, 3, nothing, []),
+      (1, 0, nothing, []),
+      (2, 1, nothing, [sign]),
+      (2, 2, nothing, []),
+    ]
+
+    for (track, number, list, signs) in wrong {
+      expect store_list(track, number, list, signs) fails _
+    }
+
+    work = Changes { install: [other], change: [Change { from: sign, to: slower }], remove: [] }
+    store_list(1, 2, work, [slower, other])
+    store_list(1, 3, Changes { ..nothing, remove: [other, slower] }, [])
   })
 }
 
