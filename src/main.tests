@@ -237,6 +237,8 @@ fn set_up_staff(name: Str) -> Customer {
     staff_only: ["/accounts/*"],
     refused: [
       (cy, "POST PUT PATCH DELETE /*"),
+      (admin(), "POST PUT PATCH DELETE /* except /accounts /accounts/*"),
+      (cal, "POST /tracks/:id/restrictions /restrictions/:id/withdraw"),
       (eve, "POST PUT PATCH DELETE /* except /tracks/:id/restrictions /restrictions/:id/withdraw"),
     ],
   }

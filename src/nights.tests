@@ -114,10 +114,10 @@ test "the database refuses to alter or drop an issued list" {
 }
 
 // Stores a list with only the parts that the database's rules read.
-fn store_list(track: Int, number: Int, changes: Changes, signs: List<Warning>) {
+fn store_list(track: Int, number: Int, changes: Changes, signs: List<Warning>, by: Int = 2) {
   plan = json.object().put("changes", changes).put("signs", signs).finish()
   execute(
-    "insert into sign_list values ({track}, {number}, '2027-03-01', 2, now(), {plan}::text::jsonb)"
+    "insert into sign_list values ({track}, {number}, '2027-03-01', {by}, now(), {plan}::text::jsonb)"
   )
 }
 
@@ -149,6 +149,14 @@ test "the database refuses a list that doesn't lead from the last one's signs to
     work = Changes { install: [other], change: [Change { from: sign, to: slower }], remove: [] }
     store_list(1, 2, work, [slower, other])
     store_list(1, 3, Changes { ..nothing, remove: [other, slower] }, [])
+  })
+}
+
+test "the database refuses a list in the name of anyone but a controller" {
+  with_railway((_, _) => {
+    nothing = Changes { install: [], change: [], remove: [] }
+    for by in [1, 3] { expect store_list(1, 1, nothing, [], by) fails _ }
+    store_list(1, 1, nothing, [], by: 2)
   })
 }
 
