@@ -46,6 +46,8 @@ pub check Engineer { pub readonly id: Int }
 pub Engineer is verbs.Caller<Text> {
   checks = ["engineer"]
   fn admit(take by: SignedIn<Text>, _given: (), edit _tx: verbs.NoDatabase) -> Engineer {
+    claim if succeeds { by.role == Int(Role.engineer) }
+
     Engineer { id: id_if_role(by, :engineer) }
   }
 }
@@ -55,6 +57,8 @@ pub check Controller { pub readonly id: Int }
 pub Controller is verbs.Caller<Text> {
   checks = ["controller"]
   fn admit(take by: SignedIn<Text>, _given: (), edit _tx: verbs.NoDatabase) -> Controller {
+    claim if succeeds { by.role == Int(Role.controller) }
+
     Controller { id: id_if_role(by, :controller) }
   }
 }

@@ -1,5 +1,5 @@
 import server/scenarios { anonymous }
-import ./scenes { new_account, new_track, admin, put_table, with_server }
+import ./scenes { execute, new_account, new_track, admin, put_table, with_server }
 
 with scenarios
 
@@ -11,5 +11,13 @@ test "only an admin hands out tokens, and a new token ends the last one" {
     expect cal.post("/accounts/2/token", "").status() == 403
     expect admin().post("/accounts/2/token", "").status() == 201
     expect new_track(cal, "Loop").status() == 401
+  })
+}
+
+test "the database refuses to change an account's role" {
+  with_server(() => {
+    _ = new_account("eve", "engineer")
+    expect execute("update account set role = 'controller' where id = 2") fails _
+    execute("update account set name = 'Eve' where id = 2")
   })
 }

@@ -157,38 +157,6 @@ pub Migrations is db.Schema {
       "track",
       "(new.from_m, new.to_m, new.line_speed) = (old.from_m, old.to_m, old.line_speed)",
     ).ignorable(),
-
-    // A drop that's off its track would get no warning.
-    db_rules.on_insert(
-      "restrictions_fit_their_track",
-      "restriction",
-      """
-        exists (select 1 from track where id = new.track_id
-          and from_m <= new.from_m and new.to_m <= to_m and new.speed < line_speed)
-        """,
-    ).ignorable(),
-    db_rules.on_insert(
-      "engineers_propose",
-      "restriction",
-      """
-        new.status = 'proposed'
-          and exists (select 1 from account where id = new.proposed_by and role = 'engineer')
-        """,
-    ).ignorable(),
-    db_rules.on_update(
-      "controllers_decide",
-      "restriction",
-      """
-        case new.status
-          when 'withdrawn' then new.closed_by = old.proposed_by
-          when 'lifted' then old.status = 'approved'
-            and exists (select 1 from account where id = new.closed_by and role = 'controller')
-          when 'rejected' then
-            exists (select 1 from account where id = new.closed_by and role = 'controller')
-          else exists (select 1 from account where id = new.approved_by and role = 'controller')
-        end
-        """,
-    ).ignorable(),
     db_rules.on_insert(
       "controllers_issue",
       "sign_list",

@@ -20,8 +20,8 @@ pub fn add_routes(edit router: http.Router<Text>) {
 }
 
 fn approve(controller: Controller, edit tx: Tx, id: Int) -> Restriction {
-  claim before Tx.save<Restrictions, Everyone, Restriction>(_, _, was, _) {
-    was.id.value == id and was.status == :proposed
+  claim before Tx.save<Restrictions, Everyone, Restriction>(_, _, was, saved) {
+    was.id.value == id and was.status == :proposed and saved.approved_by == controller.id
   }
 
   claim Tx.save.calls.size <= 1
@@ -42,8 +42,11 @@ fn approve(controller: Controller, edit tx: Tx, id: Int) -> Restriction {
 }
 
 fn reject(controller: Controller, edit tx: Tx, id: Int) -> Restriction {
-  claim before Tx.save<Restrictions, Everyone, Restriction>(_, _, was, _) {
-    was.id.value == id and was.status == :proposed
+  claim before Tx.save<Restrictions, Everyone, Restriction>(_, _, was, saved) {
+    was.id.value == id
+      and was.status == :proposed
+      and saved.approved_at == was.approved_at
+      and saved.closed_by == controller.id
   }
 
   claim Tx.save.calls.size <= 1
@@ -57,8 +60,11 @@ fn reject(controller: Controller, edit tx: Tx, id: Int) -> Restriction {
 }
 
 fn withdraw(engineer: Engineer, edit tx: Tx, id: Int) -> Restriction {
-  claim before Tx.save<Restrictions, Everyone, Restriction>(_, _, was, _) {
-    was.id.value == id and was.status == :proposed
+  claim before Tx.save<Restrictions, Everyone, Restriction>(_, _, was, saved) {
+    was.id.value == id
+      and was.status == :proposed
+      and saved.approved_at == was.approved_at
+      and saved.closed_by == engineer.id
   }
 
   claim Tx.save.calls.size <= 1

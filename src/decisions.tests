@@ -110,46 +110,3 @@ test "the database refuses to rewrite what was approved" {
     execute("update restriction set status = 'lifted', closed_by = 2, closed_at = now()")
   })
 }
-
-// Stores a decision about one restriction, in an account's name.
-fn store_decision(id: Int, status: Status, by: Int) {
-  if status == :approved {
-    execute(
-      "update restriction set status = 'approved', approved_by = {by}, approved_at = now() where id = {id}"
-    )
-  } else {
-    execute(
-      "update restriction set status = {status.name}, closed_by = {by}, closed_at = now() where id = {id}"
-    )
-  }
-}
-
-test "the database refuses a decision in the name of anyone who may not take it" {
-  with_railway((_, eve) => {
-    _ = new_account("ed", "engineer")
-    _ = new_account("cy", "crew")
-    for _ in 0..3 { _ = send_proposal(eve) }
-
-    // The accounts are the admin, cal, eve, ed and cy.
-    for (id, status, allowed) in [
-      (1, Status.approved, 2),
-      (1, :lifted, 2),
-      (2, :rejected, 2),
-      (3, :withdrawn, 3),
-    ] {
-      for by in 1..=5 {
-        if by != allowed { expect store_decision(id, status, by) fails _ }
-      }
-
-      store_decision(id, status, allowed)
-    }
-
-    _ = send_proposal(eve)
-    expect execute("""
-      update restriction set status = 'lifted', approved_by = 3, approved_at = now(), closed_by = 2,
-        closed_at = now() + interval '1 day'
-      where id = 4
-      """) fails _
-    expect execute("update account set role = 'controller' where id = 3") fails _
-  })
-}

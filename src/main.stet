@@ -20,8 +20,9 @@ import ./nights
 import ./proposals
 import ./tracks
 
-// An engineer's rows leave out what's been approved, so only these can reach a restriction that's
-// in force, and their claims say which row they change. In the same way, only `issue` adds a list.
+// Each of these routes has claims about what it writes, and no other can write those tables.
+claim never uses access.own_proposals except [proposals.propose, decisions.withdraw]
+
 claim never uses access.restrictions_to_decide except [
   decisions.approve,
   decisions.reject,

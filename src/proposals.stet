@@ -1,7 +1,7 @@
 // Engineers propose restrictions, and any account can read them.
 import error
 import json { Json }
-import server/db { Page, Tx }
+import server/db { Db, Page, Tx }
 import server/http { Created, SignedIn }
 import server/owned
 import server/row
@@ -34,6 +34,18 @@ data Proposal is Json {
 } where from_m < to_m, "from_m must be less than to_m, in either direction"
 
 fn propose(engineer: Engineer, edit tx: Tx, id: Int, new: Proposal) -> Created<Restriction> {
+  // A drop that's off its track would get no warning.
+  claim before Tx.execute_one {
+    any tracks.find(_, sought) returned track {
+      sought == id
+        and track.from_m <= new.from_m
+        and new.to_m <= track.to_m
+        and new.speed < track.line_speed
+    }
+  }
+
+  claim never uses Db.write except [Tx.execute_one]
+
   track = tracks.find(edit tx, id)
   now = database.now(edit tx)
   error.check(

@@ -50,35 +50,14 @@ test "a proposal that could never apply is refused" {
   })
 }
 
-fn store(from_m: Int, to_m: Int, speed: Int, by: Int = 3, approved_by: Int? = none) {
-  (status, approved_at) = if approved_by is none {
-    ("proposed", none)
-  } else {
-    ("approved", some(Moment.epoch()))
-  }
-
-  execute("""
-    insert into restriction (track_id, direction, from_m, to_m, speed, starts_at, job, proposed_by,
-      status, approved_by, approved_at)
-    values (2, 'increasing', {from_m}, {to_m}, {speed}, now(), 'Job', {by},
-      {status}, {approved_by}, {approved_at})
-    """)
-}
-
-test "a restriction has to be an engineer's proposal that fits its track, whoever stores it" {
+test "a proposal has to fit its own track, to the meter" {
   with_railway((cal, eve) => {
     _ = cal.post("/tracks", `{"name":"Loop","from_m":100,"to_m":200,"line_speed":80}`)
     for (from_m, to_m, speed) in [(99, 200, 79), (100, 201, 79), (100, 200, 80)] {
       expect send_proposal(eve, Terms { from_m, to_m, speed }, track: 2).status() == 400
-      expect store(from_m, to_m, speed) fails _
     }
 
-    expect store(100, 200, 79, by: 2) fails _
-    expect store(100, 200, 79, approved_by: 2) fails _
-    store(100, 200, 79)
-    expect execute("update track set from_m = 101") fails _
-    expect execute("update track set to_m = 199") fails _
-    expect execute("update track set line_speed = 79") fails _
+    expect send_proposal(eve, Terms { from_m: 100, to_m: 200, speed: 79 }, track: 2).status() == 201
   })
 }
 

@@ -1,5 +1,5 @@
 import server/scenarios
-import ./scenes { new_account, new_track, admin, put_table, with_railway, with_server }
+import ./scenes { execute, new_account, new_track, admin, put_table, with_railway, with_server }
 
 with scenarios
 
@@ -32,5 +32,13 @@ test "any account reads the tracks" {
     expect eve.get("/tracks").text_at("items.0.name") == "Main"
     expect eve.get("/tracks/1").int_at("line_speed") == 160
     expect eve.get("/tracks/2").status() == 404
+  })
+}
+
+test "the database refuses to change a track's ends or its speed" {
+  with_railway((_, _) => {
+    expect execute("update track set from_m = 1") fails _
+    expect execute("update track set to_m = 19999") fails _
+    expect execute("update track set line_speed = 159") fails _
   })
 }
