@@ -179,6 +179,15 @@ fn show_issued(_: SignedIn<Text>, edit tx: Tx, id: Int, number: Int) -> Issued {
 
 // Returns the number of the track's last list and the signs that it leaves. A track starts bare.
 fn last_issued(edit tx: Tx, track: Track) -> (Int, Signs) {
+  claim if succeeds {
+    any Tx.one<Issued> returned row {
+      match row {
+        some(list) => result.0 == list.number and result.1 == list.plan.value.signs
+        none => result.0 == 0 and result.1.is_empty()
+      }
+    }
+  }
+
   last = tx.one<Issued>(
     "select * from {access.lists()} where track_id = {track.id} order by number desc limit 1"
   ) else return (0, [])

@@ -47,7 +47,8 @@ pub fn Restriction.lifted(self, controller_id: Int, when: Moment) -> Restriction
     if @closed_at is none { result.is_in_force(at) == (@is_in_force(at) and at < when) }
   }
 
-  claim result.id == @id
+  claim self
+    == Restriction { ..result, status: @status, closed_by: @closed_by, closed_at: @closed_at }
 
   Restriction { ..self, status: :lifted, closed_by: controller_id, closed_at: when }
 }
