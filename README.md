@@ -77,28 +77,52 @@ the `signs` that they leave, and `flags` for those that are `crowded` or `off_tr
 morning after, which those signs don't allow for.
 
 ## What's proved
-These hold of every answer that the calculations give, for whatever restrictions, table and signs
-they're handed.
-- A profile covers the whole track, and gives each meter the lowest of the line speed and the
-  restrictions in force there, at that moment and in that direction.
-- When one restriction is lifted, every other still holds on all of its meters, and no meter outside
-  the lifted one changes speed.
-- Each drop in speed has exactly one warning, which shows the lower speed, and there are no others.
-  It stands at the shortest distance in the table that's enough to brake from the highest limit
-  anywhere between the warning and the drop.
-- A warning is flagged as crowded exactly when another for the same direction is closer than the
-  spacing, and as off the track exactly when it's past an end.
-- Applying a list of changes to the previous signs gives exactly the required ones. It takes down no
-  sign that's absent or still right, and puts up none that's already there.
+A proof can't see what a SQL statement does. So these hold of each successful answer, for whatever
+track, restrictions, table and last list the route loaded. That a valid request succeeds is tested.
+- **Profiles.** A profile covers the whole track, and gives each meter the lowest of the line speed
+  and the restrictions in force there, at the moment and in the direction that were asked for.
+- **Signs.** In both directions, each drop on the track has exactly one warning, which shows the
+  lower speed, and there are no others. It stands at the shortest distance in the table that's enough
+  to brake from the highest limit anywhere between the warning and the drop. If the table has a stop
+  from line speed, there's always such a distance.
+- **Flags.** A warning is flagged as crowded exactly when another for the same direction is closer
+  than the track's spacing, and as off the track exactly when it's past an end.
+- **Loading.** A route loads the restrictions of the track that it found, for a span that has the
+  moment. If the query gives the rows that `Restriction.is_loaded_for` describes, those that it
+  leaves out change no meter's limit. That it does give them is only tested.
+- **Lifting.** The lift route saves one row, that of the approved restriction that it was asked
+  about, and writes nothing else. That edit ends it at once, and changes no earlier moment. Every
+  other restriction still holds on all of its meters, and no meter outside the lifted one changes
+  speed. Approving, rejecting and withdrawing each save at most one row, which was a proposal, and
+  the only other route that can write restrictions is the one that proposes. The proof trusts the
+  library to save a row by its id, and the SQL of a proposal is only tested.
+- **A night's list.** The list that's issued is the one that's saved. It's for a morning that's still
+  to come, its signs and flags are that morning's, and its changes lead to exactly those signs from
+  the last list's. So do those of tonight's preview, and a later night's lead from the signs of the
+  morning before. No other route can add a list. When a morning falls is only tested.
+- **Its items.** No drop has two items, so nothing is listed twice, and a sign that could be changed
+  is never removed and installed. A change stays with its drop. A list takes down no sign that's
+  absent or still right, and puts up none that's already there.
+- **Roles.** Only a caller who signed in as a controller passes the check that it takes to approve,
+  reject, lift, issue, add a track or set the table, and only an engineer the one to propose or
+  withdraw. Finding a token's account and role is only tested.
+- **Proposals.** One is refused unless it lies on its track and is below the line speed.
 
 ## What's tested or checked
-- **Only tested:** loading the right rows for those calculations, joining the two directions,
-  starting each list from the last one, that a list has no item twice, when a night ends, the
-  restrictions that start or end that day, the checks on input, and who may do what. The tests
-  include a plain model of the whole service, a simulated driver, races, crashes and lost replies.
-  test/largest.py fills a track through two real copies of the server.
-- **Checked by the database at each commit:** a restriction's terms and decisions are never
-  rewritten, neither it nor an issued list is deleted, a list never changes, and the braking table
-  can stop a train on every track.
-- **Checked on every call:** that the table has that stop, and that a set of signs has at most one
-  for each drop.
+- **Checked by the database at each commit, whoever writes:**
+  - A restriction's terms and decisions are never rewritten, and it's never deleted.
+  - A track's lists are numbered in turn, each is in a controller's name, and its changes lead from
+    the signs of the one before to its own. None is ever changed or deleted.
+  - The braking table can stop a train on every track.
+  - An account's role, and a track's ends and line speed, never change.
+- **Checked on every call:** that the table has that stop, and that the row which a decision is about
+  has the id that was asked for.
+- **Only tested:** what the queries return, the JSON of the replies, when a night ends, the
+  restrictions that start or end that day, the other checks on input, tokens, and what only an admin
+  may do.
+  - A plain model (src/model.tests) follows two tracks through proposals, every decision, new tables
+    and passing time. Their statuses, profiles, signs, flags, previews and lists have to match it.
+  - The query for restrictions is tried on each order of a start, an end, an approval and a closing,
+    a millisecond apart.
+  - There are also a simulated driver, each role against every route, races, crashes and lost
+    replies. test/largest.py fills a track through two real copies of the server.
