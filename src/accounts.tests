@@ -14,6 +14,13 @@ test "only an admin hands out tokens, and a new token ends the last one" {
   })
 }
 
+test "the first admin can't be given a token, since that wouldn't end ADMIN_TOKEN" {
+  with_server(() => {
+    expect admin().post("/accounts/1/token", "").status() == 409
+    expect admin().get("/tracks").status() == 200
+  })
+}
+
 test "the database refuses to change an account's role" {
   with_server(() => {
     _ = new_account("eve", "engineer")
