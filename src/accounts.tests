@@ -1,5 +1,5 @@
-import server/scenarios { anonymous }
-import ./scenes { execute, new_account, new_track, admin, put_table, with_server }
+import server/scenarios { TestClient, anonymous, start }
+import ./scenes { execute, new_account, new_track, admin, put_table, with_server, with_token }
 
 with scenarios
 
@@ -18,6 +18,41 @@ test "the first admin can't be given a token, since that wouldn't end ADMIN_TOKE
   with_server(() => {
     expect admin().post("/accounts/1/token", "").status() == 409
     expect admin().get("/tracks").status() == 200
+  })
+}
+
+type Small = Int where 0 <= it <= 8
+type Step = add(Role) | new_token(account: Small) | new_setting
+type Steps = List<Step> where it.size <= 8
+
+test "only the newest of an account's tokens works, however each was made" (steps: Steps) {
+  set_time_limit(120s)
+  with_server(() => {
+    // Every token that each account has had, oldest first. Account 1 is at the front.
+    var held: List<List<TestClient>> = [[admin()]]
+    for turn, step in steps {
+      first_admin = copy held[0][held[0].size - 1]
+      match step {
+        :add(role) => held.push([new_account("user {turn}", role.name, by: first_admin)])
+        :new_token(account) => {
+          at = account % held.size
+          reply = first_admin.post("/accounts/{at + 1}/token", "")
+          if at == 0 and reply.status() == 409 { continue }
+          held[at].push(with_token("user {turn}", reply.text_at("token")))
+        }
+        :new_setting => {
+          token = "the admin's token from turn {turn}"
+          start(["ADMIN_TOKEN={token}"])
+          held[0].push(with_token("user {turn}", token))
+        }
+      }
+
+      for clients in held {
+        for age, client in clients.reversed() {
+          expect client.get("/tracks").status() == if age == 0 { 200 } else { 401 }
+        }
+      }
+    }
   })
 }
 

@@ -32,16 +32,16 @@ pub fn execute(statement: Sql) {
   }
 }
 
-fn with_token(name: Str, token: Str) -> TestClient {
+pub fn with_token(name: Str, token: Str) -> TestClient {
   as_user(name).with_header("authorization", "Bearer {token}")
 }
 
 pub fn admin() -> TestClient { with_token("admin", admin_token) }
 
-pub fn new_account(name: Str, role: Str) -> TestClient {
+pub fn new_account(name: Str, role: Str, by: TestClient = admin()) -> TestClient {
   body = json.object().put("name", name).put("role", role).finish()
-  id = admin().post("/accounts", body).int_at("id")
-  with_token(name, admin().post("/accounts/{id}/token", "").text_at("token"))
+  id = by.post("/accounts", body).int_at("id")
+  with_token(name, by.post("/accounts/{id}/token", "").text_at("token"))
 }
 
 const usual_table: List<(Int, Int, Int)> = [
