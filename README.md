@@ -54,7 +54,7 @@ with the same `Idempotency-Key` header is only done once, apart from making a to
 | Route | Who | What |
 |-|-|-|
 | `POST /accounts` | admin | Adds `{name, role}` |
-| `POST /accounts/:id/token` | admin | Gives a new token, and ends the last one |
+| `POST /accounts/:id/token` | admin | Gives a new token, and ends the last one. For account 1, change `ADMIN_TOKEN` instead |
 | `PUT /braking-table` | controller | Replaces `{rows: [{from_speed, to_speed, distance_m}]}` |
 | `GET /braking-table` | | |
 | `POST /tracks` | controller | Adds `{name, from_m, to_m, line_speed, sign_spacing_m?}` |
@@ -114,6 +114,7 @@ track, restrictions, table and last list the route loaded. That a valid request 
   - A track's lists are numbered in turn, each is in a controller's name, and its changes lead from
     the signs of the one before to its own. None is ever changed or deleted.
   - The braking table can stop a train on every track.
+  - Account 1 has no token but `ADMIN_TOKEN`.
   - An account's role, and a track's ends and line speed, never change.
 - **Checked on every call:** that the table has that stop, and that the row which a decision is about
   has the id that was asked for.

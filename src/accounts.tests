@@ -1,4 +1,8 @@
+import server/db { Schema }
 import server/scenarios { TestClient, anonymous, start }
+import server/test_db
+import ./database
+import ./main
 import ./scenes { execute, new_account, new_track, admin, put_table, with_server, with_token }
 
 with scenarios
@@ -19,6 +23,22 @@ test "the first admin can't be given a token, since that wouldn't end ADMIN_TOKE
     expect admin().post("/accounts/1/token", "").status() == 409
     expect admin().get("/tracks").status() == 200
   })
+}
+
+test "an upgrade ends a token that was stored for the first admin, and no other" {
+  test_db.run(
+    main.main,
+    database.Migrations.steps[..19],  // Those before end_first_admins_token.
+    settings: ["ADMIN_TOKEN=a token that nobody uses"],
+    inserts: [
+      "insert into account (name, role) values ('Ada', 'admin')",
+      "update account set token_hash = sha256(('token ' || id)::bytea)",
+    ],
+    () => {
+      expect with_token("first", "token 1").get("/tracks").status() == 401
+      expect with_token("ada", "token 2").get("/tracks").status() == 200
+    },
+  )
 }
 
 type Small = Int where 0 <= it <= 8

@@ -162,6 +162,17 @@ pub Migrations is db.Schema {
       "sign_list",
       "exists (select 1 from account where id = new.issued_by and role = 'controller')",
     ).ignorable(),
+
+    // The first account's token is a setting. A stored one would be a second, and replacing either
+    // would leave the other working.
+    db.step("end_first_admins_token", "update account set token_hash = null where id = 1")
+      .ignorable(),
+    db_rules.always(
+      "first_admin_has_no_stored_token",
+      "account",
+      "id <> 1 or token_hash is null",
+      message: "the first account's token is ADMIN_TOKEN, so change that setting to replace it",
+    ).ignorable(),
   ]
 }
 
