@@ -113,12 +113,15 @@ test "the database refuses to alter or drop an issued list" {
   })
 }
 
-// Stores a list with only the parts that the database's rules read.
-fn store_list(track: Int, number: Int, changes: Changes, signs: List<Warning>, by: Int = 2) {
-  plan = json.object().put("changes", changes).put("signs", signs).finish()
+fn store_plan(track: Int, number: Int, plan: Str, by: Int = 2) {
   execute(
     "insert into sign_list values ({track}, {number}, '2027-03-01', {by}, now(), {plan}::text::jsonb)"
   )
+}
+
+// Stores a list with only the parts that the database's rules read.
+fn store_list(track: Int, number: Int, changes: Changes, signs: List<Warning>, by: Int = 2) {
+  store_plan(track, number, json.object().put("changes", changes).put("signs", signs).finish(), by)
 }
 
 test "the database refuses a list that doesn't lead from the last one's signs to its own" {
@@ -149,6 +152,14 @@ test "the database refuses a list that doesn't lead from the last one's signs to
     work = Changes { install: [other], change: [Change { from: sign, to: slower }], remove: [] }
     store_list(1, 2, work, [slower, other])
     store_list(1, 3, Changes { ..nothing, remove: [other, slower] }, [])
+  })
+}
+
+test "the database refuses a list that drops a sign and has no changes" {
+  with_railway((cal, eve) => {
+    _ = impose(cal, eve)
+    expect issued_work(cal) == "+3300:60"
+    expect store_plan(1, 2, `{"signs":[]}`) fails _
   })
 }
 
