@@ -163,6 +163,52 @@ test "the database refuses a list that drops a sign and has no changes" {
   })
 }
 
+type Part = absent | null | empty | one_sign
+
+fn Part.count(self) -> Int {
+  if self == :one_sign { 1 } else { 0 }
+}
+
+// Returns a JSON object whose parts hold `item` or nothing, and then the members in `more`.
+fn object_of(parts: [(Str, Part, Str)], more: [Text] = []) -> Text {
+  members = parts.filter_map(((name, part, item)) => match part {
+    :absent => none
+    :null => some("\"{name}\":null")
+    :empty => some("\"{name}\":[]")
+    :one_sign => some("\"{name}\":[{item}]")
+  })
+
+  "\{{(members + more).join(",")}}"
+}
+
+test "the database keeps a list exactly when it has every part and they add up" {
+  set_time_limit(120s)
+  (install, change) = (each(Part.all), each(Part.all))
+  with_railway((_, _) => {
+    sign = Warning { direction: :increasing, at_m: 3300, drop_m: 5000, speed: 60 }
+    (item, swap) = (json.encode(sign), json.encode(Change { from: sign, to: sign }))
+    var stored = 0, standing = 0
+    for remove in Part.all {
+      for signs in Part.all {
+        work = object_of([
+          ("install", install, item),
+          ("change", change, swap),
+          ("remove", remove, item),
+        ])
+        plan = object_of([("signs", signs, item)], more: ["\"changes\":{work}"])
+        is_whole = [install, change, remove, signs].all(part => part is :empty | :one_sign)
+        if is_whole and standing + install.count() - remove.count() == signs.count() {
+          store_plan(1, stored + 1, plan)
+          stored += 1
+          standing = signs.count()
+        } else {
+          expect store_plan(1, stored + 1, plan) fails _
+        }
+      }
+    }
+  })
+}
+
 test "the database refuses a list in the name of anyone but a controller" {
   with_railway((_, _) => {
     nothing = Changes { install: [], change: [], remove: [] }
