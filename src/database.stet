@@ -173,6 +173,18 @@ pub Migrations is db.Schema {
       "id <> 1 or token_hash is null",
       message: "the first account's token is ADMIN_TOKEN, so change that setting to replace it",
     ).ignorable(),
+
+    // Without this, a missing part would leave `lists_follow_on` with nothing to compare.
+    db_rules.on_insert(
+      "lists_have_every_part",
+      "sign_list",
+      """
+        jsonb_typeof(new.plan -> 'signs') = 'array'
+          and jsonb_typeof(new.plan -> 'changes' -> 'install') = 'array'
+          and jsonb_typeof(new.plan -> 'changes' -> 'change') = 'array'
+          and jsonb_typeof(new.plan -> 'changes' -> 'remove') = 'array'
+        """,
+    ).ignorable(),
   ]
 }
 
