@@ -49,7 +49,7 @@ call $cal POST /tracks/1/nights/$tonight/issue          # install that warning
 ## Routes
 Each takes a bearer token. The roles are `admin`, `controller`, `engineer` and `crew`, and all of
 them may read. A list of items comes in pages, by `limit` and `after`. A write that's sent again
-with the same `Idempotency-Key` header is only done once, apart from making a token.
+within a day with the same `Idempotency-Key` header is only done once, apart from making a token.
 
 | Route | Who | What |
 |-|-|-|
@@ -68,13 +68,13 @@ with the same `Idempotency-Key` header is only done once, apart from making a to
 | `GET /tracks/:id/nights/:date` | | Previews the list for tonight or a later night |
 | `POST /tracks/:id/nights/:date/issue` | controller | Issues tonight's list, and keeps it |
 | `GET /tracks/:id/lists?night=`, `GET /tracks/:id/lists/:number` | | The lists that were issued |
-| `GET /healthz` | no token | |
+| `GET /healthz` | no token | Whether the server is up, even if its database isn't |
 
 A `direction` is `increasing` or `decreasing`, toward higher or lower meter posts. A warning stands
 at `at_m`, and tells trains to be down to `speed` by `drop_m`. A night's `plan` has the `changes`,
 the `signs` that they leave, and `flags` for those that are `crowded` or `off_track`. Its
-`starting_that_day` and `ending_that_day` name the restrictions that will start or end before the
-morning after, which those signs don't allow for.
+`starting_that_day` and `ending_that_day` name the restrictions that will start or end between that
+morning and the next, which those signs don't allow for.
 
 ## What's proved
 A proof can't see what a SQL statement does. So these hold of each successful answer, for whatever
@@ -84,7 +84,8 @@ track, restrictions, table and last list the route loaded. That a valid request 
 - **Signs.** In both directions, each drop on the track has exactly one warning, which shows the
   lower speed, and there are no others. It stands at the shortest distance in the table that's enough
   to brake from the highest limit anywhere between the warning and the drop. If the table has a stop
-  from line speed, there's always such a distance.
+  from line speed, there's always such a distance. These are the signs that a moment needs. A night's
+  list only brings those on the ground up to date for its morning (see NOTES.md).
 - **Flags.** A warning is flagged as crowded exactly when another for the same direction is closer
   than the track's spacing, and as off the track exactly when it's past an end.
 - **Loading.** A route loads the restrictions of the track that it found, for a span that has the
@@ -93,26 +94,30 @@ track, restrictions, table and last list the route loaded. That a valid request 
 - **Lifting.** The lift route saves one row, that of the approved restriction that it was asked
   about, and writes nothing else. That edit ends it at once, and changes no earlier moment. Every
   other restriction still holds on all of its meters, and no meter outside the lifted one changes
-  speed. Approving, rejecting and withdrawing each save at most one row, which was a proposal, and
-  the only other route that can write restrictions is the one that proposes. The proof trusts the
-  library to save a row by its id, and the SQL of a proposal is only tested.
+  speed. The proof trusts the library to save a row by its id.
+- **Other decisions.** Approving, rejecting and withdrawing each save at most one row, which was a
+  proposal, and the only other route that can write restrictions is the one that proposes. That an
+  approval counts from when it's made, and that an engineer withdraws only their own, are only tested.
 - **A night's list.** The list that's issued is the one that's saved. It's for a morning that's still
   to come, its signs and flags are that morning's, and its changes lead to exactly those signs from
   the last list's. So do those of tonight's preview, and a later night's lead from the signs of the
-  morning before. No other route can add a list. When a morning falls is only tested.
+  morning before. No other route can add a list. When a morning falls, and that a list is for the
+  very next one, are only tested.
 - **Its items.** No drop has two items, so nothing is listed twice, and a sign that could be changed
   is never removed and installed. A change stays with its drop. A list takes down no sign that's
   absent or still right, and puts up none that's already there.
 - **Roles.** Only a caller who signed in as a controller passes the check that it takes to approve,
   reject, lift, issue, add a track or set the table, and only an engineer the one to propose or
   withdraw. Finding a token's account and role is only tested.
-- **Proposals.** One is refused unless it lies on its track and is below the line speed.
+- **Proposals.** One is refused unless it lies on its track and is below the line speed. That it's
+  stored as it was sent is only tested.
 
 ## What's tested or checked
 - **Checked by the database at each commit, whoever writes:**
   - A restriction's terms and decisions are never rewritten, and it's never deleted.
   - A track's lists are numbered in turn, each is in a controller's name, and its changes lead from
-    the signs of the one before to its own. None is ever changed or deleted.
+    the signs of the one before to its own. None is ever changed or deleted. The rest of a plan isn't
+    checked, and a last list that the service can't read stops that track's lists.
   - The braking table can stop a train on every track.
   - Account 1 has no token but `ADMIN_TOKEN`.
   - An account's role, and a track's ends and line speed, never change.
