@@ -1,29 +1,9 @@
 # Notes
 
 ## Open questions for the owner
-- **Which signs does "the next morning" need?** We take those of the moment when the night ends. A
-  restriction that starts later that day has no sign until the night after, and none at all if it's
-  over by then. So a night's list names each one that's already approved, for the controller to deal
-  with. Should its warning go up the night before instead?
-- **Who is told of a restriction that's approved after one morning and over before the next?** Nobody
-  is. One that's approved at noon for 22:00 to 05:00 is in force with no sign, and no list names it.
-  Should tonight's list name it, or the approval say that it won't be signed?
-- **May a warning stand before that of an earlier drop?** It may, and it's only flagged if they're
-  also close. With drops from 160 to 100 at 5000 m and to 20 at 5100 m, a driver can pass the 20
-  warning 700 m before the 100 one, and might take the second to replace it. Should that be flagged?
-- **Are warnings the only signs?** We assume so. Nothing marks where a restriction starts or ends.
-  When one is lifted or ends, a slower one inside it keeps its shorter warning until the next list,
-  which is only enough if drivers still obey the sign of the one that's gone. Do they?
-- **Is an issued list always carried out?** We assume so, in the order of issue. Crews don't report
-  back, so "the previous signs" are those that the track's last list leaves standing. A crew
-  that reads only a night's last list, or its preview after the issue, doesn't see the work that was
-  issued before.
-- **How close is "crowded"?** The spec gives no number, so the controller sets one for each track.
-- **Is an admin trusted with every role?** We assume so. One can make a token for any account, and so
-  propose and approve in others' names. No route lists the accounts, so ending a leaver's token
-  takes their id.
-- **Should an engineer have a share of a track's 2,000 places?** They don't, so one can take them all
-  until a controller rejects some.
+- **Should a list from before `out_of_order` show that flag?** The ticket adds it wherever `flags`
+  is given, but keeps an old list's flags as issued. We take the second to win, so such a list has no
+  `out_of_order` at all. An empty one would say that its warnings had been found in order.
 
 ## Rules that must always hold
 1. The lowest applicable limit governs every meter of track.
@@ -36,6 +16,9 @@
 6. Only a controller puts a restriction in force, lifts it or sets the braking distances, and what
    was approved is never rewritten.
 7. Only the newest of an account's tokens works.
+8. A warning that a moment needs is either served by a sign on the ground or named as unwarned, and
+   never both.
+9. A warning is flagged as out of order exactly when it's one of such a pair.
 
 ## Other rules
 - A restriction runs from `from_m` up to `to_m`, which is the higher post in either direction. It
@@ -47,11 +30,17 @@
 - A restriction can't be edited. To change one, approve another and lift the first.
 - One whose `ends_at` has passed can't be proposed, approved or lifted.
 - A controller can't propose, and an engineer can't approve. An account's role never changes.
+- An admin is trusted with every role, since one can make a token for any account but the first.
+  Only an admin can list the accounts, and the list has nothing of their tokens.
 - A track has one line speed, and never changes. Trains are taken to arrive at that speed, so a
   restriction at its very start is a drop. A warning that falls past an end keeps its true post,
   which may be negative.
-- Warnings crowd each other if they're under `sign_spacing_m` apart, which is 200 unless it's given.
-  They're flagged, and never moved. Signs on different tracks, or for opposite directions, aren't
+- Warnings are the only signs. Nothing marks where a restriction starts or ends.
+- Warnings crowd each other if they're under `sign_spacing_m` apart. The controller sets that for
+  each track, and it's 200 unless it's given.
+- Two warnings are out of order if a train passes one strictly before the other, but reaches its drop
+  after the other's. So two at one post are crowded, and not out of order.
+- Flagged warnings are never moved. Signs on different tracks, or for opposite directions, aren't
   compared.
 - There's one braking table for all tracks. A row serves any drop that lies within its two speeds,
   and nothing is interpolated. It must have a row to 0 from each track's line speed or more, so it
@@ -62,10 +51,22 @@
   first counts, and if they skip it, it comes late by as much as they jumped.
 - A list is for one track. Nothing issues it but a controller, and only for the night that ends
   next. A missed night's work is in the next list.
-- A night can be issued again, as after a late approval. Crews do both lists, in order, since the
-  second only has what's left to do.
+- A night's list is for the signs that its morning needs. A restriction that starts later that day
+  has no sign until the night after, and none at all if it's over by then.
+- Every issued list is taken to be carried out, in order, by its morning.
+- A night can be issued again, as after a late approval. A crew reads all of a night's lists, since
+  each only has what's left to do.
 - A preview of a later night supposes that the night before will have been issued.
+- The signs on the ground at a moment go by the latest morning at or before it. If that morning is
+  still to come and the track has no list for it yet, they're the signs of its preview. Otherwise
+  they're those of the track's last list for that morning or an earlier one, or none without one.
+- A warning is unwarned unless a sign on the ground has the same direction and drop, shows that speed
+  or a lower one, and stands at least as far ahead of the drop.
+- An approval names what's unwarned on its track when the restriction comes into force, and a lifting
+  what's unwarned now. Neither is ever refused on that account.
 - A sign is known by its direction and its drop. It's a "change" if its speed or its post differs,
   and a removal and an installation if the drop itself moves.
-- A track can have 2,000 restrictions that are proposed or approved and not yet over, and the table
-  1,000 rows. Posts go from 0 to 20,000 km, speeds up to 600 km/h, and distances up to 50 km.
+- A track can have 2,000 restrictions that are proposed or approved and not yet over. Engineers have
+  no shares of those places, so one can take them all.
+- The table can have 1,000 rows. Posts go from 0 to 20,000 km, speeds up to 600 km/h, and distances
+  up to 50 km.
