@@ -69,6 +69,16 @@ test "the earliest and the latest times are kept" {
   })
 }
 
+test "a time that its offset puts outside the years 0001 to 9999 is refused" {
+  with_railway((_, eve) => {
+    expect send_proposal(eve, Terms { ends_at: "9999-12-31T23:59:59-05:00" }).status() == 400
+    expect send_proposal(eve, Terms { starts_at: "0001-01-01T00:00:00+01:00" }).status() == 400
+    expect eve.get("/tracks/1/restrictions").int_at("items.size") == 0
+    expect eve.get("/tracks/1/signs?at=9999-12-31T23:59:59-12:00").status() == 400
+    expect send_proposal(eve, Terms { ends_at: "9999-12-31T23:59:59Z" }).status() == 201
+  })
+}
+
 test "when two proposals race for a track's last place, only one gets it" {
   with_railway((_, eve) => {
     execute("""
