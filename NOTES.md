@@ -29,6 +29,8 @@
   the next list.
 - A restriction can't be edited. To change one, approve another and lift the first.
 - One whose `ends_at` has passed can't be proposed, approved or lifted.
+- A time that's given has to be in the years 0001 to 9999 in UTC, or it gets 400. A restriction that
+  was stored with another keeps it.
 - A controller can't propose, and an engineer can't approve. An account's role never changes.
 - An admin is trusted with every role, since one can make a token for any account but the first.
   Only an admin can list the accounts, and the list has nothing of their tokens.

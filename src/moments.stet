@@ -11,7 +11,7 @@ import ./flags { Flags }
 import ./restriction { Restriction }
 import ./speeds { Stretch }
 import ./tracks { Track }
-import ./units { Direction }
+import ./units { Direction, GivenTime }
 import ./warnings { Warning }
 
 pub fn add_routes(edit router: http.Router<Text>) {
@@ -62,7 +62,7 @@ spec fn is_moment_asked(at: Moment, asked: Moment?) -> Bool {
   asked == at or (asked is none and any database.now(_) returned now { now == at })
 }
 
-data Asked is http.Query { direction: Direction, at: Moment? = none }
+data Asked is http.Query { direction: Direction, at: GivenTime? = none }
 data Profile is Json { direction: Direction, at: Moment, stretches: List<Stretch> }
 
 fn show_profile(_: SignedIn<Text>, edit tx: Tx, id: Int, asked: Asked) -> Profile {
@@ -81,7 +81,7 @@ fn show_profile(_: SignedIn<Text>, edit tx: Tx, id: Int, asked: Asked) -> Profil
   Profile { direction: asked.direction, at, stretches }
 }
 
-data When is http.Query { at: Moment? = none }
+data When is http.Query { at: GivenTime? = none }
 data SignsAt is Json { at: Moment, signs: List<Warning>, flags: Flags }
 
 fn show_signs(_: SignedIn<Text>, edit tx: Tx, id: Int, when: When) -> SignsAt {

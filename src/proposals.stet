@@ -10,7 +10,7 @@ import ./access { Engineer }
 import ./database
 import ./restriction { Restriction, Status }
 import ./tracks
-import ./units { Direction, Post, Speed }
+import ./units { Direction, GivenTime, Post, Speed }
 
 pub fn add_routes(edit router: http.Router<Text>) {
   router.change("POST /tracks/:id/restrictions", propose)
@@ -28,8 +28,8 @@ data Proposal is Json {
   from_m: Post,
   to_m: Post,
   speed: Speed,
-  starts_at: Moment,
-  ends_at: Moment? = none,
+  starts_at: GivenTime,
+  ends_at: GivenTime? = none,
   job: Job,
 } where from_m < to_m, "from_m must be less than to_m, in either direction"
 

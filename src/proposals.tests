@@ -63,7 +63,7 @@ test "a proposal has to fit its own track, to the meter" {
 
 test "the earliest and the latest times are kept" {
   with_railway((_, eve) => {
-    (first, last) = ("0000-01-01T00:00:00.000Z", "9999-12-31T23:59:59.999Z")
+    (first, last) = ("0001-01-01T00:00:00.000Z", "9999-12-31T23:59:59.999Z")
     proposed = send_proposal(eve, Terms { starts_at: first, ends_at: last })
     expect proposed.text_at("starts_at") == first and proposed.text_at("ends_at") == last
   })
@@ -76,6 +76,27 @@ test "a time that its offset puts outside the years 0001 to 9999 is refused" {
     expect eve.get("/tracks/1/restrictions").int_at("items.size") == 0
     expect eve.get("/tracks/1/signs?at=9999-12-31T23:59:59-12:00").status() == 400
     expect send_proposal(eve, Terms { ends_at: "9999-12-31T23:59:59Z" }).status() == 201
+  })
+}
+
+test "a restriction that's already stored keeps times outside those years" {
+  with_railway((cal, eve) => {
+    execute("""
+      insert into restriction
+        (track_id, direction, from_m, to_m, speed, starts_at, ends_at, job, proposed_by)
+      values
+        (1, 'increasing', 1, 2, 40, '0001-12-31 23:00Z BC', '10000-01-01 04:59:59Z', 'Job', 3),
+        (1, 'increasing', 1, 2, 40, '10000-01-01 04:59:59Z', null, 'Job', 3)
+      """)
+    for id in [1, 2] {
+      for verb in ["approve", "lift"] {
+        expect cal.post("/restrictions/{id}/{verb}", "").status() == 200
+      }
+    }
+
+    kept = eve.get("/restrictions/1")
+    expect kept.text_at("starts_at") == "0000-12-31T23:00:00.000Z"
+    expect kept.text_at("ends_at") == "+010000-01-01T04:59:59.000Z"
   })
 }
 
