@@ -2,9 +2,9 @@
 
 An HTTP service on Postgres that plans a railway's temporary speed restrictions. Engineers propose
 them, and a controller approves them and supplies the braking distances. The service gives the speed
-profile for any moment, places a warning ahead of every drop, flags warnings that crowd each other,
-and produces each night's list of signs to install, change or remove. NOTES.md has the open
-questions and the finer rules.
+profile for any moment, places a warning ahead of every drop, flags warnings that crowd each other
+or stand out of order, and produces each night's list of signs to install, change or remove. NOTES.md
+has the open questions and the finer rules.
 
 ## Run it
 It needs Postgres 14 or later, and creates its own tables. Several copies can share a database.
@@ -72,7 +72,8 @@ within a day with the same `Idempotency-Key` header is only done once, apart fro
 
 A `direction` is `increasing` or `decreasing`, toward higher or lower meter posts. A warning stands
 at `at_m`, and tells trains to be down to `speed` by `drop_m`. A night's `plan` has the `changes`,
-the `signs` that they leave, and `flags` for those that are `crowded` or `off_track`. Its
+the `signs` that they leave, and `flags` for those that are `crowded`, `off_track` or `out_of_order`.
+A list that was issued before there was an `out_of_order` doesn't have it. A plan's
 `starting_that_day` and `ending_that_day` name the restrictions that will start or end between that
 morning and the next, which those signs don't allow for.
 
@@ -87,7 +88,9 @@ track, restrictions, table and last list the route loaded. That a valid request 
   from line speed, there's always such a distance. These are the signs that a moment needs. A night's
   list only brings those on the ground up to date for its morning (see NOTES.md).
 - **Flags.** A warning is flagged as crowded exactly when another for the same direction is closer
-  than the track's spacing, and as off the track exactly when it's past an end.
+  than the track's spacing, and as off the track exactly when it's past an end. `out_of_order` has
+  exactly the warnings of the pairs that a train passes in one order and whose drops it reaches in the
+  other, each once and in the order of `signs`.
 - **Loading.** A route loads the restrictions of the track that it found, for a span that has the
   moment. If the query gives the rows that `Restriction.is_loaded_for` describes, those that it
   leaves out change no meter's limit. That it does give them is only tested.

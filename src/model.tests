@@ -141,13 +141,32 @@ pub fn Line.profile(self, direction: Str, at: Moment) -> List<Part> {
   parts
 }
 
-pub data Marks is Json { crowded: List<Sign>, off_track: List<Sign> }
+pub data Marks is Json { crowded: List<Sign>, off_track: List<Sign>, out_of_order: List<Sign> }
 
 pub fn Marks.sorted(self) -> Marks {
-  Marks { crowded: @crowded.sorted(), off_track: @off_track.sorted() }
+  Marks {
+    crowded: @crowded.sorted(),
+    off_track: @off_track.sorted(),
+    out_of_order: @out_of_order.sorted(),
+  }
+}
+
+// How far a train that the sign faces has come from post 0, when it's at a post.
+fn Sign.run_to(self, post: Int) -> Int {
+  if @direction == "increasing" { post } else { -post }
 }
 
 pub fn Line.marks(self, signs: [Sign]) -> Marks {
+  var paired = Set<Sign>()
+  for first in signs {
+    for second in signs.filter(other => other.direction == first.direction) {
+      is_passed_first = first.run_to(first.at_m) < second.run_to(second.at_m)
+      if is_passed_first and first.run_to(first.drop_m) > second.run_to(second.drop_m) {
+        paired.extend([first, second])
+      }
+    }
+  }
+
   Marks {
     // Each sign is near itself, so it takes two.
     crowded: signs.filter(sign => {
@@ -155,6 +174,7 @@ pub fn Line.marks(self, signs: [Sign]) -> Marks {
       near.count(other => other.direction == sign.direction) >= 2
     }),
     off_track: signs.filter(sign => sign.at_m.clamp(@from_m, @to_m) != sign.at_m),
+    out_of_order: signs.filter(sign => paired.has(sign)),
   }
 }
 

@@ -1,7 +1,9 @@
 import tasks
 import server/scenarios { Reply, TestClient, becomes_true, day, kill, move_clock, start }
 import ./changes { Change }
-import ./scenes { Terms, execute, impose, new_track, put_table, with_railway }
+import ./scenes {
+  Terms, execute, impose, new_track, put_table, warnings_in, with_railway, with_railway_at_noon,
+}
 import ./warnings { Warning }
 
 with scenarios
@@ -85,6 +87,59 @@ test "a list flags crowding, and names the restrictions that start or end during
     _ = impose(cal, eve, Terms { from_m: 5500, speed: 20 })
     expect plan_in(send_issue(cal)).flags.crowded.map(sign => sign.brief())
       == ["5100:40", "5200:20"]
+  })
+}
+
+test "warnings out of order are flagged in the signs, the preview and the list" {
+  with_railway_at_noon((cal, eve) => {
+    for terms in [
+      Terms { speed: 100 },
+      Terms { from_m: 5100, to_m: 5500, speed: 20 },
+      Terms { direction: "decreasing", from_m: 14_000, to_m: 15_000, speed: 100 },
+      Terms { direction: "decreasing", from_m: 14_500, to_m: 14_900, speed: 20 },
+    ] {
+      _ = impose(cal, eve, terms)
+    }
+
+    all = "4000>5000:100 3300>5100:20 16700>14900:20 16000>15000:100"
+    for (reply, part) in [
+      (eve.get("/tracks/1/signs"), ""),
+      (eve.get("/tracks/1/nights/2027-03-01"), "plan."),
+      (send_issue(cal), "plan."),
+      (eve.get("/tracks/1/lists/1"), "plan."),
+    ] {
+      expect warnings_in(reply, "{part}signs") == all
+      expect warnings_in(reply, "{part}flags.out_of_order") == all
+      expect warnings_in(reply, "{part}flags.crowded") == ""
+    }
+  })
+}
+
+test "two warnings at one post are crowded, and not out of order" {
+  with_railway_at_noon((cal, eve) => {
+    _ = impose(cal, eve, Terms { speed: 100 })
+    _ = impose(cal, eve, Terms { from_m: 5800, to_m: 5900, speed: 20 })
+    reply = eve.get("/tracks/1/signs")
+    expect warnings_in(reply, "flags.crowded") == "4000>5000:100 4000>5800:20"
+    expect warnings_in(reply, "flags.out_of_order") == ""
+  })
+}
+
+test "a list from before out_of_order reads as it was issued, and the next follows on from it" {
+  with_railway_at_noon((cal, eve) => {
+    first = `{"direction":"increasing","at_m":4000,"drop_m":5000,"speed":100}`
+    second = `{"direction":"increasing","at_m":3300,"drop_m":5100,"speed":20}`
+    plan = [
+      `{"morning":"2027-03-02T06:00:00.000Z","changes":{"install":[SIGNS],"change":[],"remove":[]}`,
+      `"signs":[SIGNS],"flags":{"crowded":[],"off_track":[]}`,
+      `"starting_that_day":[],"ending_that_day":[]}`,
+    ].join(",").replace("SIGNS", "{first},{second}")
+    store_plan(1, 1, plan)
+    expect eve.get("/tracks/1/lists/1").json_at("plan") == plan
+
+    _ = impose(cal, eve, Terms { speed: 100 })
+    next = send_issue(cal)
+    expect plan_in(next).work() == "-3300:20" and next.json_at("plan.flags.out_of_order") == "[]"
   })
 }
 

@@ -3,10 +3,11 @@
 import json
 import sql
 import server/db { Schema }
-import server/scenarios { Reply, TestClient, as_user }
+import server/scenarios { Reply, TestClient, as_user, move_clock }
 import server/test_db
 import ./database
 import ./main
+import ./warnings { Warning }
 
 const admin_token: Str = "the admin's token for tests"
 
@@ -21,6 +22,16 @@ pub fn with_railway(scene: fn(TestClient, TestClient)) {
     (controller, engineer) = (new_account("cal", "controller"), new_account("eve", "engineer"))
     expect put_table(controller).status() == 200
     expect new_track(controller, "Main").status() == 201
+    scene(controller, engineer)
+  })
+}
+
+// Like `with_railway`, but it's noon, and the table has a row from 60 to 20.
+pub fn with_railway_at_noon(scene: fn(TestClient, TestClient)) {
+  with_railway((controller, engineer) => {
+    move_clock(3h)
+    rows = [(160, 100, 1000), (160, 60, 1700), (160, 20, 1800), (160, 0, 2000), (60, 20, 500)]
+    expect put_table(controller, rows).status() == 200
     scene(controller, engineer)
   })
 }
@@ -85,4 +96,11 @@ pub fn impose(controller: TestClient, engineer: TestClient, terms: Terms = Terms
   id = send_proposal(engineer, terms).int_at("id")
   expect controller.post("/restrictions/{id}/approve", "").status() == 200
   id
+}
+
+// Returns the warnings in a field of a reply, each as "sign's post>drop's post:speed".
+pub fn warnings_in(reply: Reply, field: Str) -> Text {
+  json.decode<List<Warning>>(reply.json_at(field))
+    .map(sign => "{sign.at_m}>{sign.drop_m}:{sign.speed}")
+    .join(" ")
 }
