@@ -48,12 +48,14 @@ call $cal POST /tracks/1/nights/$tonight/issue          # install that warning
 
 ## Routes
 Each takes a bearer token. The roles are `admin`, `controller`, `engineer` and `crew`, and all of
-them may read. A list of items comes in pages, by `limit` and `after`. A write that's sent again
-within a day with the same `Idempotency-Key` header is only done once, apart from making a token.
+them may read everything but the accounts. A list of items comes in pages, by `limit` and `after`. A
+write that's sent again within a day with the same `Idempotency-Key` header is only done once, apart
+from making a token.
 
 | Route | Who | What |
 |-|-|-|
 | `POST /accounts` | admin | Adds `{name, role}` |
+| `GET /accounts` | admin | Lists each `{id, name, role}`, by id |
 | `POST /accounts/:id/token` | admin | Gives a new token, and ends the last one. For account 1, change `ADMIN_TOKEN` instead |
 | `PUT /braking-table` | controller | Replaces `{rows: [{from_speed, to_speed, distance_m}]}` |
 | `GET /braking-table` | | |

@@ -12,8 +12,8 @@ import server/tables
 import server/verbs
 
 // ## Callers
-// Every account may read. The roles don't include one another, so nobody approves their own
-// proposal, and an admin only manages accounts.
+// Every account may read all but the accounts. The roles don't include one another, so nobody
+// approves their own proposal, and an admin only manages accounts.
 
 // The library knows a role by its number, and its `Staff` are the last of these.
 pub type Role = crew | engineer | controller | admin

@@ -18,6 +18,24 @@ test "only an admin hands out tokens, and a new token ends the last one" {
   })
 }
 
+test "only an admin lists the accounts, in pages and with nothing of their tokens" {
+  with_server(() => {
+    others = [new_account("Cal", "controller"), new_account("Eve", "engineer")]
+    first = admin().get("/accounts?limit=2")
+    expect first.json_at("items")
+      == `[{"id":1,"name":"admin","role":"admin"},{"id":2,"name":"Cal","role":"controller"}]`
+    expect admin().get("/accounts?limit=2&after={first.text_at("next")}").body
+      == `{"items":[{"id":3,"name":"Eve","role":"engineer"}]}`
+
+    for other in others[..] + [new_account("Cy", "crew")] {
+      expect other.get("/accounts").status() == 403
+    }
+
+    expect anonymous().get("/accounts").status() == 401
+    expect new_account("Ada", "admin").get("/accounts").int_at("items.size") == 5
+  })
+}
+
 test "the first admin can't be given a token, since that wouldn't end ADMIN_TOKEN" {
   with_server(() => {
     expect admin().post("/accounts/1/token", "").status() == 409

@@ -280,7 +280,7 @@ fn set_up_staff(name: Str) -> Customer {
   Customer {
     people: [cal, eve, cy],
     staff: [admin()],
-    staff_only: ["/accounts/*"],
+    staff_only: ["/accounts", "/accounts/*"],
     refused: [
       (cy, "POST PUT PATCH DELETE /*"),
       (admin(), "POST PUT PATCH DELETE /* except /accounts /accounts/*"),
