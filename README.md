@@ -66,7 +66,7 @@ from making a token.
 | `POST /restrictions/:id/approve`, `/reject`, `/lift` | controller | |
 | `POST /restrictions/:id/withdraw` | its engineer | Takes back a proposal |
 | `GET /tracks/:id/profile?direction=&at=` | | The speeds at a moment, which is now by default |
-| `GET /tracks/:id/signs?at=` | | The warnings that a moment needs, and their flags |
+| `GET /tracks/:id/signs?at=` | | The warnings that a moment needs, their flags, and those that are `unwarned` |
 | `GET /tracks/:id/nights/:date` | | Previews the list for tonight or a later night |
 | `POST /tracks/:id/nights/:date/issue` | controller | Issues tonight's list, and keeps it |
 | `GET /tracks/:id/lists?night=`, `GET /tracks/:id/lists/:number` | | The lists that were issued |
@@ -78,6 +78,9 @@ the `signs` that they leave, and `flags` for those that are `crowded`, `off_trac
 A list that was issued before there was an `out_of_order` doesn't have it. A plan's
 `starting_that_day` and `ending_that_day` name the restrictions that will start or end between that
 morning and the next, which those signs don't allow for.
+
+A warning is `unwarned` if no sign on the ground serves it at that moment, so drivers have to be
+cautioned. A morning that's still to come and has no list yet is taken to have its preview's signs.
 
 ## What's proved
 A proof can't see what a SQL statement does. So these hold of each successful answer, for whatever

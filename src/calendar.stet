@@ -38,3 +38,18 @@ pub fn Calendar.tonight(self, now: Moment) -> Date {
       .first_where(night => @morning_after(night) is some(morning) and now < morning)
     else panic("the clock is past the year 9999")
 }
+
+// Returns the last night to end at or before a moment, and its morning. The moment may be in any
+// year, but only the years 0 to 9999 have mornings.
+pub fn Calendar.last_night(self, at: Moment) -> (Date, Moment)? {
+  // So no sign is counted on before its night's work is done.
+  claim if result is some((night, morning)) { @morning_after(night) == morning and morning <= at }
+
+  today = @zone.to_local(at).date
+  for days in reverse -3..1 {
+    night = today.plus_days(days) else continue
+    if @morning_after(night) is some(morning) and morning <= at { return (night, morning) }
+  }
+
+  none
+}

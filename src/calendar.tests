@@ -21,6 +21,12 @@ test "a night lasts until the next day's morning" {
   expect utc.night_at("2027-03-01T06:00:00Z") == "2027-03-01"
 }
 
+test "a moment before the first morning has no last night, and one after the last has that" {
+  utc = calendar("UTC", "06:00")
+  expect utc.last_night(Moment.from_seconds(-100_000_000_000)) is none
+  expect utc.last_night(Moment.from_seconds(300_000_000_000))?.0 == Date.of(9999, 12, 30)
+}
+
 test "the morning follows the local clocks" {
   expect calendar("Europe/London", "06:00").end_of("2027-03-26") == "2027-03-27T06:00:00Z"
   expect calendar("Europe/London", "06:00").end_of("2027-03-27") == "2027-03-28T05:00:00Z"
@@ -51,5 +57,8 @@ test "at each hour around a change of the clocks, tonight is the first night tha
     night = local.tonight(now)
     expect local.morning_after(night, -1) is some(last_morning) and last_morning <= now
     expect local.morning_after(night) is some(morning) and now < morning
+    expect local.last_night(now) is some((ended, at))
+      and ended.plus_days(1) == night
+      and local.morning_after(ended) == at
   }
 }

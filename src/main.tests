@@ -123,9 +123,9 @@ fn Railway.issue(edit self, track: Which) {
   plan = json.decode<Night>(list.json_at("plan"))
   expect plan.sorted() == line.night(@table, morning_after(tonight()), line.standing)
 
-  line.carry_out(plan.changes)
+  line.carry_out(plan.changes, morning_after(tonight()))
   expect line.standing == line.signs(@table, morning_after(tonight()))
-  expect @eve.get("/tracks/{line.id}/lists/{line.lists}").body == list.body
+  expect @eve.get("/tracks/{line.id}/lists/{line.lists.size}").body == list.body
 }
 
 fn Railway.preview(self, track: Which, later: Int) {
@@ -151,6 +151,8 @@ fn Railway.look(self, track: Which, when: Small?) {
     (@eve.get("/tracks/{line.id}/signs?at={asked}"), line.signs(@table, at else now()))
   expect json.decode<List<Sign>>(reply.json_at("signs")).sorted() == signs
   expect json.decode<Marks>(reply.json_at("flags")).sorted() == line.marks(signs)
+  expect json.decode<List<Sign>>(reply.json_at("unwarned")).sorted()
+    == line.unwarned(@table, at else now(), now())
 }
 
 fn Railway.follow(edit self, step: Step) {

@@ -54,8 +54,8 @@ pub data Line {
   speed: Int,
   spacing: Int,
   jobs: List<Job> = [],
-  standing: List<Sign> = [],  // The signs that the crew has left up.
-  lists: Int = 0,
+  standing: List<Sign> = [],               // The signs that the crew has left up.
+  lists: List<(Moment, List<Sign>)> = [],  // Each list's morning, and the signs that it left.
 }
 
 // Returns the limit on each meter of the track, from its lowest post up.
@@ -117,12 +117,35 @@ fn work(before: [Sign], after: [Sign]) -> Work {
 }
 
 // Does each item of a list once, and fails the test at one that a crew couldn't do.
-pub fn Line.carry_out(edit self, list: Work) {
+pub fn Line.carry_out(edit self, list: Work, morning: Moment) {
   var standing = Set.of(@standing)
   for sign in list.remove + list.change.map(one => one.from) { expect standing.swap_remove(sign) }
   for sign in list.install + list.change.map(one => one.to) { expect standing.add(sign) }
   @standing = standing.keys().sorted()
-  @lists += 1
+  @lists.push((morning, @standing))
+}
+
+// Every morning is at 06:00 UTC.
+fn Line.on_the_ground(self, table: Table, at: Moment, now: Moment) -> List<Sign> {
+  morning = (at - 6h).round_down(24h) + 6h
+  if morning > now and @lists.all(list => list.0 != morning) { return @signs(table, morning) }
+
+  var left = List<Sign>()
+  for (its_morning, signs) in @lists {
+    if its_morning <= morning { left = signs }
+  }
+
+  left
+}
+
+pub fn Line.unwarned(self, table: Table, at: Moment, now: Moment) -> List<Sign> {
+  standing = @on_the_ground(table, at, now)
+  by_drop = Map.of(standing, sign => ((copy sign.direction, sign.drop_m), copy sign))
+  @signs(table, at).filter(needed => {
+    sign = by_drop.get((needed.direction, needed.drop_m)) else return true
+    sign.speed > needed.speed
+      or (sign.drop_m - sign.at_m).abs() < (needed.drop_m - needed.at_m).abs()
+  })
 }
 
 pub data Part is Json { from_m: Int, to_m: Int, speed: Int }

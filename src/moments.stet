@@ -8,6 +8,7 @@ import ./braking
 import ./changes { Signs }
 import ./database
 import ./flags { Flags }
+import ./ground
 import ./restriction { Restriction }
 import ./speeds { Stretch }
 import ./tracks { Track }
@@ -82,7 +83,7 @@ fn show_profile(_: SignedIn<Text>, edit tx: Tx, id: Int, asked: Asked) -> Profil
 }
 
 data When is http.Query { at: GivenTime? = none }
-data SignsAt is Json { at: Moment, signs: List<Warning>, flags: Flags }
+data SignsAt is Json { at: Moment, signs: List<Warning>, flags: Flags, unwarned: List<Warning> }
 
 fn show_signs(_: SignedIn<Text>, edit tx: Tx, id: Int, when: When) -> SignsAt {
   claim if succeeds { is_moment_asked(result.at, when.at) }
@@ -91,13 +92,15 @@ fn show_signs(_: SignedIn<Text>, edit tx: Tx, id: Int, when: When) -> SignsAt {
       sought == id
         and are_signs_of(result.signs, track, result.at)
         and result.flags.are_for(result.signs, track.line(), track.sign_spacing_m)
+        and ground.are_unwarned(result.unwarned, result.signs, track, result.at)
     }
   }
 
   track = tracks.find(edit tx, id)
   at = when.at else database.now(edit tx)
   signs = required_signs(edit tx, track, at)
-  SignsAt { at, signs, flags: flags.flag(signs, track.line(), track.sign_spacing_m) }
+  unwarned = ground.unwarned(edit tx, signs, track, at)
+  SignsAt { at, signs, flags: flags.flag(signs, track.line(), track.sign_spacing_m), unwarned }
 }
 
 // Returns the warnings that a track needs at a moment, in both directions.

@@ -43,7 +43,7 @@ spec fn Road.can_brake_by(self, row: Braking, post: Int) -> Bool {
     }
 }
 
-spec fn Warning.lead(self) -> Int {
+pub spec fn Warning.lead(self) -> Int {
   if @direction == :increasing { @drop_m - @at_m } else { @at_m - @drop_m }
 }
 

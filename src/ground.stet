@@ -1,0 +1,106 @@
+// The signs that stand on a track at a moment, and the warnings that they leave a driver without.
+// Crews only work at night, so these can differ from the signs that the moment needs.
+import json { AsText }
+import settings
+import sql { Row }
+import time { Date }
+import server/db { Tx }
+import ./access
+import ./calendar { Calendar }
+import ./database
+import ./moments
+import ./tracks { Track }
+import ./warnings { Warning }
+
+spec fn is_served(needed: Warning, standing: [Warning]) -> Bool {
+  any sign in standing {
+    sign.direction == needed.direction
+      and sign.drop_m == needed.drop_m
+      and sign.speed <= needed.speed
+      and sign.lead() >= needed.lead()
+  }
+}
+
+// Each warning that's needed is either served or named, and never both. They keep their order.
+spec fn are_unserved(named: [Warning], needed: [Warning], standing: [Warning]) -> Bool {
+  named == needed.filter(warning => not is_served(warning, standing))
+}
+
+// Returns the needed warnings for which no standing sign will do.
+pub fn unserved(needed: [Warning], standing: [Warning]) -> List<Warning> {
+  claim are_unserved(result, needed, standing)
+
+  needed.filter(warning => not standing.any(sign => serves(sign, warning)))
+}
+
+// A slower or an earlier sign for the same drop still has a train braking in time.
+fn serves(sign: Warning, needed: Warning) -> Bool {
+  sign.drop_m == needed.drop_m
+    and sign.direction == needed.direction
+    and sign.speed <= needed.speed
+    and match needed.direction {
+      :increasing => sign.at_m <= needed.at_m
+      :decreasing => sign.at_m >= needed.at_m
+    }
+}
+
+data Listed is Row { night: Date, signs: AsText<List<Warning>> }
+
+// Returns what the track's last list for this night or an earlier one leaves standing. Days are
+// compared by number, since the night may be in the year 0, which Postgres doesn't have.
+fn last_list_by(edit tx: Tx, track: Track, night: Date) -> Listed? {
+  tx.one<Listed>("""
+    select night, plan -> 'signs' as signs from {access.lists()}
+    where track_id = {track.id} and night - date '1970-01-01' <= {night.day_number()}
+    order by number desc limit 1
+    """)
+}
+
+// These go by the latest morning at or before the moment, and by the list that was loaded for it.
+spec fn are_on_ground(signs: [Warning], track: Track, at: Moment) -> Bool {
+  any Calendar.last_night(_, moment) returned found {
+    moment == at and match found {
+      some((night, morning)) => are_left_by(signs, track, night, morning)
+      none => signs.is_empty()
+    }
+  }
+}
+
+spec fn are_left_by(signs: [Warning], track: Track, night: Date, morning: Moment) -> Bool {
+  any last_list_by(_, of_track, by_night) returned last {
+    of_track == track and by_night == night and any database.now(_) returned now {
+      if now < morning and not (last is some(its_own) and its_own.night == night) {
+        moments.are_signs_of(signs, track, morning)
+      } else if last is some(list) {
+        signs == list.signs.value
+      } else {
+        signs.is_empty()
+      }
+    }
+  }
+}
+
+fn signs_on_ground(edit tx: Tx, track: Track, at: Moment) -> List<Warning> {
+  claim if succeeds { are_on_ground(result, track, at) }
+
+  (night, morning) = settings.Given<Calendar>.get().last_night(at) else return []
+  last = last_list_by(edit tx, track, night)
+  if database.now(edit tx) < morning and last?.night != night {
+    return moments.required_signs(edit tx, track, morning)  // These are the preview's.
+  }
+
+  last.map(list => list.signs.value) else []
+}
+
+pub spec fn are_unwarned(named: [Warning], needed: [Warning], track: Track, at: Moment) -> Bool {
+  any signs_on_ground(_, _, _) returned standing {
+    are_on_ground(standing, track, at) and are_unserved(named, needed, standing)
+  }
+}
+
+// Returns those of a moment's warnings that no sign on the ground serves.
+pub fn unwarned(edit tx: Tx, needed: [Warning], track: Track, at: Moment) -> List<Warning> {
+  claim if succeeds { are_unwarned(result, needed, track, at) }
+
+  unserved(needed, signs_on_ground(edit tx, track, at))
+}

@@ -1,0 +1,92 @@
+import server/scenarios { TestClient, day, move_clock, start }
+import ./scenes { Terms, impose, new_track, warnings_in, with_railway_at_noon }
+import ./units { Direction }
+
+with scenarios
+
+test "a sign serves a warning if it's for the same drop, no faster and no closer" {
+  (direction, opposite, way) = each(
+    (Direction.increasing, Direction.decreasing, 1),
+    (Direction.decreasing, Direction.increasing, -1),
+  )
+
+  needed = Warning { direction, at_m: 5000 - 1700 * way, drop_m: 5000, speed: 60 }
+  for (sign, is_enough) in [
+    (needed, true),
+    (Warning { ..needed, speed: 59 }, true),
+    (Warning { ..needed, at_m: needed.at_m - way }, true),
+    (Warning { ..needed, speed: 61, at_m: needed.at_m - way }, false),
+    (Warning { ..needed, speed: 59, at_m: needed.at_m + way }, false),
+    (Warning { ..needed, drop_m: 5000 - way }, false),
+    (Warning { ..needed, direction: opposite }, false),
+  ] {
+    expect unserved([needed], [sign]).is_empty() == is_enough
+  }
+
+  expect unserved([needed], []) == [needed] and unserved([], [needed]).is_empty()
+}
+
+fn unwarned_at(client: TestClient, at: Str = "", track: Int = 1) -> Text {
+  warnings_in(client.get("/tracks/{track}/signs?at={at}"), "unwarned")
+}
+
+fn issue(client: TestClient, night: Str = "2027-03-01", track: Int = 1) {
+  expect client.post("/tracks/{track}/nights/{night}/issue", "").status() == 201
+}
+
+test "a restriction that starts and ends between two mornings is unwarned throughout" {
+  with_railway_at_noon((cal, eve) => {
+    _ = impose(cal, eve, Terms {
+      starts_at: "2027-03-01T22:00:00Z",
+      ends_at: "2027-03-02T05:00:00Z",
+    })
+
+    expect unwarned_at(eve, "2027-03-01T23:00:00Z") == "3300>5000:60"
+    expect unwarned_at(eve, "2027-03-01T21:00:00Z") == ""
+    expect unwarned_at(eve, "2027-03-02T05:00:00Z") == ""
+  })
+}
+
+test "a morning that's still to come goes by its preview, until it has a list" {
+  with_railway_at_noon((cal, eve) => {
+    (morning, next_morning) = ("2027-03-02T06:00:00Z", "2027-03-03T06:00:00Z")
+    _ = impose(cal, eve, Terms { starts_at: morning })
+    expect unwarned_at(eve, morning) == ""
+    issue(cal)
+    _ = impose(cal, eve, Terms { starts_at: morning, from_m: 9000, to_m: 9500 })
+    expect unwarned_at(eve, morning) == "7300>9000:60" and unwarned_at(eve, next_morning) == ""
+    issue(cal)
+    expect unwarned_at(eve, morning) == ""
+  })
+}
+
+test "a morning that has come goes by its own track's last list up to then, however old" {
+  with_railway_at_noon((cal, eve) => {
+    _ = new_track(cal, "Loop")
+    _ = impose(cal, eve)
+    issue(cal, track: 2)
+    move_clock(day)
+    expect unwarned_at(eve) == "3300>5000:60"
+    issue(cal, "2027-03-02")
+    issue(cal, "2027-03-02", track: 2)
+    _ = impose(cal, eve, Terms { from_m: 9000, to_m: 9500 })
+    move_clock(day * 3)
+    expect unwarned_at(eve) == "7300>9000:60"
+    expect unwarned_at(eve, "2027-03-03T05:59:59.999Z") == "3300>5000:60 7300>9000:60"
+  })
+}
+
+test "the ground changes at the morning that the settings give, up to the first and last times" {
+  with_railway_at_noon((cal, eve) => {
+    _ = impose(cal, eve)
+    (zone, just_before, morning) = each(
+      ("Pacific/Kiritimati", "2027-03-01T15:59:59.999Z", "2027-03-01T16:00:00Z"),
+      ("Pacific/Pago_Pago", "2027-03-01T16:59:59.999Z", "2027-03-01T17:00:00Z"),
+    )
+
+    start(["TIME_ZONE={zone}"])
+    expect unwarned_at(eve, just_before) == "3300>5000:60" and unwarned_at(eve, morning) == ""
+    expect unwarned_at(eve, "0001-01-01T00:00:00Z") == ""
+    expect unwarned_at(eve, "9999-12-31T23:59:59.999Z") == ""
+  })
+}
