@@ -63,7 +63,7 @@ from making a token.
 | `GET /tracks`, `GET /tracks/:id` | | |
 | `POST /tracks/:id/restrictions` | engineer | Proposes `{direction, from_m, to_m, speed, starts_at, ends_at?, job}` |
 | `GET /tracks/:id/restrictions?status=&direction=`, `GET /restrictions/:id` | | |
-| `POST /restrictions/:id/approve`, `/reject`, `/lift` | controller | |
+| `POST /restrictions/:id/approve`, `/reject`, `/lift` | controller | Approving and lifting also say what's `unwarned` |
 | `POST /restrictions/:id/withdraw` | its engineer | Takes back a proposal |
 | `GET /tracks/:id/profile?direction=&at=` | | The speeds at a moment, which is now by default |
 | `GET /tracks/:id/signs?at=` | | The warnings that a moment needs, their flags, and those that are `unwarned` |
@@ -81,6 +81,10 @@ morning and the next, which those signs don't allow for.
 
 A warning is `unwarned` if no sign on the ground serves it at that moment, so drivers have to be
 cautioned. A morning that's still to come and has no list yet is taken to have its preview's signs.
+The answers to approving and lifting name all that's unwarned on the track just after the decision,
+but **they look at one moment alone**: when the restriction comes into force for an approval, and now
+for a lifting. A drop can still be unwarned later, as when another restriction ends or a night's list
+is missed, so ask the signs route about any other moment.
 
 ## What's proved
 A proof can't see what a SQL statement does. So these hold of each successful answer, for whatever

@@ -4,13 +4,19 @@
 // Each decision is saved as one row's record, since a proof can't see which rows an `update`
 // reaches.
 import error
+import format { Flat }
+import json { Json }
 import sql { Everyone }
 import server/db { Db, Tx }
 import server/http
 import server/verbs { Verbs }
 import ./access { Controller, Engineer, Restrictions }
 import ./database
+import ./ground
+import ./moments
 import ./restriction { Restriction, Status }
+import ./tracks
+import ./warnings { Warning }
 
 pub fn add_routes(edit router: http.Router<Text>) {
   router.change("POST /restrictions/:id/approve", approve)
@@ -19,13 +25,46 @@ pub fn add_routes(edit router: http.Router<Text>) {
   router.change("POST /restrictions/:id/lift", lift)
 }
 
-fn approve(controller: Controller, edit tx: Tx, id: Int) -> Restriction {
+// The restriction's own fields, and beside them what's unwarned on its track at one moment.
+data Decided is Json { restriction: Flat<Restriction>, unwarned: List<Warning> }
+
+// It names what the signs route would, for its restriction's track and this moment.
+spec fn Decided.is_as_of(self, at: Moment) -> Bool {
+  any tracks.find(_, sought) returned track {
+    sought == @restriction.value.track_id and any moments.required_signs(_, _, _) returned needed {
+      moments.are_signs_of(needed, track, at) and ground.are_unwarned(@unwarned, needed, track, at)
+    }
+  }
+}
+
+// Call this once the decision is saved, so that it counts.
+fn with_unwarned(edit tx: Tx, restriction: Restriction, at: Moment) -> Decided {
+  claim if succeeds {
+    result.restriction.value == restriction and result.is_as_of(at)
+  }
+
+  track = tracks.find(edit tx, restriction.track_id)
+  needed = moments.required_signs(edit tx, track, at)
+  Decided { restriction: Flat(restriction), unwarned: ground.unwarned(edit tx, needed, track, at) }
+}
+
+fn approve(controller: Controller, edit tx: Tx, id: Int) -> Decided {
   claim before Tx.save<Restrictions, Everyone, Restriction>(_, _, was, saved) {
     was.id.value == id and was.status == :proposed and saved.approved_by == controller.id
   }
 
   claim Tx.save.calls.size <= 1
   claim never uses Db.write except [Tx.save]
+
+  // What's unwarned is looked up after the save, for when the restriction comes into force.
+  claim before moments.restrictions_during { Tx.save returned _ }
+  claim if succeeds {
+    any Tx.save<Restrictions, Everyone, Restriction>(_, _, _, saved) returned _ {
+      saved == result.restriction.value
+        and saved.approved_at is some(approval)
+        and result.is_as_of(max(saved.starts_at, approval))
+    }
+  }
 
   now = database.now(edit tx)
   found = find_with_status(edit tx, id, :proposed)
@@ -38,7 +77,7 @@ fn approve(controller: Controller, edit tx: Tx, id: Int) -> Restriction {
   }
 
   tx.save(access.restrictions_to_decide(controller), found, approved)
-  approved
+  with_unwarned(edit tx, approved, max(approved.starts_at, now))
 }
 
 fn reject(controller: Controller, edit tx: Tx, id: Int) -> Restriction {
@@ -82,7 +121,7 @@ fn withdraw(engineer: Engineer, edit tx: Tx, id: Int) -> Restriction {
 }
 
 // This only marks the one restriction. No profile is stored, so there's none to repair.
-fn lift(controller: Controller, edit tx: Tx, id: Int) -> Restriction {
+fn lift(controller: Controller, edit tx: Tx, id: Int) -> Decided {
   // Its one write is the edit that `lifting_spares_the_others` is about.
   claim before Tx.save<Restrictions, Everyone, Restriction>(_, _, was, saved) {
     was.id.value == id
@@ -92,8 +131,13 @@ fn lift(controller: Controller, edit tx: Tx, id: Int) -> Restriction {
 
   claim Tx.save.calls.size <= 1
   claim never uses Db.write except [Tx.save]
+
+  // What's unwarned is looked up after the save, for the moment of the lifting.
+  claim before moments.restrictions_during { Tx.save returned _ }
   claim if succeeds {
-    any Tx.save<Restrictions, Everyone, Restriction>(_, _, _, saved) returned _ { saved == result }
+    any Tx.save<Restrictions, Everyone, Restriction>(_, _, _, saved) returned _ {
+      saved == result.restriction.value and saved.closed_at is some(when) and result.is_as_of(when)
+    }
   }
 
   now = database.now(edit tx)
@@ -101,7 +145,7 @@ fn lift(controller: Controller, edit tx: Tx, id: Int) -> Restriction {
   refuse_if_ended(found, now)
   lifted = found.lifted(controller.id, now)
   tx.save(access.restrictions_to_decide(controller), found, lifted)
-  lifted
+  with_unwarned(edit tx, lifted, now)
 }
 
 fn find_with_status(edit tx: Tx, id: Int, needed: Status) -> Restriction {

@@ -91,7 +91,9 @@ test "when two controllers lift one restriction, it's lifted once and its twin i
       () => tasks.map_index(2, at => controllers[at].post("/restrictions/{id}/lift", "")),
     )
     expect replies.map(reply => reply.status()).sorted() == [200, 409]
-    expect replies.any(reply => reply.body == eve.get("/restrictions/{id}").body)
+    lifted = eve.get("/restrictions/{id}").body.trim_suffix("}")
+    unwarned = eve.get("/tracks/1/signs").json_at("unwarned")
+    expect replies.any(reply => reply.body == "{lifted},\"unwarned\":{unwarned}}")
     expect eve.get("/restrictions/{twin}").body == before.body
   })
 }

@@ -1,5 +1,6 @@
+import tasks
 import server/scenarios { TestClient, day, move_clock, start }
-import ./scenes { Terms, impose, new_track, warnings_in, with_railway_at_noon }
+import ./scenes { Terms, impose, new_track, send_proposal, warnings_in, with_railway_at_noon }
 import ./units { Direction }
 
 with scenarios
@@ -30,17 +31,19 @@ fn unwarned_at(client: TestClient, at: Str = "", track: Int = 1) -> Text {
   warnings_in(client.get("/tracks/{track}/signs?at={at}"), "unwarned")
 }
 
+fn unwarned_on_approving(controller: TestClient, engineer: TestClient, terms: Terms) -> Text {
+  id = send_proposal(engineer, terms).int_at("id")
+  warnings_in(controller.post("/restrictions/{id}/approve", ""), "unwarned")
+}
+
 fn issue(client: TestClient, night: Str = "2027-03-01", track: Int = 1) {
   expect client.post("/tracks/{track}/nights/{night}/issue", "").status() == 201
 }
 
 test "a restriction that starts and ends between two mornings is unwarned throughout" {
   with_railway_at_noon((cal, eve) => {
-    _ = impose(cal, eve, Terms {
-      starts_at: "2027-03-01T22:00:00Z",
-      ends_at: "2027-03-02T05:00:00Z",
-    })
-
+    terms = Terms { starts_at: "2027-03-01T22:00:00Z", ends_at: "2027-03-02T05:00:00Z" }
+    expect unwarned_on_approving(cal, eve, terms) == "3300>5000:60"
     expect unwarned_at(eve, "2027-03-01T23:00:00Z") == "3300>5000:60"
     expect unwarned_at(eve, "2027-03-01T21:00:00Z") == ""
     expect unwarned_at(eve, "2027-03-02T05:00:00Z") == ""
@@ -88,5 +91,70 @@ test "the ground changes at the morning that the settings give, up to the first 
     expect unwarned_at(eve, just_before) == "3300>5000:60" and unwarned_at(eve, morning) == ""
     expect unwarned_at(eve, "0001-01-01T00:00:00Z") == ""
     expect unwarned_at(eve, "9999-12-31T23:59:59.999Z") == ""
+  })
+}
+
+test "an approval from tomorrow's morning is only unwarned if tonight's list came before it" {
+  is_issued = each(false, true)
+  with_railway_at_noon((cal, eve) => {
+    morning = "2027-03-02T06:00:00Z"
+    if is_issued { issue(cal) }
+    expect unwarned_on_approving(cal, eve, Terms { starts_at: morning })
+      == if is_issued { "3300>5000:60" } else { "" }
+    issue(cal)
+    expect unwarned_at(eve, morning) == ""
+  })
+}
+
+test "lifting an outer restriction leaves an inner one unwarned until the morning" {
+  with_railway_at_noon((cal, eve) => {
+    outer = impose(cal, eve, Terms { from_m: 3000, to_m: 7000 })
+    _ = impose(cal, eve, Terms { to_m: 5500, speed: 20 })
+    issue(cal)
+    move_clock(day)
+    expect warnings_in(eve.get("/tracks/1/lists/1"), "plan.signs") == "1300>3000:60 4500>5000:20"
+    expect warnings_in(cal.post("/restrictions/{outer}/lift", ""), "unwarned") == "3200>5000:20"
+    issue(cal, "2027-03-02")
+    expect unwarned_at(eve, "2027-03-03T05:59:59Z") == "3200>5000:20"
+    expect unwarned_at(eve, "2027-03-03T06:00:00Z") == ""
+  })
+}
+
+test "a lifted restriction's slower and earlier sign serves the one that's left" {
+  with_railway_at_noon((cal, eve) => {
+    _ = impose(cal, eve)
+    slower = impose(cal, eve, Terms { to_m: 5500, speed: 20 })
+    issue(cal)
+    move_clock(day)
+    expect warnings_in(eve.get("/tracks/1/lists/1"), "plan.signs") == "3200>5000:20"
+    expect warnings_in(cal.post("/restrictions/{slower}/lift", ""), "unwarned") == ""
+    expect warnings_in(eve.get("/tracks/1/signs"), "signs") == "3300>5000:60"
+  })
+}
+
+test "a repeated approval names what the first did, though a list has come since" {
+  with_railway_at_noon((cal, eve) => {
+    issue(cal)
+    _ = send_proposal(eve, Terms { starts_at: "2027-03-02T06:00:00Z" })
+    retrying = cal.with_header("idempotency-key", "k")
+    first = retrying.post("/restrictions/1/approve", "")
+    issue(cal)
+    expect warnings_in(first, "unwarned") == "3300>5000:60"
+    expect retrying.post("/restrictions/1/approve", "").body == first.body
+  })
+}
+
+test "when an approval races tonight's list, the list has the sign or the approval says it hasn't" {
+  with_railway_at_noon((cal, eve) => {
+    _ = send_proposal(eve, Terms { starts_at: "2027-03-02T06:00:00Z" })
+    (approval, list) = simulate(
+      only: [],
+      () => tasks.all(
+        () => cal.post("/restrictions/1/approve", ""),
+        () => cal.post("/tracks/1/nights/2027-03-01/issue", ""),
+      ),
+    )
+    expect [warnings_in(approval, "unwarned"), warnings_in(list, "plan.signs")].sorted()
+      == ["", "3300>5000:60"]
   })
 }

@@ -36,10 +36,10 @@ fn add_routes(edit router: http.Router<Text>) {
   braking.add_routes(edit router)
   tracks.add_routes(edit router)
   proposals.add_routes(edit router)
-  decisions.add_routes(edit router)
 
   // A full track takes over 0.1 s, which is too near the usual limit on a slow machine.
   router.with(http.Options { cpu: 2s }, group => {
+    decisions.add_routes(edit group)
     moments.add_routes(edit group)
     nights.add_routes(edit group)
   })

@@ -96,14 +96,19 @@ fn Railway.propose(edit self, draft: Draft, then: Verb?) {
 
 // Decides on the track's newest restriction, or on one that's `back` places before it.
 fn Railway.decide(edit self, verb: Verb, track: Which, back: Int) {
-  edit jobs = @lines[Int(track)].jobs
-  if jobs.is_empty() { return }
+  edit line = @lines[Int(track)]
+  if line.jobs.is_empty() { return }
 
-  edit job = jobs[jobs.size - 1 - back % jobs.size]
+  edit job = line.jobs[line.jobs.size - 1 - back % line.jobs.size]
   is_allowed = job.decide(verb.name, now())
   client = if verb == :withdraw { @eve } else { @cal }
-  expect client.post("/restrictions/{job.id}/{verb}", "").status()
-    == if is_allowed { 200 } else { 409 }
+  reply = client.post("/restrictions/{job.id}/{verb}", "")
+  expect reply.status() == if is_allowed { 200 } else { 409 }
+  if is_allowed and verb is :approve | :lift {
+    at = if verb == :approve and job.starts > now() { job.starts } else { now() }
+    expect json.decode<List<Sign>>(reply.json_at("unwarned")).sorted()
+      == line.unwarned(@table, at, now())
+  }
 }
 
 data Listed is Json { id: Int, status: Text }
