@@ -1,4 +1,5 @@
 import server/row_ids { Id }
+import ./ground
 
 const main_line = Stretch { from_m: 0, to_m: 20_000, speed: 160 }
 
@@ -78,27 +79,35 @@ test "two drops at one post, in opposite directions, each have a warning" {
 }
 
 type Small = Int where 1 <= it <= 9
+type Drawn = List<(Small, Small, Small)>
 
-// Here a train takes 3 m to lose each km/h, and the table is exact. The driver goes as fast as the
-// limits allow, and only brakes for drops whose warnings they've passed.
-test "a driver who goes by the warnings alone never breaks a limit" (
-  drawn: List<(Small, Small, Small)>,
-  direction: Direction,
-) {
-  var table = List<Braking>(), limit = List.filled(60, 10), all = List<Restriction>()
+fn restrictions_of(drawn: Drawn, direction: Direction) -> List<Restriction> {
+  drawn.map(
+    ((start, length, speed)) => in_force(direction, start * 4, start * 4 + length * 2, speed)
+  )
+}
+
+// Here a train takes 3 m to lose each km/h, and the table is exact.
+fn warnings_for(drawn: Drawn, direction: Direction) -> List<Warning> {
+  var table = List<Braking>()
   for from_speed in 1..=10 {
     for to_speed in 0..from_speed {
       table.push(Braking { from_speed, to_speed, distance_m: 3 * (from_speed - to_speed) })
     }
   }
 
-  for (start, length, speed) in drawn {
-    all.push(in_force(direction, start * 4, start * 4 + length * 2, speed))
-    for meter in start * 4..start * 4 + length * 2 { limit[meter] = min(limit[meter], speed) }
+  line = Stretch { from_m: 0, to_m: 60, speed: 10 }
+  warnings_at(line, restrictions_of(drawn, direction), table, direction, Moment.epoch())
+}
+
+// The driver goes as fast as the limits allow, and only brakes for drops whose warnings they've
+// passed. The test fails if they break a limit.
+fn drive(drawn: Drawn, direction: Direction, signs: [Warning]) {
+  var limit = List.filled(60, 10)
+  for one in restrictions_of(drawn, direction) {
+    for meter in one.from_m..one.to_m { limit[meter] = min(limit[meter], one.speed) }
   }
 
-  signs =
-    warnings_at(Stretch { from_m: 0, to_m: 60, speed: 10 }, all, table, direction, Moment.epoch())
   way = if direction == :increasing { 1 } else { -1 }
   var thirds = 30  // The train's speed as it passes each post, in thirds of a km/h.
   for step in -70..70 {
@@ -115,4 +124,22 @@ test "a driver who goes by the warnings alone never breaks a limit" (
 
     thirds = max(wanted, thirds - 1)
   }
+}
+
+test "a driver who goes by the warnings alone never breaks a limit" (
+  drawn: Drawn,
+  direction: Direction,
+) {
+  drive(drawn, direction, warnings_for(drawn, direction))
+}
+
+test "a driver who has old signs, and is cautioned for what's unwarned, never breaks a limit" (
+  lifted: Drawn,
+  kept: Drawn,
+  approved: Drawn,
+  direction: Direction,
+) {
+  standing = warnings_for(lifted + kept, direction)
+  cautions = ground.unserved(warnings_for(kept + approved, direction), standing)
+  drive(kept + approved, direction, standing + cautions)
 }
