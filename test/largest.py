@@ -72,20 +72,28 @@ def run(night):
     track = {"name": "Long", "from_m": 0, "to_m": LENGTH, "line_speed": TOP_SPEED}
     call(controller, "POST", "/tracks", track, 201)
 
+    # An approval works out the signs for when it starts. So that 2,000 of them don't take a minute,
+    # each starts just before those that came before it, and then we wait for them all.
+    all_started = datetime.datetime.now(datetime.timezone.utc) + datetime.timedelta(seconds=15)
+
     def impose(n):
-        added = call(engineer, "POST", "/tracks/1/restrictions", proposal(n), 201, copy=n % 2)
+        terms = {**proposal(n), "starts_at": (all_started - datetime.timedelta(milliseconds=n)).isoformat()}
+        added = call(engineer, "POST", "/tracks/1/restrictions", terms, 201, copy=n % 2)
         return call(controller, "POST", f"/restrictions/{added['id']}/approve", copy=1 - n % 2)["id"]
 
     began = time.monotonic()
     with ThreadPoolExecutor(8) as pool:
         ids = list(pool.map(impose, range(COUNT)))
     print(f"{time.monotonic() - began:.3f} s  {COUNT} proposals and approvals")
+    time.sleep(max(0, all_started.timestamp() - time.time()) + 0.1)
     assert timed(engineer, "POST", "/tracks/1/restrictions", proposal(0), 409)["code"] == "track_full"
     assert len(timed(engineer, "GET", "/tracks/1/restrictions")["items"]) == 100
 
     stretches = timed(engineer, "GET", "/tracks/1/profile?direction=increasing")["stretches"]
     assert stretches[::2] == [{key: proposal(n)[key] for key in stretches[0]} for n in range(COUNT)]
-    assert len(timed(engineer, "GET", "/tracks/1/signs")["signs"]) == COUNT
+    today = timed(engineer, "GET", "/tracks/1/signs")
+    assert len(today["signs"]) == COUNT and today["unwarned"] == today["signs"]
+    assert today["flags"]["out_of_order"]
 
     # Both copies issue at once, and only the first list has the work.
     issue = f"/tracks/1/nights/{night}/issue"
@@ -95,13 +103,27 @@ def run(night):
 
     # A new table moves every sign.
     call(controller, "PUT", "/braking-table", table(80))
-    timed(controller, "POST", f"/restrictions/{ids[0]}/lift")
+    assert len(timed(controller, "POST", f"/restrictions/{ids[0]}/lift")["unwarned"]) == COUNT - 1
     timed(engineer, "GET", f"/tracks/1/nights/{night + datetime.timedelta(days=1)}")
     plan = timed(engineer, "GET", f"/tracks/1/nights/{night}")["plan"]
     assert [len(plan["changes"][kind]) for kind in ["install", "change", "remove"]] == [0, COUNT - 1, 1]
     assert timed(controller, "POST", issue, status=201)["plan"] == plan
     assert timed(engineer, "GET", "/tracks/1/lists/3")["plan"] == plan
     assert len(timed(engineer, "GET", "/tracks/1/lists")["items"]) == 3
+
+    # Tomorrow goes by the last list. A later day goes by a preview, which works out the signs again.
+    for days in [0, 2]:
+        at = f"{datetime.datetime.fromisoformat(plan['morning'][:-1]) + datetime.timedelta(days, 60):%FT%TZ}"
+        added = call(engineer, "POST", "/tracks/1/restrictions", {**proposal(0), "starts_at": at}, 201)["id"]
+        unwarned = timed(controller, "POST", f"/restrictions/{added}/approve")["unwarned"]
+        assert [sign["drop_m"] for sign in unwarned] == [0]
+        assert timed(engineer, "GET", f"/tracks/1/signs?at={at}")["unwarned"] == unwarned
+        call(controller, "POST", f"/restrictions/{added}/lift")
+
+    # Liftings on a full track conflict with one another, but none is refused for it.
+    with ThreadPoolExecutor(16) as pool:
+        list(pool.map(lambda n: call(controller, "POST", f"/restrictions/{ids[n]}/lift", copy=n % 2), range(1, 17)))
+    assert len(call(engineer, "GET", "/tracks/1/signs")["unwarned"]) == COUNT - 17
 
 
 def main():
