@@ -158,3 +158,17 @@ test "when an approval races tonight's list, the list has the sign or the approv
       == ["", "3300>5000:60"]
   })
 }
+
+test "when two outer twins are lifted at once, the later answer names the inner one's warning" {
+  with_railway_at_noon((cal, eve) => {
+    twins = List.filled_by(2, _ => impose(cal, eve, Terms { from_m: 3000, to_m: 7000 }))
+    _ = impose(cal, eve, Terms { to_m: 5500, speed: 20 })
+    issue(cal)
+    move_clock(day)
+    replies = simulate(
+      only: [],
+      () => tasks.map_index(2, at => cal.post("/restrictions/{twins[at]}/lift", "")),
+    )
+    expect replies.map(reply => warnings_in(reply, "unwarned")).sorted() == ["", "3200>5000:20"]
+  })
+}

@@ -120,10 +120,13 @@ def run(night):
         assert timed(engineer, "GET", f"/tracks/1/signs?at={at}")["unwarned"] == unwarned
         call(controller, "POST", f"/restrictions/{added}/lift")
 
-    # Liftings on a full track conflict with one another, but none is refused for it.
-    with ThreadPoolExecutor(16) as pool:
-        list(pool.map(lambda n: call(controller, "POST", f"/restrictions/{ids[n]}/lift", copy=n % 2), range(1, 17)))
-    assert len(call(engineer, "GET", "/tracks/1/signs")["unwarned"]) == COUNT - 17
+    # Liftings that race take turns. None is refused, and each answer allows for all those before it.
+    def left_by_lifting(n):
+        return len(call(controller, "POST", f"/restrictions/{ids[n]}/lift", copy=n % 2)["unwarned"])
+
+    with ThreadPoolExecutor(32) as pool:
+        left = sorted(pool.map(left_by_lifting, range(1, 101)))
+    assert left == list(range(COUNT - 101, COUNT - 1)), f"{len(set(left))} of 100 answers differ"
 
 
 def main():
