@@ -190,6 +190,9 @@ pub Migrations is db.Schema {
 
 // All copies of the server go by the database's clock, so what one has just approved is in force
 // for the others. It's cut to the millisecond, so that a time in a reply is the one that's stored.
+//
+// SQL's `now()` won't do. It's when the transaction began, which can be before it waited its turn,
+// and so before a decision that it sees.
 pub fn now(edit tx: db.Tx) -> Moment {
-  row.required(tx.one<Moment>("select now()")).round_down(1ms)
+  row.required(tx.one<Moment>("select clock_timestamp()")).round_down(1ms)
 }
