@@ -62,6 +62,8 @@
 - The signs on the ground at a moment go by the latest morning at or before it. If that morning is
   still to come and the track has no list for it yet, they're the signs of its preview. Otherwise
   they're those of the track's last list for that morning or an earlier one, or none without one.
+- A list's morning is that of its night by the present `MORNING` and `TIME_ZONE`, even if it was
+  issued under others.
 - A warning is unwarned unless a sign on the ground has the same direction and drop, shows that speed
   or a lower one, and stands at least as far ahead of the drop.
 - An approval names what's unwarned on its track when the restriction comes into force, and a lifting

@@ -84,7 +84,8 @@ cautioned. A morning that's still to come and has no list yet is taken to have i
 The answers to approving and lifting name all that's unwarned on the track just after the decision,
 but **they look at one moment alone**: when the restriction comes into force for an approval, and now
 for a lifting. A drop can still be unwarned later, as when another restriction ends or a night's list
-is missed, so ask the signs route about any other moment.
+is missed, so ask the signs route about any other moment. Since each reads the whole track, decisions
+on one track take turns, at about a tenth of a second each when it's full.
 
 ## What's proved
 A proof can't see what a SQL statement does. So these hold of each successful answer, for whatever
@@ -100,6 +101,11 @@ track, restrictions, table and last list the route loaded. That a valid request 
   than the track's spacing, and as off the track exactly when it's past an end. `out_of_order` has
   exactly the warnings of the pairs that a train passes in one order and whose drops it reaches in the
   other, each once and in the order of `signs`.
+- **Unwarned drops.** `unwarned` has exactly those of the moment's warnings that no sign on the ground
+  serves, in their order. The signs on the ground are a morning's own if it's still to come and the
+  list that was loaded isn't for it, and otherwise that list's, or none. That morning is never after
+  the moment. That it's the latest such, and finding its list, are only tested. An approval looks
+  after it has saved, at the later of its own time and `starts_at`, and a lifting at its own time.
 - **Loading.** A route loads the restrictions of the track that it found, for a span that has the
   moment. If the query gives the rows that `Restriction.is_loaded_for` describes, those that it
   leaves out change no meter's limit. That it does give them is only tested.
@@ -129,18 +135,23 @@ track, restrictions, table and last list the route loaded. That a valid request 
   - A restriction's terms and decisions are never rewritten, and it's never deleted.
   - A track's lists are numbered in turn, each is in a controller's name, and its changes lead from
     the signs of the one before to its own. None is ever changed or deleted. The rest of a plan isn't
-    checked, and a last list that the service can't read stops that track's lists.
+    checked, and a last list that the service can't read stops that track's lists. If it's the signs
+    that can't be read, the signs route, approving and lifting fail too, for moments that go by it.
   - The braking table can stop a train on every track.
   - Account 1 has no token but `ADMIN_TOKEN`.
   - An account's role, and a track's ends and line speed, never change.
 - **Checked on every call:** that the table has that stop, and that the row which a decision is about
   has the id that was asked for.
 - **Only tested:** what the queries return, the JSON of the replies, when a night ends, the
-  restrictions that start or end that day, the other checks on input, tokens, and what only an admin
-  may do.
+  restrictions that start or end that day, the other checks on input (such as the years of a given
+  time), tokens, the list of accounts, what only an admin may do, and that old lists can be read.
   - A plain model (src/model.tests) follows two tracks through proposals, every decision, new tables
-    and passing time. Their statuses, profiles, signs, flags, previews and lists have to match it.
+    and passing time. Their statuses, profiles, signs, flags, previews, lists and unwarned drops
+    have to match it.
   - The query for restrictions is tried on each order of a start, an end, an approval and a closing,
     a millisecond apart.
-  - There are also a simulated driver, each role against every route, races, crashes and lost
-    replies. test/largest.py fills a track through two real copies of the server.
+  - A simulated driver never breaks a limit, either with the signs that are needed, or with old ones
+    and a caution for each that's unwarned.
+  - There are also each role against every route, races, crashes and lost replies. test/largest.py
+    fills a track through two real copies of the server, and checks that liftings which race each
+    allow for those before them.
