@@ -1,15 +1,21 @@
 # Notes
 
 ## Open questions for the owner
-- **Should a list from before `out_of_order` show that flag?** The ticket adds it wherever `flags`
-  is given, but keeps an old list's flags as issued. We take the second to win, so such a list has no
-  `out_of_order` at all. An empty one would say that its warnings had been found in order.
+- **Should a night's second list repeat or renew the first one's holds?** As the ticket has it, a list
+  only holds signs that it removes or changes itself. So if a shift is extended after its sign's
+  removal was issued, no later list lengthens that hold. The approval's `unwarned` doesn't say so
+  either, since the old signs are taken to stand until the morning.
+- **May a sign ask for more braking than its distance allows?** A sign's speed and distance can come
+  from different moments. In the ticket's case 4, it shows 20 from 1000 m out, at hours when trains
+  pass it at 160 and need 1800 m for that. They do meet the limit that's then in force, which is 100.
+  We follow the ticket, and flag nothing.
 
 ## Rules that must always hold
 1. The lowest applicable limit governs every meter of track.
 2. Lifting one restriction never lifts another that overlaps it.
 3. Every drop in speed has a warning, far enough ahead that a train can brake for it. On the ground,
-   that's as of each morning.
+   once a night's list is issued, no moment of its day has an unwarned drop, short of a later
+   approval, lifting or table.
 4. Applying a night's list of changes to the previous signs gives exactly the set required for the
    next morning, whatever was approved or lifted since the last list.
 5. No warning that crowds another goes unflagged.
@@ -19,6 +25,9 @@
 8. A warning that a moment needs is either served by a sign on the ground or named as unwarned, and
    never both.
 9. A warning is flagged as out of order exactly when it's one of such a pair.
+10. No sign of a plan is slower or farther out than its day needs.
+11. A crew that keeps to `holds` never takes away a warning that's still needed before the morning,
+    short of a later approval, lifting or table.
 
 ## Other rules
 - A restriction runs from `from_m` up to `to_m`, which is the higher post in either direction. It
@@ -53,15 +62,29 @@
   first counts, and if they skip it, it comes late by as much as they jumped.
 - A list is for one track. Nothing issues it but a controller, and only for the night that ends
   next. A missed night's work is in the next list.
-- A night's list is for the signs that its morning needs. A restriction that starts later that day
-  has no sign until the night after, and none at all if it's over by then.
+- A night's day runs from its morning until just before the next. The set required for that morning
+  has one sign for each direction and drop that any moment of the day needs a warning for. It shows
+  the lowest speed of those warnings, and stands as far ahead as the farthest.
+- A plan's `flags` are about its signs as they stand together, even if they're needed at different
+  hours.
+- A sign's reasons are the restrictions that make its drop at some moment of the day: one is in
+  force, a train enters it at the drop, and that moment needs a warning there at its speed. They're in
+  order of id, and their times are when they're in force, cut to the day.
+- A sign that a plan removes or changes is held if some moment of the day before its morning needs a
+  warning that it serves and the plan's signs don't. The hold is until the last such moment ends, even
+  if that has passed. Holds are in the order of the previous signs, and a sign with none may be dealt
+  with at any hour.
+- A list from before `reasons`, `holds` or `out_of_order` reads as it was issued, without them. It may
+  only have its morning's signs, and the next list follows on from those.
 - Every issued list is taken to be carried out, in order, by its morning.
 - A night can be issued again, as after a late approval. A crew reads all of a night's lists, since
-  each only has what's left to do.
-- A preview of a later night supposes that the night before will have been issued.
+  each only has what's left to do. A hold in one also delays a later list's work on that drop.
+- A preview of a later night supposes that the night before will have been issued, and so starts from
+  that night's whole day's signs.
 - The signs on the ground at a moment go by the latest morning at or before it. If that morning is
-  still to come and the track has no list for it yet, they're the signs of its preview. Otherwise
-  they're those of the track's last list for that morning or an earlier one, or none without one.
+  still to come and the track has no list for it yet, they're the signs of its preview, which leave
+  nothing unwarned that day. Otherwise they're those of the track's last list for that morning or an
+  earlier one, or none without one.
 - A list's morning is that of its night by the present `MORNING` and `TIME_ZONE`, even if it was
   issued under others.
 - A warning is unwarned unless a sign on the ground has the same direction and drop, shows that speed
@@ -69,7 +92,7 @@
 - An approval names what's unwarned on its track when the restriction comes into force, and a lifting
   what's unwarned now. Neither is ever refused on that account.
 - A sign is known by its direction and its drop. It's a "change" if its speed or its post differs,
-  and a removal and an installation if the drop itself moves.
+  and a removal and an installation if the drop itself moves. Other reasons alone aren't a change.
 - A track can have 2,000 restrictions that are proposed or approved and not yet over. Engineers have
   no shares of those places, so one can take them all.
 - The table can have 1,000 rows. Posts go from 0 to 20,000 km, speeds up to 600 km/h, and distances
