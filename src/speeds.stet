@@ -43,9 +43,10 @@ pub fn profile(line: Stretch, limits: [Stretch]) -> List<Stretch> {
     }
   }
 
-  var done = List<Stretch>(), current = first_piece(line, limits)
+  var sweep = Sweep(limits, line.from_m)
+  var done = List<Stretch>(), current = sweep.first_piece(line)
   while current.to_m < line.to_m {
-    next = first_piece(Stretch { ..line, from_m: current.to_m }, limits)
+    next = sweep.first_piece(Stretch { ..line, from_m: current.to_m })
     if next.speed == current.speed {
       current.to_m = next.to_m
     } else {
@@ -58,21 +59,43 @@ pub fn profile(line: Stretch, limits: [Stretch]) -> List<Stretch> {
   done
 }
 
-// Returns the start of the line, up to the first post at which a limit starts or ends.
-fn first_piece(line: Stretch, limits: [Stretch]) -> Stretch {
+fn is_slower(limit: Stretch, other: Stretch) -> Bool { limit.speed < other.speed }
+
+// Goes up the line and meets each limit once, since a night's plan needs thousands of profiles.
+type Sweep {
+  limits: List<Stretch>,  // In order of their starts.
+  post: Int,              // How far it has come.
+  met: Size,              // How many of the limits it has met.
+  begun: Heap<Stretch>,   // Those limits, less some that have ended.
+}
+
+fn Sweep.new(limits: [Stretch], post: Int) -> Sweep {
+  var sorted = copy limits
+  sorted.sort_by_int(limit => limit.from_m)
+  Sweep { limits: sorted, post, met: 0, begun: Heap() }
+}
+
+// Returns the start of the line, up to the first post at which a limit starts or the slowest ends.
+fn Sweep.first_piece(edit self, line: Stretch) -> Stretch {
+  require @post <= line.from_m
   claim result.from_m == line.from_m and result.to_m <= line.to_m
   claim every meter in result.from_m..result.to_m {
-    result.speed == governing(line.speed, limits, meter)
+    result.speed == governing(line.speed, @limits, meter)
   }
 
+  @post = line.from_m
+  while @met < @limits.size and @limits[@met].from_m <= @post {
+    @begun.push(@limits[@met], is_slower)
+    @met += 1
+  }
+
+  while @begun.peek() is some(slowest) and slowest.to_m <= @post { @begun.pop(is_slower) }
+
   var piece = line
-  for limit in limits {
-    if limit.from_m > line.from_m {
-      piece.to_m = min(piece.to_m, limit.from_m)
-    } else if limit.to_m > line.from_m {
-      piece.to_m = min(piece.to_m, limit.to_m)
-      piece.speed = min(piece.speed, limit.speed)
-    }
+  if @limits.get(@met) is some(coming) { piece.to_m = min(piece.to_m, coming.from_m) }
+  if @begun.peek() is some(slowest) {
+    piece.to_m = min(piece.to_m, slowest.to_m)
+    piece.speed = min(piece.speed, slowest.speed)
   }
 
   piece
