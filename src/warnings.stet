@@ -1,10 +1,11 @@
 // Places a warning ahead of every drop in speed.
 import json { Json }
+import ./brakes { Brakes }
 import ./braking { Braking }
 import ./changes { Signs }
 import ./restriction { Restriction, lowest }
 import ./speeds { Stretch }
-import ./units { Direction, Distance, Speed, longest_distance, top_speed }
+import ./units { Direction, Distance, Speed, longest_distance }
 
 // A sign at `at_m`, which tells trains running in `direction` to be down to `speed` by `drop_m`.
 pub data Warning is Json { direction: Direction, at_m: Int, drop_m: Int, speed: Speed }
@@ -60,15 +61,6 @@ spec fn Road.calls_for(self, warning: Warning, table: [Braking]) -> Bool {
     })
 }
 
-spec fn Road.is_drawn_by(self, profile: [Stretch], from_m: Int, to_m: Int) -> Bool {
-  (every meter in from_m..to_m {
-    any stretch in profile { stretch.covers(meter) }
-  })
-    and every stretch in profile {
-      every meter in stretch.from_m..stretch.to_m { stretch.speed == @limit(meter) }
-    }
-}
-
 // In both directions, each drop on the track has a warning, and each warning is called for.
 pub spec fn are_required(
   signs: [Warning],
@@ -94,8 +86,9 @@ pub spec fn are_required(
 pub fn signs_at(line: Stretch, all: [Restriction], table: [Braking], at: Moment) -> Signs {
   claim are_required(result, line, all, table, at)
 
-  signs =
-    warnings_at(line, all, table, :increasing, at) + warnings_at(line, all, table, :decreasing, at)
+  arranged = Brakes(table, line.speed)
+  signs = warnings_at(line, all, arranged, :increasing, at)
+    + warnings_at(line, all, arranged, :decreasing, at)
 
   // No drop has two, so the test that makes these into `Signs` can't fail.
   prove every i in 0..signs.size {
@@ -111,11 +104,11 @@ pub fn signs_at(line: Stretch, all: [Restriction], table: [Braking], at: Moment)
 fn warnings_at(
   line: Stretch,
   all: [Restriction],
-  table: [Braking],
+  table: Brakes,
   direction: Direction,
   at: Moment,
 ) -> List<Warning> {
-  require table.any(row => row.to_speed == 0 and row.from_speed >= line.speed)
+  require table.line_speed == line.speed
 
   spec road = Road { line_speed: line.speed, all, direction, at }
   claim every post in line.from_m..=line.to_m {
@@ -124,7 +117,7 @@ fn warnings_at(
     }
   }
 
-  claim every warning in result { road.calls_for(warning, table) }
+  claim every warning in result { road.calls_for(warning, table.rows) }
   claim every i in 0..result.size {
     every j in 0..i { result[j].drop_m < result[i].drop_m }
   }
@@ -147,107 +140,51 @@ fn warnings_at(
     }
 
     invariant every warning in found {
-      road.calls_for(warning, table) and warning.drop_m < profile[i - 1].to_m
+      road.calls_for(warning, table.rows) and warning.drop_m < profile[i - 1].to_m
     }
 
     drop_m = profile[i].from_m
     (before, after) = match direction {
-      :increasing => (profile[i - 1].speed, profile[i].speed)
-      :decreasing => (profile[i].speed, profile[i - 1].speed)
+      :increasing => (i - 1, i)
+      :decreasing => (i, i - 1)
     }
 
-    prove road.limit_before(drop_m) == before and road.limit_after(drop_m) == after
-    if after >= before or not (line.from_m <= drop_m <= line.to_m) { continue }
+    speed = profile[after].speed
+    prove road.limit_before(drop_m) == profile[before].speed and road.limit_after(drop_m) == speed
+    if speed >= profile[before].speed or not (line.from_m <= drop_m <= line.to_m) { continue }
 
-    room = room_by_speed(profile, direction, drop_m)
-    prove every row in table {
-      road.can_brake_by(row, drop_m)
-        == (row.to_speed <= after and row.distance_m <= room[row.from_speed])
-    } by {
-      room_is_enough(road, profile, drop_m, row, room[row.from_speed])
-    }
-
-    enough = table.filter(row => row.to_speed <= after and row.distance_m <= room[row.from_speed])
     at_m = match direction {
-      :increasing => drop_m - shortest_distance(enough)
-      :decreasing => drop_m + shortest_distance(enough)
+      :increasing => drop_m - lead_for(profile, table, direction, before, speed)
+      :decreasing => drop_m + lead_for(profile, table, direction, before, speed)
     }
 
-    warning = Warning { direction, at_m, drop_m, speed: after }
-    prove road.calls_for(warning, table)
+    warning = Warning { direction, at_m, drop_m, speed }
+    prove road.calls_for(warning, table.rows)
     found.push(warning)
   }
 
   found
 }
 
-fn shortest_distance(rows: [Braking]) -> Distance {
-  // No drop is too hard to place, since the table has a stop from line speed.
-  proved require not rows.is_empty()
-
-  shortest = rows.min_by(row => row.distance_m) else never
-  shortest.distance_m
-}
-
-// How far a train runs from the end of a stretch to a post, or none if it's past the post by then.
-fn run_to(post: Int, stretch: Stretch, direction: Direction) -> Int? {
-  match direction {
-    :increasing if stretch.from_m < post => post - stretch.to_m
-    :decreasing if stretch.to_m > post => stretch.from_m - post
-    else => none
-  }
-}
-
-// Whether `room` is the run to the post from the nearest stretch whose speed is over `speed`, and
-// at most `up_to`. Any run past the longest braking distance is as good as that distance.
-spec fn is_room(
-  room: Int,
+// Returns how far ahead a train has to be warned, to leave the stretch at `before` at a speed. That
+// stretch's limit isn't enough to go by: if two drops are close, a train is still at the first
+// one's speed when it has to start braking for the second. So this goes back until it has room to
+// brake.
+fn lead_for(
   profile: [Stretch],
+  table: Brakes,
   direction: Direction,
-  post: Int,
-  speed: Int,
-  up_to: Int,
-) -> Bool {
-  room <= longest_distance
-    and (every stretch in profile {
-      if speed < stretch.speed <= up_to and run_to(post, stretch, direction) is some(run) {
-        room <= run
-      }
-    })
-    and (room == longest_distance or any stretch in profile {
-      speed < stretch.speed <= up_to and run_to(post, stretch, direction) == room
-    })
-}
+  before: Size,
+  speed: Speed,
+) -> Distance {
+  from_line_speed = table.distance(table.line_speed, speed)
+  var back = before, run = 0, fastest = profile[before].speed
+  loop {
+    run += profile[back].to_m - profile[back].from_m
+    lead = table.distance(fastest, speed)
+    if lead <= run or lead == from_line_speed { return lead }
 
-// For each speed, returns how far back from the post the limit stays at that speed or below. The
-// limit just before a drop isn't enough to go by: if two drops are close, a train is still at the
-// first one's speed when it has to start braking for the second.
-fn room_by_speed(profile: [Stretch], direction: Direction, post: Int) -> List<Int> {
-  claim result.size == top_speed + 1
-  claim every speed in 0..=top_speed {
-    is_room(result[speed], profile, direction, post, speed, top_speed)
+    back = if direction == :increasing { back - 1 } else { back + 1 }
+    fastest = max(fastest, profile[back].speed)
   }
-
-  // First find the nearest stretch that's exactly 1 km/h faster than each speed.
-  var room = List.filled(top_speed + 1, longest_distance)
-  for done, stretch in profile {
-    invariant every speed in 0..=top_speed {
-      is_room(room[speed], profile[..done], direction, post, speed, speed + 1)
-    }
-
-    run = run_to(post, stretch, direction) else continue
-    room[stretch.speed - 1] = min(room[stretch.speed - 1], run)
-  }
-
-  // Then let each speed take in all of the faster ones.
-  for next in reverse 0..top_speed { room[next] = min(room[next], room[next + 1]) }
-
-  room
-}
-
-proof fn room_is_enough(road: Road, profile: [Stretch], post: Int, row: Braking, room: Int) {
-  require road.is_drawn_by(profile, post - longest_distance, post + longest_distance)
-  require is_room(room, profile, road.direction, post, row.from_speed, top_speed)
-  claim road.can_brake_by(row, post)
-    == (row.to_speed <= road.limit_after(post) and row.distance_m <= room)
 }

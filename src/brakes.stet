@@ -1,0 +1,60 @@
+// Arranges the braking table so that a distance is looked up, and not searched for.
+import ./braking { Braking }
+import ./units { Distance, Speed, longest_distance }
+
+pub spec fn slows(row: Braking, from: Int, to: Int) -> Bool {
+  from <= row.from_speed and row.to_speed <= to
+}
+
+// The distance is the shortest of the rows that slow a train from one speed to another.
+pub spec fn is_shortest(distance: Int, rows: [Braking], from: Int, to: Int) -> Bool {
+  (any row in rows { slows(row, from, to) and row.distance_m == distance }) and every row in rows {
+    if slows(row, from, to) { distance <= row.distance_m }
+  }
+}
+
+pub type Brakes {
+  pub readonly rows: List<Braking>,
+  pub readonly line_speed: Speed,
+  distances: List<List<Distance>>,  // By the speed to slow to, and then the speed to slow from.
+}
+  claim @distances.size == @line_speed + 1
+  claim every to, by_from in @distances { are_shortest(by_from, @rows, @line_speed, to) }
+
+spec fn are_shortest(by_from: [Distance], rows: [Braking], line_speed: Int, to: Int) -> Bool {
+  by_from.size == line_speed + 1
+    and every from, distance in by_from { is_shortest(distance, rows, from, to) }
+}
+
+pub fn Brakes.new(rows: [Braking], line_speed: Speed) -> Brakes {
+  // So no drop is too hard to place.
+  require rows.any(row => row.to_speed == 0 and row.from_speed >= line_speed)
+  claim result.rows == rows and result.line_speed == line_speed
+
+  distances = List.filled_by(line_speed + 1, to => distances_to(to, rows, line_speed))
+  Brakes { rows, line_speed, distances }
+}
+
+pub fn Brakes.distance(self, from: Speed, to: Speed) -> Distance {
+  require from <= @line_speed and to <= @line_speed
+  claim is_shortest(result, @rows, from, to)
+
+  @distances[to][from]
+}
+
+fn distances_to(to: Int, rows: [Braking], line_speed: Speed) -> List<Distance> {
+  proved require any row in rows { slows(row, line_speed, to) }
+  claim are_shortest(result, rows, line_speed, to)
+
+  // First give each speed the rows that start from it.
+  var by_from: List<Distance> = List.filled(line_speed + 1, longest_distance)
+  for row in rows {
+    from = min(row.from_speed, line_speed)
+    if row.to_speed <= to { by_from[from] = min(by_from[from], row.distance_m) }
+  }
+
+  // Then let each take in those of all the faster ones.
+  for from in reverse 0..line_speed { by_from[from] = min(by_from[from], by_from[from + 1]) }
+
+  by_from
+}
