@@ -4,7 +4,7 @@ import ./units { Direction }
 import ./warnings { Warning }
 
 // A sign is known by the drop that it warns of, since two signs can stand at one post.
-fn is_same_drop(sign: Warning, other: Warning) -> Bool {
+pub fn is_same_drop(sign: Warning, other: Warning) -> Bool {
   sign.drop_m == other.drop_m and sign.direction == other.direction
 }
 

@@ -8,11 +8,10 @@ import server/db { Tx }
 import ./access
 import ./calendar { Calendar }
 import ./database
-import ./moments
 import ./tracks { Track }
 import ./warnings { Warning }
 
-spec fn is_served(needed: Warning, standing: [Warning]) -> Bool {
+pub spec fn is_served(needed: Warning, standing: [Warning]) -> Bool {
   any sign in standing {
     sign.direction == needed.direction
       and sign.drop_m == needed.drop_m
@@ -56,45 +55,34 @@ fn last_list_by(edit tx: Tx, track: Track, night: Date) -> Listed? {
     """)
 }
 
-// These go by the latest morning at or before the moment, and by the list that was loaded for it.
-spec fn are_on_ground(signs: [Warning], track: Track, at: Moment) -> Bool {
+// What's named goes by the latest morning at or before the moment, and the list that was loaded for
+// it.
+pub spec fn are_unwarned(named: [Warning], needed: [Warning], track: Track, at: Moment) -> Bool {
   any Calendar.last_night(_, moment) returned found {
     moment == at and match found {
-      some((night, morning)) => are_left_by(signs, track, night, morning)
-      none => signs.is_empty()
+      some((night, morning)) => are_unwarned_after(named, needed, track, night, morning)
+      none => named == needed
     }
   }
 }
 
-spec fn are_left_by(signs: [Warning], track: Track, night: Date, morning: Moment) -> Bool {
+spec fn are_unwarned_after(
+  named: [Warning],
+  needed: [Warning],
+  track: Track,
+  night: Date,
+  morning: Moment,
+) -> Bool {
   any last_list_by(_, of_track, by_night) returned last {
     of_track == track and by_night == night and any database.now(_) returned now {
       if now < morning and not (last is some(its_own) and its_own.night == night) {
-        moments.are_signs_of(signs, track, morning)
+        named.is_empty()
       } else if last is some(list) {
-        signs == list.signs.value
+        are_unserved(named, needed, list.signs.value)
       } else {
-        signs.is_empty()
+        named == needed
       }
     }
-  }
-}
-
-fn signs_on_ground(edit tx: Tx, track: Track, at: Moment) -> List<Warning> {
-  claim if succeeds { are_on_ground(result, track, at) }
-
-  (night, morning) = settings.Given<Calendar>.get().last_night(at) else return []
-  last = last_list_by(edit tx, track, night)
-  if database.now(edit tx) < morning and last?.night != night {
-    return moments.required_signs(edit tx, track, morning)  // These are the preview's.
-  }
-
-  last.map(list => list.signs.value) else []
-}
-
-pub spec fn are_unwarned(named: [Warning], needed: [Warning], track: Track, at: Moment) -> Bool {
-  any signs_on_ground(_, _, _) returned standing {
-    are_on_ground(standing, track, at) and are_unserved(named, needed, standing)
   }
 }
 
@@ -102,5 +90,12 @@ pub spec fn are_unwarned(named: [Warning], needed: [Warning], track: Track, at: 
 pub fn unwarned(edit tx: Tx, needed: [Warning], track: Track, at: Moment) -> List<Warning> {
   claim if succeeds { are_unwarned(result, needed, track, at) }
 
-  unserved(needed, signs_on_ground(edit tx, track, at))
+  (night, morning) = settings.Given<Calendar>.get().last_night(at) else return needed
+  last = last_list_by(edit tx, track, night)
+
+  // A preview's signs serve every moment of its day, so there's no need to work them out.
+  if database.now(edit tx) < morning and last?.night != night { return [] }
+
+  list = last else return needed
+  unserved(needed, list.signs.value)
 }

@@ -25,7 +25,8 @@ data Draft {
   length: Small,
   slower: Small,
   delay: Small,
-  lasts: Small,  // At 8, it has no end.
+  lasts: Small,    // At 8, it has no end.
+  is_shift: Bool,  // Whether it lasts for hours, and not days.
 }
 
 type Step =
@@ -86,7 +87,8 @@ fn Railway.propose(edit self, draft: Draft, then: Verb?) {
   to_m = min(from_m + 1 + draft.length * 5, line.to_m)
   speed = max(line.speed - 1 - draft.slower, 1)
   starts = now().round_down(1h) + 7h * draft.delay
-  ends: Moment? = if draft.lasts == 8 { none } else { starts + 21h * (draft.lasts + 1) }
+  unit = if draft.is_shift { 2h } else { 21h }
+  ends: Moment? = if draft.lasts == 8 { none } else { starts + unit * (draft.lasts + 1) }
   ends_at = ends.map(end => "{end}")
   terms = Terms { direction, from_m, to_m, speed, starts_at: "{starts}", ends_at }
   id = send_proposal(@eve, terms, line.id).int_at("id")
@@ -129,14 +131,19 @@ fn Railway.issue(edit self, track: Which) {
   expect plan.sorted() == line.night(@table, morning_after(tonight()), line.standing)
 
   line.carry_out(plan.changes, morning_after(tonight()))
-  expect line.standing == line.signs(@table, morning_after(tonight()))
+  expect line.standing == line.signs_for_day(@table, morning_after(tonight()))
   expect @eve.get("/tracks/{line.id}/lists/{line.lists.size}").body == list.body
+
+  // No moment of the list's day has an unwarned drop.
+  for at in line.times_of_day(morning_after(tonight())) {
+    expect @eve.get("/tracks/{line.id}/signs?at={at}").json_at("unwarned") == "[]"
+  }
 }
 
 fn Railway.preview(self, track: Which, later: Int) {
   line = @lines[Int(track)]
   morning = morning_after(tonight()) + 24h * later
-  before = if later == 0 { line.standing } else { line.signs(@table, morning - 24h) }
+  before = if later == 0 { line.standing } else { line.signs_for_day(@table, morning - 24h) }
   reply = @eve.get("/tracks/{line.id}/nights/{time.date(morning - 24h)}")
   expect json.decode<Night>(reply.json_at("plan")).sorted() == line.night(@table, morning, before)
 }
@@ -199,8 +206,18 @@ test "a crew that follows the lists always has the signs that the model requires
 fn any_step(edit rng: Rng) -> Step {
   [a, b, c, d, e] = List.filled_by(5, _ => rng.below(9)) else panic("there are five")
   (track, verb) = (Which.all[rng.below(2)], Verb.all[rng.below(4)])
-  is_increasing = rng.chance(0.5)
-  draft = Draft { track, is_increasing, start: a, length: b, slower: c, delay: d, lasts: e }
+  (is_increasing, is_shift) = (rng.chance(0.5), rng.chance(0.5))
+  draft = Draft {
+    track,
+    is_increasing,
+    start: a,
+    length: b,
+    slower: c,
+    delay: d,
+    lasts: e,
+    is_shift,
+  }
+
   match rng.below(16) {
     0..=3 => :impose(draft)
     4 => :propose(draft, none)

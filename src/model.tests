@@ -94,6 +94,35 @@ pub fn Line.signs(self, table: Table, at: Moment) -> List<Sign> {
   signs.sorted()
 }
 
+// Returns each time in the 24 hours from a morning at which a job may have come or gone, in order.
+pub fn Line.times_of_day(self, morning: Moment) -> List<Moment> {
+  times = @jobs.flat_map(job => [
+    job.starts,
+    job.ends else morning,
+    job.approved else morning,
+    job.lifted else morning,
+  ])
+  Set.of([morning] + times.filter(at => is_in_day(at, morning))).keys().sorted()
+}
+
+fn Sign.lead(self) -> Int { (@drop_m - @at_m).abs() }
+
+fn Sign.shares_drop(self, other: Sign) -> Bool {
+  @direction == other.direction and @drop_m == other.drop_m
+}
+
+pub fn Line.signs_for_day(self, table: Table, morning: Moment) -> List<Sign> {
+  needed = @times_of_day(morning).flat_map(at => @signs(table, at))
+  signs = needed.map(one => {
+    alike = needed.filter(other => other.shares_drop(one))
+    slowest = alike.min_by(other => other.speed) else panic("it's like itself")
+    farthest = alike.max_by(other => other.lead()) else panic("it's like itself")
+    Sign { ..farthest, speed: slowest.speed }
+  })
+
+  Set.of(signs).keys().sorted()
+}
+
 pub data Swap is Json, Ordered { from: Sign, to: Sign }
 pub data Work is Json { install: List<Sign>, change: List<Swap>, remove: List<Sign> }
 
@@ -128,7 +157,9 @@ pub fn Line.carry_out(edit self, list: Work, morning: Moment) {
 // Every morning is at 06:00 UTC.
 fn Line.on_the_ground(self, table: Table, at: Moment, now: Moment) -> List<Sign> {
   morning = (at - 6h).round_down(24h) + 6h
-  if morning > now and @lists.all(list => list.0 != morning) { return @signs(table, morning) }
+  if morning > now and @lists.all(list => list.0 != morning) {
+    return @signs_for_day(table, morning)
+  }
 
   var left = List<Sign>()
   for (its_morning, signs) in @lists {
@@ -216,7 +247,7 @@ pub fn Night.sorted(self) -> Night {
 
 // Returns the plan for a night that's still to end, given the signs that stand when it begins.
 pub fn Line.night(self, table: Table, morning: Moment, before: [Sign]) -> Night {
-  signs = @signs(table, morning)
+  signs = @signs_for_day(table, morning)
   approved = @jobs.filter(job => job.status == "approved")
   Night {
     morning,

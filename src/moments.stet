@@ -7,6 +7,7 @@ import ./access
 import ./braking
 import ./changes { Signs }
 import ./database
+import ./days { Day, Needs }
 import ./flags { Flags }
 import ./ground
 import ./restriction { Restriction }
@@ -109,4 +110,24 @@ pub fn required_signs(edit tx: Tx, track: Track, at: Moment) -> Signs {
 
   (restrictions, table) = (restrictions_during(edit tx, track, at, at), braking.load(edit tx))
   warnings.signs_at(track.line(), restrictions, table, at)
+}
+
+// The day has the braking table that was loaded, and the restrictions that were loaded for that
+// track and all of its moments.
+pub spec fn is_day_of(day: Day, track: Track) -> Bool {
+  day.line == track.line()
+    and (any braking.load(_) returned table { table == day.table })
+    and any restrictions_during(_, of_track, first, last) returned all {
+      of_track == track and first <= day.from and day.until <= last and all == day.restrictions
+    }
+}
+
+// Returns the warnings that a track needs from one moment until just before another.
+pub fn needs_during(edit tx: Tx, track: Track, from: Moment, until: Moment) -> Needs {
+  claim if succeeds {
+    is_day_of(result.day, track) and result.day.from == from and result.day.until == until
+  }
+
+  (restrictions, table) = (restrictions_during(edit tx, track, from, until), braking.load(edit tx))
+  Needs(Day { line: track.line(), restrictions, table, from, until })
 }

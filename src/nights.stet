@@ -16,6 +16,7 @@ import ./access { Controller, Lists }
 import ./calendar { Calendar }
 import ./changes { Changes, Signs }
 import ./database
+import ./days { Day, Needs }
 import ./flags { Flags }
 import ./moments
 import ./tracks { Track }
@@ -34,19 +35,29 @@ data Plan is Json {
   signs: Signs,  // What stands once the changes are made.
   flags: Flags,
 
-  // The ids of restrictions that start or end after this morning and before the next. The signs
-  // won't show that until the night after.
+  // The ids of restrictions that start or end after this morning and before the next.
   starting_that_day: List<Int>,
   ending_that_day: List<Int>,
 }
 
-// A plan's signs are those that the track needs when the night ends, its changes lead to them from
-// the previous signs, and its flags are theirs.
+// A plan's signs are those that the day after its night requires, its changes lead to them from the
+// previous signs, and its flags are theirs.
 spec fn Plan.is_for(self, track: Track, night: Date, previous: [Warning]) -> Bool {
   ends_night(@morning, night, 0)
-    and moments.are_signs_of(@signs, track, @morning)
+    and (any needs_after(_, _, _, _) returned needs {
+      follows_night(needs.day, track, night, 0)
+        and needs.day.from == @morning
+        and needs.day.requires(@signs)
+    })
     and @changes.are_between(previous, @signs)
     and @flags.are_for(@signs, track.line(), track.sign_spacing_m)
+}
+
+// It's the track's day from the end of a night until the end of the next.
+spec fn follows_night(day: Day, track: Track, night: Date, later: Int) -> Bool {
+  moments.is_day_of(day, track)
+    and ends_night(day.from, night, later)
+    and ends_night(day.until, night, later + 1)
 }
 
 spec fn ends_night(morning: Moment, night: Date, later: Int) -> Bool {
@@ -90,8 +101,10 @@ spec fn Plan.is_tonights(self, track: Track, night: Date) -> Bool {
 
 spec fn Plan.is_later(self, track: Track, night: Date) -> Bool {
   (any Calendar.tonight(_, _) returned coming { coming != night })
-    and any moments.required_signs(_, of_track, at) returned before {
-      of_track == track and ends_night(at, night, -1) and @is_for(track, night, before)
+    and any Needs.signs(needs) returned before {
+      follows_night(needs.day, track, night, -1)
+        and needs.day.requires(before)
+        and @is_for(track, night, before)
     }
 }
 
@@ -113,7 +126,7 @@ fn preview(_: SignedIn<Text>, edit tx: Tx, id: Int, night: Date) -> Preview {
   previous: Signs = if night == coming {
     last_issued(edit tx, track).1
   } else {
-    moments.required_signs(edit tx, track, morning_after(night, later: -1))
+    needs_after(edit tx, track, night, later: -1).signs()
   }
 
   Preview { track_id: id, night, plan: plan_night(edit tx, track, night, previous) }
@@ -197,9 +210,9 @@ fn last_issued(edit tx: Tx, track: Track) -> (Int, Signs) {
 fn plan_night(edit tx: Tx, track: Track, night: Date, previous: Signs) -> Plan {
   claim if succeeds { result.is_for(track, night, previous) }
 
-  (morning, next_morning) = (morning_after(night), morning_after(night, later: 1))
-  signs: Signs = moments.required_signs(edit tx, track, morning)
-  that_day = moments.restrictions_during(edit tx, track, morning, next_morning)
+  needs = needs_after(edit tx, track, night)
+  (morning, next_morning, that_day) = (needs.day.from, needs.day.until, needs.day.restrictions)
+  signs = needs.signs()
   Plan {
     morning,
     changes: changes.between(previous, signs),
@@ -214,9 +227,16 @@ fn plan_night(edit tx: Tx, track: Track, night: Date, previous: Signs) -> Plan {
   }
 }
 
+// Returns what the track needs on the day after the night that's `later` nights after this one.
+fn needs_after(edit tx: Tx, track: Track, night: Date, later: Int = 0) -> Needs {
+  claim if succeeds { follows_night(result.day, track, night, later) }
+
+  moments.needs_during(edit tx, track, morning_after(night, later), morning_after(night, later + 1))
+}
+
 fn tonight(now: Moment) -> Date { settings.Given<Calendar>.get().tonight(now) }
 
-fn morning_after(night: Date, later: Int = 0) -> Moment {
+fn morning_after(night: Date, later: Int) -> Moment {
   settings.Given<Calendar>.get().morning_after(night, later)
     else fail error.bad_request("that night is too far ahead")
 }

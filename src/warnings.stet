@@ -61,6 +61,18 @@ spec fn Road.calls_for(self, warning: Warning, table: [Braking]) -> Bool {
     })
 }
 
+// Whether a moment needs this very warning, for a drop on the track.
+pub spec fn is_needed(
+  warning: Warning,
+  line: Stretch,
+  all: [Restriction],
+  table: [Braking],
+  at: Moment,
+) -> Bool {
+  road = Road { line_speed: line.speed, all, direction: warning.direction, at }
+  line.from_m <= warning.drop_m <= line.to_m and road.calls_for(warning, table)
+}
+
 // In both directions, each drop on the track has a warning, and each warning is called for.
 pub spec fn are_required(
   signs: [Warning],
@@ -101,7 +113,7 @@ pub fn signs_at(line: Stretch, all: [Restriction], table: [Braking], at: Moment)
 }
 
 // Returns one direction's warnings, in order of their drops' posts.
-fn warnings_at(
+pub fn warnings_at(
   line: Stretch,
   all: [Restriction],
   table: Brakes,

@@ -1,0 +1,102 @@
+// The signs that protect a whole day, from one morning until just before the next.
+import ./brakes { Brakes }
+import ./braking { Braking }
+import ./changes { Signs, is_same_drop }
+import ./ground { is_served }
+import ./restriction { Restriction }
+import ./speeds { Stretch }
+import ./units { Direction }
+import ./warnings { Warning }
+
+// A track's restrictions and the braking table, from one moment until just before another.
+pub data Day {
+  line: Stretch,
+  restrictions: List<Restriction>,
+  table: List<Braking>,
+  from: Moment,
+  until: Moment,
+}
+
+spec fn Day.needs(self, warning: Warning, at: Moment) -> Bool {
+  @from <= at < @until and warnings.is_needed(warning, @line, @restrictions, @table, at)
+}
+
+// The signs serve every warning of the day, and none is slower or farther out than some moment
+// needs.
+pub spec fn Day.requires(self, signs: [Warning]) -> Bool {
+  (every warning: Warning, at: Moment {
+    if @needs(warning, at) { is_served(warning, signs) }
+  })
+    and every sign in signs {
+      (any warning: Warning, at: Moment {
+        @needs(warning, at) and is_same_drop(warning, sign) and warning.speed == sign.speed
+      })
+        and any warning: Warning, at: Moment {
+          @needs(warning, at) and is_same_drop(warning, sign) and warning.at_m == sign.at_m
+        }
+    }
+}
+
+// Returns the day's two ends, and each time between them when a restriction comes or goes, in
+// order.
+fn Day.turns(self) -> List<Moment> {
+  var turns: List<Moment> = [@from, @until]
+  for one in @restrictions {
+    for turn in [one.starts_at, one.approved_at, one.ends_at, one.closed_at] {
+      if turn is some(at) and @from < at < @until { turns.push(at) }
+    }
+  }
+
+  turns.sort()
+  turns.dedup()
+  turns
+}
+
+// A warning, and a time throughout which it's needed.
+data Spell { warning: Warning, from: Moment, until: Moment }
+
+// Every warning that a day needs, and when. They're kept by their direction and drop.
+pub type Needs { pub readonly day: Day, spells: Map<(Direction, Int), List<Spell>> }
+
+pub fn Needs.new(take day: Day) -> Needs {
+  (table, turns) = (Brakes(day.table, day.line.speed), day.turns())
+  var spells = Map<(Direction, Int), List<Spell>>()
+  for next in 1..turns.size {
+    (from, until) = (turns[next - 1], turns[next])
+    for direction in Direction.all {
+      for warning in warnings.warnings_at(day.line, day.restrictions, table, direction, from) {
+        edit of_drop = spells.get_or_insert((direction, warning.drop_m), [])
+        if edit of_drop.last() is some(last) and last.warning == warning and last.until == from {
+          last.until = until
+        } else {
+          of_drop.push(Spell { warning, from, until })
+        }
+      }
+    }
+  }
+
+  Needs { day, spells }
+}
+
+// Returns a sign for each drop of the day, in the same order as one moment's warnings.
+pub fn Needs.signs(self) -> Signs {
+  claim @day.requires(result)
+
+  @spells
+    .map((_, spells) => strictest(spells))
+    .sorted_by(sign => (Int(sign.direction), sign.drop_m))
+}
+
+// The lowest speed and the farthest post may come from different moments.
+fn strictest(spells: [Spell]) -> Warning {
+  var sign = spells[0].warning
+  for spell in spells {
+    sign.speed = min(sign.speed, spell.warning.speed)
+    sign.at_m = match sign.direction {
+      :increasing => min(sign.at_m, spell.warning.at_m)
+      :decreasing => max(sign.at_m, spell.warning.at_m)
+    }
+  }
+
+  sign
+}

@@ -1,0 +1,159 @@
+// In these scenes it's noon on the 1st, so tonight's day runs from 06:00 on the 2nd.
+import server/scenarios { Reply, TestClient, start }
+import ./scenes { Terms, impose, send_proposal, warnings_in, with_railway_at_noon }
+
+with scenarios
+
+// Returns a time on the 2nd, or on another day of that month.
+fn at(hour: Int, day: Int = 2) -> Text { "2027-03-0{day}T{hour.zero_pad(2)}:00:00.000Z" }
+
+fn shift(from_m: Int, to_m: Int, speed: Int, starts_at: Text, ends_at: Text? = none) -> Terms {
+  Terms { from_m, to_m, speed, starts_at, ends_at }
+}
+
+const now: Text = "2027-03-01T12:00:00.000Z"
+
+fn issue(controller: TestClient) -> Reply {
+  controller.post("/tracks/1/nights/2027-03-01/issue", "")
+}
+
+fn next_night(client: TestClient) -> Reply { client.get("/tracks/1/nights/2027-03-02") }
+fn moment(client: TestClient, when: Str) -> Reply { client.get("/tracks/1/signs?at={when}") }
+
+fn unwarned_on_approving(controller: TestClient, engineer: TestClient, terms: Terms) -> Text {
+  id = send_proposal(engineer, terms).int_at("id")
+  warnings_in(controller.post("/restrictions/{id}/approve", ""), "unwarned")
+}
+
+// Returns how many signs a plan installs, changes and removes.
+fn work(reply: Reply) -> List<Int> {
+  ["install", "change", "remove"].map(kind => reply.int_at("plan.changes.{kind}.size"))
+}
+
+test "a night shift has its sign from the morning before it" {
+  with_railway_at_noon((cal, eve) => {
+    cables = Terms { ..shift(5000, 6000, 60, at(22), at(5, day: 3)), job: "Cables" }
+    expect unwarned_on_approving(cal, eve, cables) == ""
+    tonight = issue(cal)
+    expect warnings_in(tonight, "plan.changes.install") == "3300>5000:60"
+    expect warnings_in(moment(eve, at(21)), "signs") == ""
+    expect warnings_in(moment(eve, at(22)), "signs") == "3300>5000:60"
+    expect warnings_in(moment(eve, at(22)), "unwarned") == ""
+    expect warnings_in(next_night(eve), "plan.changes.remove") == "3300>5000:60"
+  })
+}
+
+test "a day has its own morning and its last second, but not the next morning" {
+  with_railway_at_noon((cal, eve) => {
+    _ = impose(cal, eve, shift(3000, 4000, 60, now, at(6)))
+    _ = impose(cal, eve, shift(8000, 9000, 60, at(6, day: 3)))
+    _ = impose(cal, eve, shift(13_000, 14_000, 60, "2027-03-03T05:59:59Z"))
+    _ = cal.post("/restrictions/{impose(cal, eve, shift(17_000, 18_000, 60, at(8)))}/lift", "")
+    tonight = issue(cal)
+    expect warnings_in(tonight, "plan.signs") == "11300>13000:60"
+  })
+}
+
+test "a sign stands far enough out for when an outer restriction has ended" {
+  with_railway_at_noon((cal, eve) => {
+    _ = impose(cal, eve, shift(3000, 7000, 60, now, at(12)))
+    _ = impose(cal, eve, shift(5000, 5500, 20, now))
+    expect warnings_in(moment(eve, at(6)), "signs") == "1300>3000:60 4500>5000:20"
+    expect warnings_in(issue(cal), "plan.signs") == "1300>3000:60 3200>5000:20"
+    next = next_night(eve)
+    expect work(next) == [0, 0, 1] and warnings_in(next, "plan.changes.remove") == "1300>3000:60"
+  })
+}
+
+test "a sign takes its speed from one moment and its post from another" {
+  with_railway_at_noon((cal, eve) => {
+    _ = impose(cal, eve, shift(3000, 7000, 60, at(8), at(12)))
+    _ = impose(cal, eve, shift(5000, 5500, 20, at(8), at(12)))
+    _ = impose(cal, eve, shift(5000, 6000, 100, at(14), at(16)))
+    tonight = issue(cal)
+    expect warnings_in(tonight, "plan.signs") == "1300>3000:60 4000>5000:20"
+  })
+}
+
+test "a restriction that's hidden all day makes no drop" {
+  with_railway_at_noon((cal, eve) => {
+    _ = impose(cal, eve, shift(3000, 7000, 20, now))
+    for (from_m, to_m, speed) in [(5000, 6000, 60), (3000, 4000, 60), (3000, 3500, 20)] {
+      _ = impose(cal, eve, shift(from_m, to_m, speed, at(8), at(16)))
+    }
+
+    tonight = issue(cal)
+    expect warnings_in(tonight, "plan.signs") == "1200>3000:20"
+  })
+}
+
+test "a slower night shift has a sign changed back the night after" {
+  with_railway_at_noon((cal, eve) => {
+    _ = impose(cal, eve, shift(5000, 6000, 60, now))
+    _ = impose(cal, eve, shift(5000, 5500, 20, at(22), at(5, day: 3)))
+    tonight = issue(cal)
+    expect warnings_in(tonight, "plan.changes.install") == "3200>5000:20"
+    next = next_night(eve)
+    expect work(next) == [0, 1, 0] and next.int_at("plan.changes.change.0.from.at_m") == 3200
+    expect warnings_in(next, "plan.signs") == "3300>5000:60"
+  })
+}
+
+test "a slower day shift has a sign changed the night before" {
+  with_railway_at_noon((cal, eve) => {
+    _ = impose(cal, eve, shift(5000, 6000, 60, now))
+    _ = impose(cal, eve, shift(5000, 5500, 20, at(8, day: 3), at(16, day: 3)))
+    expect warnings_in(issue(cal), "plan.signs") == "3300>5000:60"
+    next = next_night(eve)
+    expect work(next) == [0, 1, 0] and next.int_at("plan.changes.change.0.from.at_m") == 3300
+    expect warnings_in(next, "plan.signs") == "3200>5000:20"
+  })
+}
+
+test "signs that are needed at different hours still crowd each other" {
+  with_railway_at_noon((cal, eve) => {
+    for terms in [
+      shift(14_000, 15_000, 100, at(8), at(10)),
+      shift(13_000, 14_900, 100, at(14), at(16)),
+    ] {
+      _ = impose(cal, eve, Terms { ..terms, direction: "decreasing" })
+    }
+
+    tonight = issue(cal)
+    expect warnings_in(tonight, "plan.signs") == "15900>14900:100 16000>15000:100"
+    expect tonight.json_at("plan.flags.crowded") == tonight.json_at("plan.signs")
+    for hour in [8, 14] {
+      reply = moment(eve, at(hour))
+      expect reply.int_at("signs.size") == 1
+      expect reply.json_at("flags") == `{"crowded":[],"off_track":[],"out_of_order":[]}`
+    }
+  })
+}
+
+test "a shift that's approved late is unwarned until the night is issued again" {
+  with_railway_at_noon((cal, eve) => {
+    expect work(issue(cal)) == [0, 0, 0]
+    expect unwarned_on_approving(cal, eve, shift(5000, 6000, 60, at(8), at(16))) == "3300>5000:60"
+    expect warnings_in(issue(cal), "plan.changes.install") == "3300>5000:60"
+    expect warnings_in(moment(eve, at(8)), "unwarned") == ""
+    expect unwarned_on_approving(cal, eve, shift(5000, 6000, 60, at(18), at(20))) == ""
+    third = issue(cal)
+    expect work(third) == [0, 0, 0]
+  })
+}
+
+test "a day is as long as the clocks make it" {
+  with_railway_at_noon((cal, eve) => {
+    start(["TIME_ZONE=Europe/London"])
+    _ = impose(cal, eve, shift(5000, 6000, 60, "2027-03-28T05:00:00Z", "2027-03-28T05:30:00Z"))
+    _ = impose(cal, eve, shift(9000, 9500, 60, "2027-10-31T05:30:00Z", "2027-10-31T06:00:00Z"))
+    for (night, signs) in [
+      ("03-26", ""),
+      ("03-27", "3300>5000:60"),
+      ("10-29", "7300>9000:60"),
+      ("10-30", ""),
+    ] {
+      expect warnings_in(eve.get("/tracks/1/nights/2027-{night}"), "plan.signs") == signs
+    }
+  })
+}
