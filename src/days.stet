@@ -1,11 +1,14 @@
 // The signs that protect a whole day, from one morning until just before the next.
+import json { Json }
+import server/row_ids { Id }
+import ./access { Restrictions }
 import ./brakes { Brakes }
 import ./braking { Braking }
 import ./changes { Signs, is_same_drop }
 import ./ground { is_served }
 import ./restriction { Restriction }
 import ./speeds { Stretch }
-import ./units { Direction }
+import ./units { Direction, Speed }
 import ./warnings { Warning }
 
 // A track's restrictions and the braking table, from one moment until just before another.
@@ -99,4 +102,73 @@ fn strictest(spells: [Spell]) -> Warning {
   }
 
   sign
+}
+
+// A restriction that makes a sign's drop, and when in the day it's in force.
+pub data Cause is Json {
+  id: Id<Restrictions>,
+  job: Text,
+  speed: Speed,
+  from: Moment,
+  until: Moment,
+}
+
+pub data Reason is Json { sign: Warning, restrictions: List<Cause> }
+
+// At some moment it's in force, a train enters it at the sign's drop, and a warning is needed there
+// at its speed.
+spec fn Day.makes_drop(self, one: Restriction, sign: Warning) -> Bool {
+  one.direction == sign.direction
+    and sign.drop_m == (if one.direction == :increasing { one.from_m } else { one.to_m })
+    and any warning: Warning, at: Moment {
+      one.is_in_force(at)
+        and @needs(warning, at)
+        and is_same_drop(warning, sign)
+        and warning.speed == one.speed
+    }
+}
+
+spec fn Day.is_cause(self, cause: Cause, one: Restriction) -> Bool {
+  (cause.id == one.id and cause.job == one.job and cause.speed == one.speed) and every at: Moment {
+    (cause.from <= at < cause.until) == (@from <= at < @until and one.is_in_force(at))
+  }
+}
+
+// Each sign has a reason, in their order, with exactly the restrictions that make its drop.
+pub spec fn Day.explains(self, signs: [Warning], reasons: [Reason]) -> Bool {
+  reasons.size == signs.size and every i, reason in reasons {
+    reason.sign == signs[i] and @are_causes(reason.restrictions, reason.sign)
+  }
+}
+
+spec fn Day.are_causes(self, causes: [Cause], sign: Warning) -> Bool {
+  makers = @restrictions.filter(one => @makes_drop(one, sign))
+  causes.size == makers.size and every i, cause in causes { @is_cause(cause, makers[i]) }
+}
+
+pub fn Needs.reasons(self, signs: [Warning]) -> List<Reason> {
+  claim @day.explains(signs, result)
+
+  signs.map(sign => Reason { sign, restrictions: @causes_of(sign) })
+}
+
+fn Needs.causes_of(self, sign: Warning) -> List<Cause> {
+  claim @day.are_causes(result, sign)
+
+  @day.restrictions.filter(one => @makes_drop(one, sign)).map(one => {
+    (from, until) = one.in_force_within(@day.from, @day.until)
+    Cause { id: one.id, job: one.job, speed: one.speed, from, until }
+  })
+}
+
+fn Needs.makes_drop(self, one: Restriction, sign: Warning) -> Bool {
+  claim result == @day.makes_drop(one, sign)
+
+  if one.entry_m() != sign.drop_m or one.direction != sign.direction { return false }
+
+  spells = @spells.get((sign.direction, sign.drop_m)) else return false
+  spells.any(spell => {
+    (from, until) = one.in_force_within(spell.from, spell.until)
+    spell.warning.speed == one.speed and from < until
+  })
 }

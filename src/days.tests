@@ -25,6 +25,20 @@ fn unwarned_on_approving(controller: TestClient, engineer: TestClient, terms: Te
   warnings_in(controller.post("/restrictions/{id}/approve", ""), "unwarned")
 }
 
+// Returns the day of the month and the time, as "02T06:00:00".
+fn brief(when: Moment) -> Text { "{when}"[8..19] }
+
+// Returns each sign's reasons, as "id from..until" for each restriction.
+fn reasons(reply: Reply) -> List<Text> {
+  all = json.decode<List<Reason>>(reply.json_at("plan.reasons"))
+  expect json.encode(all.map(reason => reason.sign)) == reply.json_at("plan.signs")
+  all.map(
+    reason => reason.restrictions
+      .map(one => "{one.id} {brief(one.from)}..{brief(one.until)}")
+      .join(", ")
+  )
+}
+
 // Returns how many signs a plan installs, changes and removes.
 fn work(reply: Reply) -> List<Int> {
   ["install", "change", "remove"].map(kind => reply.int_at("plan.changes.{kind}.size"))
@@ -36,6 +50,12 @@ test "a night shift has its sign from the morning before it" {
     expect unwarned_on_approving(cal, eve, cables) == ""
     tonight = issue(cal)
     expect warnings_in(tonight, "plan.changes.install") == "3300>5000:60"
+    expect tonight.json_at("plan.reasons")
+      == [
+        `[{"sign":{"direction":"increasing","at_m":3300,"drop_m":5000,"speed":60},"restrictions":[`,
+        `{"id":1,"job":"Cables","speed":60,`,
+        `"from":"2027-03-02T22:00:00.000Z","until":"2027-03-03T05:00:00.000Z"}]}]`,
+      ].join("")
     expect warnings_in(moment(eve, at(21)), "signs") == ""
     expect warnings_in(moment(eve, at(22)), "signs") == "3300>5000:60"
     expect warnings_in(moment(eve, at(22)), "unwarned") == ""
@@ -51,6 +71,7 @@ test "a day has its own morning and its last second, but not the next morning" {
     _ = cal.post("/restrictions/{impose(cal, eve, shift(17_000, 18_000, 60, at(8)))}/lift", "")
     tonight = issue(cal)
     expect warnings_in(tonight, "plan.signs") == "11300>13000:60"
+    expect reasons(tonight) == ["3 03T05:59:59..03T06:00:00"]
   })
 }
 
@@ -72,6 +93,8 @@ test "a sign takes its speed from one moment and its post from another" {
     _ = impose(cal, eve, shift(5000, 6000, 100, at(14), at(16)))
     tonight = issue(cal)
     expect warnings_in(tonight, "plan.signs") == "1300>3000:60 4000>5000:20"
+    expect reasons(tonight)
+      == ["1 02T08:00:00..02T12:00:00", "2 02T08:00:00..02T12:00:00, 3 02T14:00:00..02T16:00:00"]
   })
 }
 
@@ -84,6 +107,7 @@ test "a restriction that's hidden all day makes no drop" {
 
     tonight = issue(cal)
     expect warnings_in(tonight, "plan.signs") == "1200>3000:20"
+    expect reasons(tonight) == ["1 02T06:00:00..03T06:00:00, 4 02T08:00:00..02T16:00:00"]
   })
 }
 
@@ -93,6 +117,7 @@ test "a slower night shift has a sign changed back the night after" {
     _ = impose(cal, eve, shift(5000, 5500, 20, at(22), at(5, day: 3)))
     tonight = issue(cal)
     expect warnings_in(tonight, "plan.changes.install") == "3200>5000:20"
+    expect reasons(tonight) == ["1 02T06:00:00..03T06:00:00, 2 02T22:00:00..03T05:00:00"]
     next = next_night(eve)
     expect work(next) == [0, 1, 0] and next.int_at("plan.changes.change.0.from.at_m") == 3200
     expect warnings_in(next, "plan.signs") == "3300>5000:60"
@@ -139,6 +164,8 @@ test "a shift that's approved late is unwarned until the night is issued again" 
     expect unwarned_on_approving(cal, eve, shift(5000, 6000, 60, at(18), at(20))) == ""
     third = issue(cal)
     expect work(third) == [0, 0, 0]
+    expect reasons(third) == ["1 02T08:00:00..02T16:00:00, 2 02T18:00:00..02T20:00:00"]
+    expect reasons(eve.get("/tracks/1/lists/2")) == ["1 02T08:00:00..02T16:00:00"]
   })
 }
 

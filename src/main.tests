@@ -89,10 +89,10 @@ fn Railway.propose(edit self, draft: Draft, then: Verb?) {
   starts = now().round_down(1h) + 7h * draft.delay
   unit = if draft.is_shift { 2h } else { 21h }
   ends: Moment? = if draft.lasts == 8 { none } else { starts + unit * (draft.lasts + 1) }
-  ends_at = ends.map(end => "{end}")
-  terms = Terms { direction, from_m, to_m, speed, starts_at: "{starts}", ends_at }
+  (ends_at, name) = (ends.map(end => "{end}"), "Job {line.jobs.size}")
+  terms = Terms { direction, from_m, to_m, speed, starts_at: "{starts}", ends_at, job: name }
   id = send_proposal(@eve, terms, line.id).int_at("id")
-  line.jobs.push(Job { id, direction, from_m, to_m, speed, starts, ends })
+  line.jobs.push(Job { id, direction, from_m, to_m, speed, starts, ends, name })
   if then is some(verb) { @decide(verb, draft.track, 0) }
 }
 
@@ -129,6 +129,8 @@ fn Railway.issue(edit self, track: Which) {
   list = @cal.post("/tracks/{line.id}/nights/{tonight()}/issue", "")
   plan = json.decode<Night>(list.json_at("plan"))
   expect plan.sorted() == line.night(@table, morning_after(tonight()), line.standing)
+
+  expect plan.reasons.map(reason => reason.sign) == plan.signs
 
   line.carry_out(plan.changes, morning_after(tonight()))
   expect line.standing == line.signs_for_day(@table, morning_after(tonight()))

@@ -13,6 +13,7 @@ pub data Job {
   speed: Int,
   starts: Moment,
   ends: Moment?,
+  name: Text,
   status: Text = "proposed",
   approved: Moment? = none,
   lifted: Moment? = none,
@@ -121,6 +122,32 @@ pub fn Line.signs_for_day(self, table: Table, morning: Moment) -> List<Sign> {
   })
 
   Set.of(signs).keys().sorted()
+}
+
+pub data Why is Json, Ordered { id: Int, job: Text, speed: Int, from: Moment, until: Moment }
+pub data Explained is Json, Ordered { sign: Sign, restrictions: List<Why> }
+
+fn Line.explain(self, table: Table, morning: Moment, signs: [Sign]) -> List<Explained> {
+  times = @times_of_day(morning)
+  needed = times.map(at => (at, @signs(table, at)))
+  signs.map(sign => {
+    restrictions = @jobs.filter_map(job => {
+      entry = if job.direction == "increasing" { job.from_m } else { job.to_m }
+      makes_it = job.direction == sign.direction
+        and entry == sign.drop_m
+        and needed.any(((at, warnings)) => {
+          job.holds(at) and warnings.any(one => one.shares_drop(sign) and one.speed == job.speed)
+        })
+
+      if not makes_it { return none }
+
+      from = times.first_where(at => job.holds(at)) else panic("it holds at some time")
+      until = times.first_where(at => at > from and not job.holds(at)) else (morning + 24h)
+      some(Why { id: job.id, job: job.name, speed: job.speed, from, until })
+    })
+
+    Explained { sign, restrictions }
+  })
 }
 
 pub data Swap is Json, Ordered { from: Sign, to: Sign }
@@ -239,10 +266,17 @@ pub data Night is Json {
   flags: Marks,
   starting_that_day: List<Int>,
   ending_that_day: List<Int>,
+  reasons: List<Explained>,
 }
 
 pub fn Night.sorted(self) -> Night {
-  Night { ..self, changes: @changes.sorted(), signs: @signs.sorted(), flags: @flags.sorted() }
+  Night {
+    ..self,
+    changes: @changes.sorted(),
+    signs: @signs.sorted(),
+    flags: @flags.sorted(),
+    reasons: @reasons.sorted(),
+  }
 }
 
 // Returns the plan for a night that's still to end, given the signs that stand when it begins.
@@ -253,6 +287,7 @@ pub fn Line.night(self, table: Table, morning: Moment, before: [Sign]) -> Night 
     morning,
     changes: work(before, signs),
     flags: @marks(signs),
+    reasons: @explain(table, morning, signs),
     signs,
     starting_that_day: approved.filter(job => is_in_day(job.starts, morning)).map(job => job.id),
     ending_that_day: approved.filter(job => is_in_day(job.ends, morning)).map(job => job.id),

@@ -16,7 +16,7 @@ import ./access { Controller, Lists }
 import ./calendar { Calendar }
 import ./changes { Changes, Signs }
 import ./database
-import ./days { Day, Needs }
+import ./days { Day, Needs, Reason }
 import ./flags { Flags }
 import ./moments
 import ./tracks { Track }
@@ -38,16 +38,21 @@ data Plan is Json {
   // The ids of restrictions that start or end after this morning and before the next.
   starting_that_day: List<Int>,
   ending_that_day: List<Int>,
+
+  // This is only none in a list that was issued before there were such things.
+  reasons: List<Reason>? = none,
 }
 
 // A plan's signs are those that the day after its night requires, its changes lead to them from the
-// previous signs, and its flags are theirs.
+// previous signs, and its flags and reasons are theirs.
 spec fn Plan.is_for(self, track: Track, night: Date, previous: [Warning]) -> Bool {
   ends_night(@morning, night, 0)
     and (any needs_after(_, _, _, _) returned needs {
       follows_night(needs.day, track, night, 0)
         and needs.day.from == @morning
         and needs.day.requires(@signs)
+        and @reasons is some(reasons)
+        and needs.day.explains(@signs, reasons)
     })
     and @changes.are_between(previous, @signs)
     and @flags.are_for(@signs, track.line(), track.sign_spacing_m)
@@ -224,6 +229,7 @@ fn plan_night(edit tx: Tx, track: Track, night: Date, previous: Signs) -> Plan {
     ending_that_day: that_day
       .filter(one => one.ends_at is some(end) and end < next_morning)
       .map(one => one.id.value),
+    reasons: needs.reasons(signs),
   }
 }
 

@@ -41,6 +41,27 @@ pub fn Restriction.is_in_force(self, at: Moment) -> Bool {
   since <= at and [@ends_at, @closed_at].all(stop => stop is not some(until) or at < until)
 }
 
+// Returns the part of a span in which it's in force, which is empty if there's none.
+pub fn Restriction.in_force_within(self, from: Moment, until: Moment) -> (Moment, Moment) {
+  claim every at: Moment {
+    (result.0 <= at < result.1) == (from <= at < until and @is_in_force(at))
+  }
+
+  approval = @approved_at else return (from, from)
+  (
+    max(from, max(@starts_at, approval)),
+    min(until, min(@ends_at else until, @closed_at else until)),
+  )
+}
+
+// The post at which a train enters it.
+pub fn Restriction.entry_m(self) -> Post {
+  match @direction {
+    :increasing => @from_m
+    :decreasing => @to_m
+  }
+}
+
 pub fn Restriction.lifted(self, controller_id: Int, when: Moment) -> Restriction {
   // It ends at once, and is as it was at every earlier moment.
   claim every at: Moment {
