@@ -5,7 +5,7 @@ import ./access { Restrictions }
 import ./brakes { Brakes }
 import ./braking { Braking }
 import ./changes { Signs, is_same_drop }
-import ./ground { is_served }
+import ./ground { is_served, serves }
 import ./restriction { Restriction }
 import ./speeds { Stretch }
 import ./units { Direction, Speed }
@@ -171,4 +171,48 @@ fn Needs.makes_drop(self, one: Restriction, sign: Warning) -> Bool {
     (from, until) = one.in_force_within(spell.from, spell.until)
     spell.warning.speed == one.speed and from < until
   })
+}
+
+// An old sign that has to stay as it is until a time.
+pub data Hold is Json { sign: Warning, until: Moment }
+
+// The moment needs a warning that the old sign serves and the new signs don't.
+spec fn Day.relies_on(self, old_sign: Warning, signs: [Warning], at: Moment) -> Bool {
+  any warning: Warning {
+    @needs(warning, at) and is_served(warning, [old_sign]) and not is_served(warning, signs)
+  }
+}
+
+// A previous sign is held for every moment that relies on it, and no longer.
+pub spec fn Day.are_holds(self, holds: [Hold], previous: [Warning], signs: [Warning]) -> Bool {
+  (every sign in previous {
+    every at: Moment {
+      if @relies_on(sign, signs, at) {
+        any hold in holds { hold.sign == sign and at < hold.until }
+      }
+    }
+  })
+    and every hold in holds {
+      previous.has(hold.sign)
+        and hold.until <= @until
+        and @relies_on(hold.sign, signs, hold.until - 1us)
+    }
+}
+
+// Returns the holds for the night that ends this day, whose list leads from `previous` to `signs`.
+pub fn Needs.holds(self, previous: [Warning], signs: [Warning]) -> List<Hold> {
+  claim @day.are_holds(result, previous, signs)
+
+  previous.filter_map(sign => @hold(sign, signs))
+}
+
+// A sign that stays is among `signs`, so it's never held.
+fn Needs.hold(self, sign: Warning, signs: [Warning]) -> Hold? {
+  spells = try @spells.get((sign.direction, sign.drop_m))
+  new = signs.filter(other => is_same_drop(other, sign))
+  relying = spells.filter(
+    spell => serves(sign, spell.warning) and not new.any(other => serves(other, spell.warning))
+  )
+  last = try relying.max_by(spell => spell.until)
+  Hold { sign, until: last.until }
 }

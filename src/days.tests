@@ -1,5 +1,5 @@
 // In these scenes it's noon on the 1st, so tonight's day runs from 06:00 on the 2nd.
-import server/scenarios { Reply, TestClient, start }
+import server/scenarios { Reply, TestClient, move_clock, start }
 import ./scenes { Terms, impose, send_proposal, warnings_in, with_railway_at_noon }
 
 with scenarios
@@ -39,6 +39,12 @@ fn reasons(reply: Reply) -> List<Text> {
   )
 }
 
+// Returns each hold as "sign's post:speed until".
+fn holds(reply: Reply) -> List<Text> {
+  json.decode<List<Hold>>(reply.json_at("plan.holds"))
+    .map(hold => "{hold.sign.at_m}:{hold.sign.speed} {brief(hold.until)}")
+}
+
 // Returns how many signs a plan installs, changes and removes.
 fn work(reply: Reply) -> List<Int> {
   ["install", "change", "remove"].map(kind => reply.int_at("plan.changes.{kind}.size"))
@@ -59,7 +65,9 @@ test "a night shift has its sign from the morning before it" {
     expect warnings_in(moment(eve, at(21)), "signs") == ""
     expect warnings_in(moment(eve, at(22)), "signs") == "3300>5000:60"
     expect warnings_in(moment(eve, at(22)), "unwarned") == ""
-    expect warnings_in(next_night(eve), "plan.changes.remove") == "3300>5000:60"
+    next = next_night(eve)
+    expect warnings_in(next, "plan.changes.remove") == "3300>5000:60"
+    expect holds(tonight).is_empty() and holds(next) == ["3300:60 03T05:00:00"]
   })
 }
 
@@ -83,6 +91,7 @@ test "a sign stands far enough out for when an outer restriction has ended" {
     expect warnings_in(issue(cal), "plan.signs") == "1300>3000:60 3200>5000:20"
     next = next_night(eve)
     expect work(next) == [0, 0, 1] and warnings_in(next, "plan.changes.remove") == "1300>3000:60"
+    expect holds(next) == ["1300:60 02T12:00:00"]
   })
 }
 
@@ -121,6 +130,7 @@ test "a slower night shift has a sign changed back the night after" {
     next = next_night(eve)
     expect work(next) == [0, 1, 0] and next.int_at("plan.changes.change.0.from.at_m") == 3200
     expect warnings_in(next, "plan.signs") == "3300>5000:60"
+    expect holds(next) == ["3200:20 03T05:00:00"]
   })
 }
 
@@ -131,7 +141,7 @@ test "a slower day shift has a sign changed the night before" {
     expect warnings_in(issue(cal), "plan.signs") == "3300>5000:60"
     next = next_night(eve)
     expect work(next) == [0, 1, 0] and next.int_at("plan.changes.change.0.from.at_m") == 3300
-    expect warnings_in(next, "plan.signs") == "3200>5000:20"
+    expect warnings_in(next, "plan.signs") == "3200>5000:20" and holds(next).is_empty()
   })
 }
 
@@ -166,6 +176,35 @@ test "a shift that's approved late is unwarned until the night is issued again" 
     expect work(third) == [0, 0, 0]
     expect reasons(third) == ["1 02T08:00:00..02T16:00:00, 2 02T18:00:00..02T20:00:00"]
     expect reasons(eve.get("/tracks/1/lists/2")) == ["1 02T08:00:00..02T16:00:00"]
+  })
+}
+
+test "holds keep the old signs' order, may have passed, and never go past the morning" {
+  with_railway_at_noon((cal, eve) => {
+    _ = impose(cal, eve, Terms { ..shift(1000, 2000, 60, now, at(7)), direction: "decreasing" })
+    _ = impose(cal, eve, shift(9000, 9500, 60, now, at(6, day: 3)))
+    lifted = impose(cal, eve, shift(5000, 6000, 60, now))
+    cancelled = impose(cal, eve, shift(15_000, 16_000, 60, at(22)))
+    _ = issue(cal)
+    move_clock(24h)
+    when = json.decode<Moment>(cal.post("/restrictions/{lifted}/lift", "").json_at("closed_at"))
+    _ = cal.post("/restrictions/{cancelled}/lift", "")
+    move_clock(1h)
+
+    list = cal.post("/tracks/1/nights/2027-03-02/issue", "")
+    expect work(list) == [0, 0, 4]
+    expect holds(list) == ["3300:60 {brief(when)}", "7300:60 03T06:00:00", "3700:60 02T07:00:00"]
+    expect holds(cal.post("/tracks/1/nights/2027-03-02/issue", "")).is_empty()
+  })
+}
+
+test "a sign isn't held for a warning that it's too weak to serve" {
+  with_railway_at_noon((cal, eve) => {
+    _ = impose(cal, eve, shift(5000, 6000, 60, at(8), at(10)))
+    _ = issue(cal)
+    _ = impose(cal, eve, shift(5000, 6000, 20, at(9), at(23)))
+    move_clock(24h)
+    expect holds(next_night(eve)) == ["3300:60 02T09:00:00"]
   })
 }
 

@@ -33,7 +33,7 @@ pub fn unserved(needed: [Warning], standing: [Warning]) -> List<Warning> {
 }
 
 // A slower or an earlier sign for the same drop still has a train braking in time.
-fn serves(sign: Warning, needed: Warning) -> Bool {
+pub fn serves(sign: Warning, needed: Warning) -> Bool {
   sign.drop_m == needed.drop_m
     and sign.direction == needed.direction
     and sign.speed <= needed.speed

@@ -102,11 +102,17 @@ fn Railway.decide(edit self, verb: Verb, track: Which, back: Int) {
   if line.jobs.is_empty() { return }
 
   edit job = line.jobs[line.jobs.size - 1 - back % line.jobs.size]
-  is_allowed = job.decide(verb.name, now())
+  sent = now()
+  is_allowed = job.decide(verb.name, sent)
   client = if verb == :withdraw { @eve } else { @cal }
   reply = client.post("/restrictions/{job.id}/{verb}", "")
   expect reply.status() == if is_allowed { 200 } else { 409 }
   if is_allowed and verb is :approve | :lift {
+    // A hold can show a decision's time to the millisecond, and that's some time during the call.
+    made = time.parse(reply.text_at(if verb == :lift { "closed_at" } else { "approved_at" }))
+    expect made is some(when) and sent <= when <= now()
+    if verb == :lift { job.lifted = made } else { job.approved = made }
+
     at = if verb == :approve and job.starts > now() { job.starts } else { now() }
     expect json.decode<List<Sign>>(reply.json_at("unwarned")).sorted()
       == line.unwarned(@table, at, now())

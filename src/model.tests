@@ -150,6 +150,27 @@ fn Line.explain(self, table: Table, morning: Moment, signs: [Sign]) -> List<Expl
   })
 }
 
+fn Sign.serves(self, needed: Sign) -> Bool {
+  @shares_drop(needed) and @speed <= needed.speed and @lead() >= needed.lead()
+}
+
+pub data Kept is Json, Ordered { sign: Sign, until: Moment }
+
+// Goes through the day before a morning, and puts off each old sign's work while it's needed.
+fn Line.hold(self, table: Table, morning: Moment, before: [Sign], after: [Sign]) -> List<Kept> {
+  times = @times_of_day(morning - 24h)
+  var kept = Map<Sign, Moment>()
+  for i, at in times {
+    for needed in @signs(table, at).filter(one => not after.any(sign => sign.serves(one))) {
+      for sign in before.filter(one => not after.has(one) and one.serves(needed)) {
+        kept[sign] = times.get(i + 1) else morning
+      }
+    }
+  }
+
+  kept.map((sign, until) => Kept { sign, until }).sorted()
+}
+
 pub data Swap is Json, Ordered { from: Sign, to: Sign }
 pub data Work is Json { install: List<Sign>, change: List<Swap>, remove: List<Sign> }
 
@@ -267,6 +288,7 @@ pub data Night is Json {
   starting_that_day: List<Int>,
   ending_that_day: List<Int>,
   reasons: List<Explained>,
+  holds: List<Kept>,
 }
 
 pub fn Night.sorted(self) -> Night {
@@ -276,6 +298,7 @@ pub fn Night.sorted(self) -> Night {
     signs: @signs.sorted(),
     flags: @flags.sorted(),
     reasons: @reasons.sorted(),
+    holds: @holds.sorted(),
   }
 }
 
@@ -288,6 +311,7 @@ pub fn Line.night(self, table: Table, morning: Moment, before: [Sign]) -> Night 
     changes: work(before, signs),
     flags: @marks(signs),
     reasons: @explain(table, morning, signs),
+    holds: @hold(table, morning, before, signs),
     signs,
     starting_that_day: approved.filter(job => is_in_day(job.starts, morning)).map(job => job.id),
     ending_that_day: approved.filter(job => is_in_day(job.ends, morning)).map(job => job.id),

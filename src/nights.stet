@@ -16,7 +16,7 @@ import ./access { Controller, Lists }
 import ./calendar { Calendar }
 import ./changes { Changes, Signs }
 import ./database
-import ./days { Day, Needs, Reason }
+import ./days { Day, Hold, Needs, Reason }
 import ./flags { Flags }
 import ./moments
 import ./tracks { Track }
@@ -39,12 +39,13 @@ data Plan is Json {
   starting_that_day: List<Int>,
   ending_that_day: List<Int>,
 
-  // This is only none in a list that was issued before there were such things.
+  // These are only none in a list that was issued before there were such things.
   reasons: List<Reason>? = none,
+  holds: List<Hold>? = none,
 }
 
 // A plan's signs are those that the day after its night requires, its changes lead to them from the
-// previous signs, and its flags and reasons are theirs.
+// previous signs, and its flags and reasons are theirs. Its holds go by the day before.
 spec fn Plan.is_for(self, track: Track, night: Date, previous: [Warning]) -> Bool {
   ends_night(@morning, night, 0)
     and (any needs_after(_, _, _, _) returned needs {
@@ -53,6 +54,11 @@ spec fn Plan.is_for(self, track: Track, night: Date, previous: [Warning]) -> Boo
         and needs.day.requires(@signs)
         and @reasons is some(reasons)
         and needs.day.explains(@signs, reasons)
+    })
+    and (any needs_after(_, _, _, _) returned before {
+      follows_night(before.day, track, night, -1)
+        and @holds is some(holds)
+        and before.day.are_holds(holds, previous, @signs)
     })
     and @changes.are_between(previous, @signs)
     and @flags.are_for(@signs, track.line(), track.sign_spacing_m)
@@ -128,13 +134,9 @@ fn preview(_: SignedIn<Text>, edit tx: Tx, id: Int, night: Date) -> Preview {
     fail error.conflict("that night is over, so see its issued lists", code: "night_over")
   }
 
-  previous: Signs = if night == coming {
-    last_issued(edit tx, track).1
-  } else {
-    needs_after(edit tx, track, night, later: -1).signs()
-  }
-
-  Preview { track_id: id, night, plan: plan_night(edit tx, track, night, previous) }
+  day_before = needs_after(edit tx, track, night, later: -1)
+  previous: Signs = if night == coming { last_issued(edit tx, track).1 } else { day_before.signs() }
+  Preview { track_id: id, night, plan: plan_night(edit tx, track, night, previous, day_before) }
 }
 
 // A night may be issued again, as after a late approval. The new list only has what's still to do.
@@ -158,13 +160,14 @@ fn issue(controller: Controller, edit tx: Tx, id: Int, night: Date) -> Created<I
   }
 
   (last_number, standing) = last_issued(edit tx, track)
+  day_before = needs_after(edit tx, track, night, later: -1)
   issued = Issued {
     track_id: id,
     number: last_number + 1,
     night,
     issued_by: controller.id,
     issued_at: now,
-    plan: AsText(plan_night(edit tx, track, night, standing)),
+    plan: AsText(plan_night(edit tx, track, night, standing, day_before)),
   }
 
   tx.insert(access.lists_to_issue(controller), issued)
@@ -212,7 +215,7 @@ fn last_issued(edit tx: Tx, track: Track) -> (Int, Signs) {
   (last.number, last.plan.value.signs)
 }
 
-fn plan_night(edit tx: Tx, track: Track, night: Date, previous: Signs) -> Plan {
+fn plan_night(edit tx: Tx, track: Track, night: Date, previous: Signs, day_before: Needs) -> Plan {
   claim if succeeds { result.is_for(track, night, previous) }
 
   needs = needs_after(edit tx, track, night)
@@ -230,6 +233,7 @@ fn plan_night(edit tx: Tx, track: Track, night: Date, previous: Signs) -> Plan {
       .filter(one => one.ends_at is some(end) and end < next_morning)
       .map(one => one.id.value),
     reasons: needs.reasons(signs),
+    holds: day_before.holds(previous, signs),
   }
 }
 

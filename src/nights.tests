@@ -125,7 +125,7 @@ test "two warnings at one post are crowded, and not out of order" {
   })
 }
 
-test "a list from before out_of_order and reasons reads as it was issued, and the next follows on from it" {
+test "a list from before out_of_order, reasons and holds reads as it was issued, and the next follows on from it" {
   with_railway_at_noon((cal, eve) => {
     first = `{"direction":"increasing","at_m":4000,"drop_m":5000,"speed":100}`
     second = `{"direction":"increasing","at_m":3300,"drop_m":5100,"speed":20}`
@@ -140,7 +140,7 @@ test "a list from before out_of_order and reasons reads as it was issued, and th
     _ = impose(cal, eve, Terms { speed: 100 })
     next = send_issue(cal)
     expect plan_in(next).work() == "-3300:20" and next.json_at("plan.flags.out_of_order") == "[]"
-    expect next.int_at("plan.reasons.size") == 1
+    expect next.int_at("plan.reasons.size") == 1 and next.json_at("plan.holds") == "[]"
   })
 }
 
