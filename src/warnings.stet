@@ -190,13 +190,17 @@ fn lead_for(
   speed: Speed,
 ) -> Distance {
   from_line_speed = table.distance(table.line_speed, speed)
-  var back = before, run = 0, fastest = profile[before].speed
-  loop {
-    run += profile[back].to_m - profile[back].from_m
-    lead = table.distance(fastest, speed)
-    if lead <= run or lead == from_line_speed { return lead }
-
-    back = if direction == :increasing { back - 1 } else { back + 1 }
-    fastest = max(fastest, profile[back].speed)
+  var back = before, run = profile[before].to_m - profile[before].from_m
+  var fastest = profile[before].speed, lead = table.distance(fastest, speed)
+  while run < lead and lead < from_line_speed {
+    back += if direction == :increasing { -1 } else { 1 }
+    stretch = profile[back]
+    run += stretch.to_m - stretch.from_m
+    if stretch.speed > fastest {
+      fastest = stretch.speed
+      lead = table.distance(fastest, speed)
+    }
   }
+
+  lead
 }
