@@ -196,3 +196,9 @@ pub Migrations is db.Schema {
 pub fn now(edit tx: db.Tx) -> Moment {
   row.required(tx.one<Moment>("select clock_timestamp()")).round_down(1ms)
 }
+
+// The database ends a transaction that sends nothing for 3 s. This gives one as long as its
+// request.
+pub fn allow_long_pauses(edit tx: db.Tx) {
+  _ = tx.one<Text>("select set_config('idle_in_transaction_session_timeout', '30s', true)")
+}

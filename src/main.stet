@@ -41,8 +41,11 @@ fn add_routes(edit router: http.Router<Text>) {
   router.with(http.Options { cpu: 2s }, group => {
     decisions.add_routes(edit group)
     moments.add_routes(edit group)
-    nights.add_routes(edit group)
   })
+
+  // A plan goes through two whole days, which takes seconds if a full track's restrictions are
+  // heaped.
+  router.with(http.Options { cpu: 30s }, group => nights.add_routes(edit group))
 
   router.health("/healthz", () => true)
 }

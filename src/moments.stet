@@ -129,5 +129,6 @@ pub fn needs_during(edit tx: Tx, track: Track, from: Moment, until: Moment) -> N
   }
 
   (restrictions, table) = (restrictions_during(edit tx, track, from, until), braking.load(edit tx))
+  database.allow_long_pauses(edit tx)  // Restrictions that are heaped together can take seconds.
   Needs(Day { line: track.line(), restrictions, table, from, until })
 }

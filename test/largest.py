@@ -66,7 +66,8 @@ def proposal(n):
     }
 
 
-def run(night):
+def run(morning):
+    night = morning.date() - datetime.timedelta(days=1)
     controller, engineer = account("controller"), account("engineer")
     assert len(timed(controller, "PUT", "/braking-table", table(83))["rows"]) == 1000
     track = {"name": "Long", "from_m": 0, "to_m": LENGTH, "line_speed": TOP_SPEED}
@@ -111,12 +112,12 @@ def run(night):
     assert timed(engineer, "GET", "/tracks/1/lists/3")["plan"] == plan
     assert len(timed(engineer, "GET", "/tracks/1/lists")["items"]) == 3
 
-    # Tomorrow goes by the last list. A later day goes by a preview, which works out the signs again.
+    # Tomorrow goes by the last list. A later day goes by a preview, which has every sign that it needs.
     for days in [0, 2]:
         at = f"{datetime.datetime.fromisoformat(plan['morning'][:-1]) + datetime.timedelta(days, 60):%FT%TZ}"
         added = call(engineer, "POST", "/tracks/1/restrictions", {**proposal(0), "starts_at": at}, 201)["id"]
         unwarned = timed(controller, "POST", f"/restrictions/{added}/approve")["unwarned"]
-        assert [sign["drop_m"] for sign in unwarned] == [0]
+        assert [sign["drop_m"] for sign in unwarned] == ([0] if days == 0 else [])
         assert timed(engineer, "GET", f"/tracks/1/signs?at={at}")["unwarned"] == unwarned
         call(controller, "POST", f"/restrictions/{added}/lift")
 
@@ -129,7 +130,7 @@ def run(night):
     assert left == list(range(COUNT - 101, COUNT - 1)), f"{len(set(left))} of 100 answers differ"
 
 
-def main():
+def with_servers(scene):
     # The morning is half a day away, so that it can't come while this runs.
     morning = datetime.datetime.now(datetime.timezone.utc) + datetime.timedelta(hours=12)
     settings = {**os.environ, "ADMIN_TOKEN": ADMIN, "TIME_ZONE": "UTC", "MORNING": f"{morning:%H:%M}"}
@@ -137,7 +138,7 @@ def main():
     try:
         for port in PORTS:
             wait_until_up(port)
-        run(morning.date() - datetime.timedelta(days=1))
+        scene(morning.replace(second=0, microsecond=0))
     finally:
         for server in servers:
             server.terminate()
@@ -145,4 +146,5 @@ def main():
             server.wait()
 
 
-main()
+if __name__ == "__main__":
+    with_servers(run)

@@ -1,0 +1,19 @@
+#!/usr/bin/env python3
+"""Plans the slowest day that we know of, which outlasts the database's wait for an idle transaction.
+
+After `stet build`, on an empty database: PROGRAM=tmp/main PORT=8080 DATABASE_URL=... slow/heaped.py
+"""
+import pathlib
+import sys
+
+sys.path.insert(0, str(pathlib.Path(__file__).resolve().parents[1] / "test"))
+import shifts
+
+
+def heaped(n):
+    """They stand end to end in falling steps, and all lie within one braking distance."""
+    return {**shifts.proposal(n), "from_m": n * 10, "to_m": n * 10 + 10, "speed": 599 - n % 599}
+
+
+# One that follows a slower one is never a drop, since that one outlasts it.
+shifts.with_servers(lambda morning: shifts.run(morning, heaped, lambda n: n == 0 or n % 599))
