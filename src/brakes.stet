@@ -1,6 +1,6 @@
 // Arranges the braking table so that a distance is looked up, and not searched for.
 import ./braking { Braking }
-import ./units { Distance, Speed, longest_distance }
+import ./units { Distance, Speed, longest_distance, top_speed }
 
 pub spec fn slows(row: Braking, from: Int, to: Int) -> Bool {
   from <= row.from_speed and row.to_speed <= to
@@ -18,25 +18,30 @@ pub type Brakes {
   pub readonly line_speed: Speed,
   distances: List<List<Distance>>,  // By the speed to slow to, and then the speed to slow from.
 }
-  claim @distances.size == @line_speed + 1
-  claim every to, by_from in @distances { are_shortest(by_from, @rows, @line_speed, to) }
+  claim every to, by_from in @distances {
+    by_from.is_empty() or are_shortest(by_from, @rows, @line_speed, to)
+  }
 
 spec fn are_shortest(by_from: [Distance], rows: [Braking], line_speed: Int, to: Int) -> Bool {
   by_from.size == line_speed + 1
     and every from, distance in by_from { is_shortest(distance, rows, from, to) }
 }
 
-pub fn Brakes.new(rows: [Braking], line_speed: Speed) -> Brakes {
+// To save work, it only has the distances to the speeds in `wanted`.
+pub fn Brakes.new(rows: [Braking], line_speed: Speed, wanted: [Speed]) -> Brakes {
   // So no drop is too hard to place.
   require rows.any(row => row.to_speed == 0 and row.from_speed >= line_speed)
   claim result.rows == rows and result.line_speed == line_speed
 
-  distances = List.filled_by(line_speed + 1, to => distances_to(to, rows, line_speed))
+  var distances = List.filled(top_speed + 1, List<Distance>())
+  for to in wanted {
+    if distances[to].is_empty() { distances[to] = distances_to(to, rows, line_speed) }
+  }
+
   Brakes { rows, line_speed, distances }
 }
 
 pub fn Brakes.distance(self, from: Speed, to: Speed) -> Distance {
-  require from <= @line_speed and to <= @line_speed
   claim is_shortest(result, @rows, from, to)
 
   @distances[to][from]

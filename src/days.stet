@@ -62,7 +62,8 @@ data Spell { warning: Warning, from: Moment, until: Moment }
 pub type Needs { pub readonly day: Day, spells: Map<(Direction, Int), List<Spell>> }
 
 pub fn Needs.new(take day: Day) -> Needs {
-  (table, turns) = (Brakes(day.table, day.line.speed), day.turns())
+  table = Brakes(day.table, day.line.speed, day.restrictions.map(one => one.speed))
+  turns = day.turns()
   var spells = Map<(Direction, Int), List<Spell>>()
   for next in 1..turns.size {
     (from, until) = (turns[next - 1], turns[next])

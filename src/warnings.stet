@@ -98,7 +98,7 @@ pub spec fn are_required(
 pub fn signs_at(line: Stretch, all: [Restriction], table: [Braking], at: Moment) -> Signs {
   claim are_required(result, line, all, table, at)
 
-  arranged = Brakes(table, line.speed)
+  arranged = Brakes(table, line.speed, all.map(one => one.speed))
   signs = warnings_at(line, all, arranged, :increasing, at)
     + warnings_at(line, all, arranged, :decreasing, at)
 

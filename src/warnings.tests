@@ -39,7 +39,13 @@ fn in_force(
 // Returns each warning as "sign's post>drop's post:speed".
 fn placed(limits: [(units.Post, units.Post, Speed)], direction: Direction = :increasing) -> Text {
   all = limits.map(((from_m, to_m, speed)) => in_force(direction, from_m, to_m, speed))
-  warnings_at(main_line, all, Brakes(usual_table, 160), direction, Moment.epoch())
+  warnings_at(
+    main_line,
+    all,
+    Brakes(usual_table, 160, all.map(one => one.speed)),
+    direction,
+    Moment.epoch(),
+  )
     .map(warning => "{warning.at_m}>{warning.drop_m}:{warning.speed}")
     .join(" ")
 }
@@ -97,7 +103,13 @@ fn warnings_for(drawn: Drawn, direction: Direction) -> List<Warning> {
   }
 
   line = Stretch { from_m: 0, to_m: 60, speed: 10 }
-  warnings_at(line, restrictions_of(drawn, direction), Brakes(table, 10), direction, Moment.epoch())
+  warnings_at(
+    line,
+    restrictions_of(drawn, direction),
+    Brakes(table, 10, drawn.map(one => one.2)),
+    direction,
+    Moment.epoch(),
+  )
 }
 
 // The driver goes as fast as the limits allow, and only brakes for drops whose warnings they've
