@@ -47,19 +47,49 @@ pub fn Brakes.distance(self, from: Speed, to: Speed) -> Distance {
   @distances[to][from]
 }
 
+// It's the least distance of the rows that slow to `to` from a speed between `low` and `high`, or
+// the longest there can be if none does. A row from above the line speed counts as one from that
+// speed.
+spec fn is_least(
+  distance: Int,
+  rows: [Braking],
+  line_speed: Int,
+  low: Int,
+  high: Int,
+  to: Int,
+) -> Bool {
+  (every row in rows {
+    if low <= min(row.from_speed, line_speed) <= high and row.to_speed <= to {
+      distance <= row.distance_m
+    }
+  })
+    and (distance == longest_distance
+      or any row in rows { slows(row, low, to) and row.distance_m == distance })
+}
+
 fn distances_to(to: Int, rows: [Braking], line_speed: Speed) -> List<Distance> {
   proved require any row in rows { slows(row, line_speed, to) }
   claim are_shortest(result, rows, line_speed, to)
 
   // First give each speed the rows that start from it.
   var by_from: List<Distance> = List.filled(line_speed + 1, longest_distance)
-  for row in rows {
+  for done, row in rows {
+    invariant every from, distance in by_from {
+      is_least(distance, rows[..done], line_speed, from, from, to)
+    }
+
     from = min(row.from_speed, line_speed)
     if row.to_speed <= to { by_from[from] = min(by_from[from], row.distance_m) }
   }
 
   // Then let each take in those of all the faster ones.
-  for from in reverse 0..line_speed { by_from[from] = min(by_from[from], by_from[from + 1]) }
+  for next in reverse 0..line_speed {
+    invariant every from, distance in by_from {
+      is_least(distance, rows, line_speed, from, if from < next { from } else { line_speed }, to)
+    }
+
+    by_from[next] = min(by_from[next], by_from[next + 1])
+  }
 
   by_from
 }

@@ -18,7 +18,7 @@ pub data Change is Json { from: Warning, to: Warning }
 
 pub data Changes is Json { install: List<Warning>, change: List<Change>, remove: List<Warning> }
 
-spec fn drop_of(sign: Warning) -> (Direction, Int) { (sign.direction, sign.drop_m) }
+pub spec fn drop_of(sign: Warning) -> (Direction, Int) { (sign.direction, sign.drop_m) }
 
 spec fn Changes.puts_up(self, sign: Warning) -> Bool {
   @install.has(sign) or any change in @change { change.to == sign }

@@ -4,11 +4,12 @@ import server/row_ids { Id }
 import ./access { Restrictions }
 import ./brakes { Brakes }
 import ./braking { Braking }
-import ./changes { Signs, is_same_drop }
+import ./changes { Signs, drop_of, is_same_drop }
 import ./ground { is_served, serves }
 import ./restriction { Restriction }
 import ./speeds { Stretch }
-import ./units { Direction, Speed }
+import ./spells { Spells }
+import ./units { Speed }
 import ./warnings { Warning }
 
 // A track's restrictions and the braking table, from one moment until just before another.
@@ -18,7 +19,7 @@ pub data Day {
   table: List<Braking>,
   from: Moment,
   until: Moment,
-}
+} where from <= until
 
 spec fn Day.needs(self, warning: Warning, at: Moment) -> Bool {
   @from <= at < @until and warnings.is_needed(warning, @line, @restrictions, @table, at)
@@ -27,27 +28,46 @@ spec fn Day.needs(self, warning: Warning, at: Moment) -> Bool {
 // The signs serve every warning of the day, and none is slower or farther out than some moment
 // needs.
 pub spec fn Day.requires(self, signs: [Warning]) -> Bool {
+  opaque
   (every warning: Warning, at: Moment {
     if @needs(warning, at) { is_served(warning, signs) }
   })
     and every sign in signs {
       (any warning: Warning, at: Moment {
-        @needs(warning, at) and is_same_drop(warning, sign) and warning.speed == sign.speed
+        @needs(warning, at) and drop_of(warning) == drop_of(sign) and warning.speed == sign.speed
       })
         and any warning: Warning, at: Moment {
-          @needs(warning, at) and is_same_drop(warning, sign) and warning.at_m == sign.at_m
+          @needs(warning, at) and drop_of(warning) == drop_of(sign) and warning.at_m == sign.at_m
         }
     }
+}
+
+// No restriction comes or goes from one moment of the day until just before a later one.
+spec fn Day.is_steady(self, from: Moment, until: Moment) -> Bool {
+  @from <= from < until <= @until and every one in @restrictions {
+    every at: Moment {
+      if from <= at < until { one.is_in_force(at) == one.is_in_force(from) }
+    }
+  }
 }
 
 // Returns the day's two ends, and each time between them when a restriction comes or goes, in
 // order.
 fn Day.turns(self) -> List<Moment> {
+  claim result.size > 0 and result[0] == @from and result[result.size - 1] == @until
+  claim every next in 1..result.size { @is_steady(result[next - 1], result[next]) }
+
   var turns: List<Moment> = [@from, @until]
-  for one in @restrictions {
-    for turn in [one.starts_at, one.approved_at, one.ends_at, one.closed_at] {
-      if turn is some(at) and @from < at < @until { turns.push(at) }
+  for done, one in @restrictions {
+    invariant turns.has(@from) and turns.has(@until)
+    invariant every turn in turns { @from <= turn <= @until }
+    invariant every other in @restrictions[..done] {
+      (from, until) = other.in_force_within(@from, @until)
+      if from < until { turns.has(from) and turns.has(until) }
     }
+
+    (from, until) = one.in_force_within(@from, @until)
+    if from < until { turns.extend([from, until]) }
   }
 
   turns.sort()
@@ -55,54 +75,49 @@ fn Day.turns(self) -> List<Moment> {
   turns
 }
 
-// A warning, and a time throughout which it's needed.
-data Spell { warning: Warning, from: Moment, until: Moment }
-
-// Every warning that a day needs, and when. They're kept by their direction and drop.
-pub type Needs { pub readonly day: Day, spells: Map<(Direction, Int), List<Spell>> }
-
-pub fn Needs.new(take day: Day) -> Needs {
-  table = Brakes(day.table, day.line.speed, day.restrictions.map(one => one.speed))
-  turns = day.turns()
-  var spells = Map<(Direction, Int), List<Spell>>()
-  for next in 1..turns.size {
-    (from, until) = (turns[next - 1], turns[next])
-    for direction in Direction.all {
-      for warning in warnings.warnings_at(day.line, day.restrictions, table, direction, from) {
-        edit of_drop = spells.get_or_insert((direction, warning.drop_m), [])
-        if edit of_drop.last() is some(last) and last.warning == warning and last.until == from {
-          last.until = until
-        } else {
-          of_drop.push(Spell { warning, from, until })
-        }
-      }
-    }
+fn Day.warnings_throughout(self, table: Brakes, from: Moment, until: Moment) -> List<Warning> {
+  proved require @is_steady(from, until) and table.rows == @table
+  claim every warning: Warning, at: Moment {
+    if from <= at < until { result.has(warning) == @needs(warning, at) }
   }
 
-  Needs { day, spells }
+  prove every warning: Warning, at: Moment {
+    if from <= at < until { @needs(warning, at) == @needs(warning, from) }
+  } by {
+    warnings.needs_are_alike(warning, @line, @restrictions, @table, at, from)
+  }
+
+  warnings.warnings_at(@line, @restrictions, table, :increasing, from)
+    + warnings.warnings_at(@line, @restrictions, table, :decreasing, from)
+}
+
+// Every warning that a day needs, and when.
+pub type Needs { pub readonly day: Day, spells: Spells }
+  claim every warning: Warning, at: Moment { @spells.has(warning, at) == @day.needs(warning, at) }
+
+pub fn Needs.new(take day: Day) -> Needs {
+  claim result.day == old day
+
+  table = Brakes(day.table, day.line.speed, day.restrictions.map(one => one.speed))
+  turns = day.turns()
+  var found = Spells()
+  for next in 1..turns.size {
+    invariant every warning: Warning, at: Moment {
+      found.has(warning, at) == (day.needs(warning, at) and at < turns[next - 1])
+    }
+
+    (from, until) = (turns[next - 1], turns[next])
+    found.add_all(day.warnings_throughout(table, from, until), from, until)
+  }
+
+  Needs { day, spells: found }
 }
 
 // Returns a sign for each drop of the day, in the same order as one moment's warnings.
 pub fn Needs.signs(self) -> Signs {
   claim @day.requires(result)
 
-  @spells
-    .map((_, spells) => strictest(spells))
-    .sorted_by(sign => (Int(sign.direction), sign.drop_m))
-}
-
-// The lowest speed and the farthest post may come from different moments.
-fn strictest(spells: [Spell]) -> Warning {
-  var sign = spells[0].warning
-  for spell in spells {
-    sign.speed = min(sign.speed, spell.warning.speed)
-    sign.at_m = match sign.direction {
-      :increasing => min(sign.at_m, spell.warning.at_m)
-      :decreasing => max(sign.at_m, spell.warning.at_m)
-    }
-  }
-
-  sign
+  @spells.strictest()
 }
 
 // A restriction that makes a sign's drop, and when in the day it's in force.
@@ -124,7 +139,7 @@ spec fn Day.makes_drop(self, one: Restriction, sign: Warning) -> Bool {
     and any warning: Warning, at: Moment {
       one.is_in_force(at)
         and @needs(warning, at)
-        and is_same_drop(warning, sign)
+        and drop_of(warning) == drop_of(sign)
         and warning.speed == one.speed
     }
 }
@@ -167,8 +182,7 @@ fn Needs.makes_drop(self, one: Restriction, sign: Warning) -> Bool {
 
   if one.entry_m() != sign.drop_m or one.direction != sign.direction { return false }
 
-  spells = @spells.get((sign.direction, sign.drop_m)) else return false
-  spells.any(spell => {
+  @spells.at_drop(sign).any(spell => {
     (from, until) = one.in_force_within(spell.from, spell.until)
     spell.warning.speed == one.speed and from < until
   })
@@ -195,6 +209,7 @@ pub spec fn Day.are_holds(self, holds: [Hold], previous: [Warning], signs: [Warn
   })
     and every hold in holds {
       previous.has(hold.sign)
+        and not signs.has(hold.sign)
         and hold.until <= @until
         and @relies_on(hold.sign, signs, hold.until - 1us)
     }
@@ -209,11 +224,60 @@ pub fn Needs.holds(self, previous: [Warning], signs: [Warning]) -> List<Hold> {
 
 // A sign that stays is among `signs`, so it's never held.
 fn Needs.hold(self, sign: Warning, signs: [Warning]) -> Hold? {
-  spells = try @spells.get((sign.direction, sign.drop_m))
+  claim every at: Moment {
+    if @day.relies_on(sign, signs, at) { result is some(hold) and at < hold.until }
+  }
+
+  claim if result is some(hold) {
+    hold.sign == sign and hold.until <= @day.until and @day.relies_on(sign, signs, hold.until - 1us)
+  }
+
   new = signs.filter(other => is_same_drop(other, sign))
-  relying = spells.filter(
+  relying = @spells.at_drop(sign).filter(
     spell => serves(sign, spell.warning) and not new.any(other => serves(other, spell.warning))
   )
   last = try relying.max_by(spell => spell.until)
+  prove @spells.has(last.warning, last.until - 1us)
   Hold { sign, until: last.until }
+}
+
+// With a day's signs on the ground, none of its moments has an unwarned drop.
+pub proof fn no_moment_is_unwarned(
+  day: Day,
+  signs: [Warning],
+  at: Moment,
+  needed: [Warning],
+  unwarned: [Warning],
+) {
+  require day.requires(signs) and day.from <= at < day.until
+  require warnings.are_required(needed, day.line, day.restrictions, day.table, at)
+  require ground.are_unserved(unwarned, needed, signs)
+  claim unwarned.is_empty()
+
+  prove every warning in needed { day.needs(warning, at) }
+}
+
+// Whichever of the night's work a crew has done by a moment, if it has left each sign that's still
+// held, then a warning that the old signs served is served by those that stand.
+pub proof fn a_crew_takes_no_warning_away(
+  day: Day,
+  previous: [Warning],
+  signs: [Warning],
+  holds: [Hold],
+  standing: [Warning],
+  at: Moment,
+  needed: Warning,
+) {
+  require day.are_holds(holds, previous, signs)
+  require every hold in holds {
+    if at < hold.until { standing.has(hold.sign) }
+  }
+
+  require every sign in previous {
+    standing.has(sign) or every new in signs {
+      if drop_of(new) == drop_of(sign) { standing.has(new) }
+    }
+  }
+
+  claim if day.needs(needed, at) and is_served(needed, previous) { is_served(needed, standing) }
 }

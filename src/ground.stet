@@ -21,7 +21,7 @@ pub spec fn is_served(needed: Warning, standing: [Warning]) -> Bool {
 }
 
 // Each warning that's needed is either served or named, and never both. They keep their order.
-spec fn are_unserved(named: [Warning], needed: [Warning], standing: [Warning]) -> Bool {
+pub spec fn are_unserved(named: [Warning], needed: [Warning], standing: [Warning]) -> Bool {
   named == needed.filter(warning => not is_served(warning, standing))
 }
 

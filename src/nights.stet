@@ -44,31 +44,27 @@ data Plan is Json {
   holds: List<Hold>? = none,
 }
 
-// A plan's signs are those that the day after its night requires, its changes lead to them from the
-// previous signs, and its flags and reasons are theirs. Its holds go by the day before.
-spec fn Plan.is_for(self, track: Track, night: Date, previous: [Warning]) -> Bool {
-  ends_night(@morning, night, 0)
-    and (any needs_after(_, _, _, _) returned needs {
-      follows_night(needs.day, track, night, 0)
-        and needs.day.from == @morning
-        and needs.day.requires(@signs)
-        and @reasons is some(reasons)
-        and needs.day.explains(@signs, reasons)
-    })
-    and (any needs_after(_, _, _, _) returned before {
-      follows_night(before.day, track, night, -1)
-        and @holds is some(holds)
-        and before.day.are_holds(holds, previous, @signs)
-    })
+// A plan's signs are those that its day requires, its changes lead to them from the previous signs,
+// and its flags and reasons are theirs. Its holds go by the day before.
+spec fn Plan.fits(self, track: Track, previous: [Warning], day_before: Day, day: Day) -> Bool {
+  opaque
+  @morning == day.from
+    and day.requires(@signs)
     and @changes.are_between(previous, @signs)
     and @flags.are_for(@signs, track.line(), track.sign_spacing_m)
+    and (@reasons is some(reasons) and day.explains(@signs, reasons))
+    and (@holds is some(holds) and day_before.are_holds(holds, previous, @signs))
 }
 
-// It's the track's day from the end of a night until the end of the next.
-spec fn follows_night(day: Day, track: Track, night: Date, later: Int) -> Bool {
-  moments.is_day_of(day, track)
-    and ends_night(day.from, night, later)
-    and ends_night(day.until, night, later + 1)
+// It goes by the two days on either side of its night's end, as they were loaded for the track.
+spec fn Plan.is_for(self, track: Track, night: Date, previous: [Warning]) -> Bool {
+  any needs_after(_, of_track, of_night, later) returned before {
+    (of_track == track and of_night == night and later == -1)
+      and any needs_after(_, same_track, same_night, zero) returned after {
+        (same_track == track and same_night == night and zero == 0)
+          and @fits(track, previous, before.day, after.day)
+      }
+  }
 }
 
 spec fn ends_night(morning: Moment, night: Date, later: Int) -> Bool {
@@ -112,10 +108,11 @@ spec fn Plan.is_tonights(self, track: Track, night: Date) -> Bool {
 
 spec fn Plan.is_later(self, track: Track, night: Date) -> Bool {
   (any Calendar.tonight(_, _) returned coming { coming != night })
-    and any Needs.signs(needs) returned before {
-      follows_night(needs.day, track, night, -1)
-        and needs.day.requires(before)
-        and @is_for(track, night, before)
+    and any needs_after(_, of_track, of_night, later) returned before {
+      (of_track == track and of_night == night and later == -1)
+        and any plan_night(_, previous, _, _) returned _ {
+          before.day.requires(previous) and @is_for(track, night, previous)
+        }
     }
 }
 
@@ -136,7 +133,8 @@ fn preview(_: SignedIn<Text>, edit tx: Tx, id: Int, night: Date) -> Preview {
 
   day_before = needs_after(edit tx, track, night, later: -1)
   previous: Signs = if night == coming { last_issued(edit tx, track).1 } else { day_before.signs() }
-  Preview { track_id: id, night, plan: plan_night(edit tx, track, night, previous, day_before) }
+  plan = plan_night(track, previous, day_before, needs_after(edit tx, track, night))
+  Preview { track_id: id, night, plan }
 }
 
 // A night may be issued again, as after a late approval. The new list only has what's still to do.
@@ -167,7 +165,7 @@ fn issue(controller: Controller, edit tx: Tx, id: Int, night: Date) -> Created<I
     night,
     issued_by: controller.id,
     issued_at: now,
-    plan: AsText(plan_night(edit tx, track, night, standing, day_before)),
+    plan: AsText(plan_night(track, standing, day_before, needs_after(edit tx, track, night))),
   }
 
   tx.insert(access.lists_to_issue(controller), issued)
@@ -215,10 +213,9 @@ fn last_issued(edit tx: Tx, track: Track) -> (Int, Signs) {
   (last.number, last.plan.value.signs)
 }
 
-fn plan_night(edit tx: Tx, track: Track, night: Date, previous: Signs, day_before: Needs) -> Plan {
-  claim if succeeds { result.is_for(track, night, previous) }
+fn plan_night(track: Track, previous: Signs, day_before: Needs, needs: Needs) -> Plan {
+  claim result.fits(track, previous, day_before.day, needs.day)
 
-  needs = needs_after(edit tx, track, night)
   (morning, next_morning, that_day) = (needs.day.from, needs.day.until, needs.day.restrictions)
   signs = needs.signs()
   Plan {
@@ -239,7 +236,11 @@ fn plan_night(edit tx: Tx, track: Track, night: Date, previous: Signs, day_befor
 
 // Returns what the track needs on the day after the night that's `later` nights after this one.
 fn needs_after(edit tx: Tx, track: Track, night: Date, later: Int = 0) -> Needs {
-  claim if succeeds { follows_night(result.day, track, night, later) }
+  claim if succeeds {
+    moments.is_day_of(result.day, track)
+      and ends_night(result.day.from, night, later)
+      and ends_night(result.day.until, night, later + 1)
+  }
 
   moments.needs_during(edit tx, track, morning_after(night, later), morning_after(night, later + 1))
 }

@@ -68,8 +68,15 @@ type Sweep {
   met: Size,              // How many of the limits it has met.
   begun: Heap<Stretch>,   // Those limits, less some that have ended.
 }
+  claim @met <= @limits.size and @limits.sorted((a, b) => a.from_m < b.from_m)
+  claim is_heap(@begun.items(), is_slower)
+  claim every limit in @begun.items() { limit.from_m <= @post and @limits.has(limit) }
+  claim every limit in @limits[..@met] { limit.to_m <= @post or @begun.items().has(limit) }
 
 fn Sweep.new(limits: [Stretch], post: Int) -> Sweep {
+  claim result.post == post
+  claim every limit: Stretch { result.limits.has(limit) == limits.has(limit) }
+
   var sorted = copy limits
   sorted.sort_by_int(limit => limit.from_m)
   Sweep { limits: sorted, post, met: 0, begun: Heap() }
@@ -78,6 +85,7 @@ fn Sweep.new(limits: [Stretch], post: Int) -> Sweep {
 // Returns the start of the line, up to the first post at which a limit starts or the slowest ends.
 fn Sweep.first_piece(edit self, line: Stretch) -> Stretch {
   require @post <= line.from_m
+  claim @limits == old @limits and @post == line.from_m
   claim result.from_m == line.from_m and result.to_m <= line.to_m
   claim every meter in result.from_m..result.to_m {
     result.speed == governing(line.speed, @limits, meter)
@@ -91,6 +99,7 @@ fn Sweep.first_piece(edit self, line: Stretch) -> Stretch {
 
   while @begun.peek() is some(slowest) and slowest.to_m <= @post { @begun.pop(is_slower) }
 
+  proof heap_root_is_minimum(@begun.items(), is_slower)
   var piece = line
   if @limits.get(@met) is some(coming) { piece.to_m = min(piece.to_m, coming.from_m) }
   if @begun.peek() is some(slowest) {

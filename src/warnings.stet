@@ -48,17 +48,26 @@ pub spec fn Warning.lead(self) -> Int {
   if @direction == :increasing { @drop_m - @at_m } else { @at_m - @drop_m }
 }
 
+// It's the shortest distance in the table that's enough for the drop at a post.
+spec fn Road.is_lead(self, lead: Int, post: Int, table: [Braking]) -> Bool {
+  (any row in table { row.distance_m == lead and @can_brake_by(row, post) })
+    and every row in table {
+      if @can_brake_by(row, post) { lead <= row.distance_m }
+    }
+}
+
 // A warning shows a real drop's speed, from the shortest distance in the table that's enough.
 spec fn Road.calls_for(self, warning: Warning, table: [Braking]) -> Bool {
   warning.direction == @direction
     and @drops_at(warning.drop_m)
     and warning.speed == @limit_after(warning.drop_m)
-    and (any row in table {
-      row.distance_m == warning.lead() and @can_brake_by(row, warning.drop_m)
-    })
-    and (every row in table {
-      if @can_brake_by(row, warning.drop_m) { warning.lead() <= row.distance_m }
-    })
+    and @is_lead(warning.lead(), warning.drop_m, table)
+}
+
+spec fn Road.is_drawn_by(self, profile: [Stretch]) -> Bool {
+  speeds.is_chain(profile) and every stretch in profile {
+    every meter in stretch.from_m..stretch.to_m { stretch.speed == @limit(meter) }
+  }
 }
 
 // Whether a moment needs this very warning, for a drop on the track.
@@ -73,7 +82,7 @@ pub spec fn is_needed(
   line.from_m <= warning.drop_m <= line.to_m and road.calls_for(warning, table)
 }
 
-// In both directions, each drop on the track has a warning, and each warning is called for.
+// In both directions, each drop on the track has a warning, and each warning is needed.
 pub spec fn are_required(
   signs: [Warning],
   line: Stretch,
@@ -89,7 +98,7 @@ pub spec fn are_required(
       }
     })
       and every sign in signs {
-        if sign.direction == direction { road.calls_for(sign, table) }
+        if sign.direction == direction { is_needed(sign, line, all, table, at) }
       }
   }
 }
@@ -129,6 +138,11 @@ pub fn warnings_at(
     }
   }
 
+  claim every warning: Warning {
+    result.has(warning)
+      == (warning.direction == direction and is_needed(warning, line, all, table.rows, at))
+  }
+
   claim every warning in result { road.calls_for(warning, table.rows) }
   claim every i in 0..result.size {
     every j in 0..i { result[j].drop_m < result[i].drop_m }
@@ -152,7 +166,9 @@ pub fn warnings_at(
     }
 
     invariant every warning in found {
-      road.calls_for(warning, table.rows) and warning.drop_m < profile[i - 1].to_m
+      road.calls_for(warning, table.rows)
+        and warning.drop_m < profile[i - 1].to_m
+        and line.from_m <= warning.drop_m <= line.to_m
     }
 
     drop_m = profile[i].from_m
@@ -165,9 +181,10 @@ pub fn warnings_at(
     prove road.limit_before(drop_m) == profile[before].speed and road.limit_after(drop_m) == speed
     if speed >= profile[before].speed or not (line.from_m <= drop_m <= line.to_m) { continue }
 
+    lead = lead_for(profile, table, direction, before, speed, proof_only(road), proof_only(drop_m))
     at_m = match direction {
-      :increasing => drop_m - lead_for(profile, table, direction, before, speed)
-      :decreasing => drop_m + lead_for(profile, table, direction, before, speed)
+      :increasing => drop_m - lead
+      :decreasing => drop_m + lead
     }
 
     warning = Warning { direction, at_m, drop_m, speed }
@@ -188,13 +205,43 @@ fn lead_for(
   direction: Direction,
   before: Size,
   speed: Speed,
+  road: ProofOnly<Road>,
+  post: ProofOnly<Int>,
 ) -> Distance {
+  proved require road.is_drawn_by(profile)
+    and road.direction == direction
+    and road.line_speed == table.line_speed
+  proved require before < profile.size and road.limit_after(post) == speed
+  proved require post
+    == if direction == :increasing { profile[before].to_m } else { profile[before].from_m }
+  claim road.is_lead(result, post, table.rows)
+
   from_line_speed = table.distance(table.line_speed, speed)
+  prove profile[before].speed == road.limit_before(post)
   var back = before, run = profile[before].to_m - profile[before].from_m
   var fastest = profile[before].speed, lead = table.distance(fastest, speed)
   while run < lead and lead < from_line_speed {
+    invariant 0 <= back < profile.size and run > 0
+    invariant run
+      == if direction == :increasing {
+        post - profile[back].from_m
+      } else {
+        profile[back].to_m - post
+      }
+
+    invariant brakes.is_shortest(lead, table.rows, fastest, speed)
+    invariant every meter in post - run..post + run {
+      if is_on_approach(direction, post, run, meter) { road.limit(meter) <= fastest }
+    }
+
+    invariant every row in table.rows {
+      if road.can_brake_by(row, post) { fastest <= row.from_speed }
+    }
+
     back += if direction == :increasing { -1 } else { 1 }
     stretch = profile[back]
+    prove stretch.speed
+      == road.limit(if direction == :increasing { post - run - 1 } else { post + run })
     run += stretch.to_m - stretch.from_m
     if stretch.speed > fastest {
       fastest = stretch.speed
@@ -203,4 +250,22 @@ fn lead_for(
   }
 
   lead
+}
+
+// What a moment needs depends only on which restrictions are in force.
+pub proof fn needs_are_alike(
+  warning: Warning,
+  line: Stretch,
+  all: [Restriction],
+  table: [Braking],
+  at: Moment,
+  other: Moment,
+) {
+  require every one in all { one.is_in_force(at) == one.is_in_force(other) }
+  claim is_needed(warning, line, all, table, at) == is_needed(warning, line, all, table, other)
+
+  prove every meter in warning.drop_m - longest_distance..=warning.drop_m + longest_distance {
+    lowest(line.speed, all, warning.direction, at, meter)
+      == lowest(line.speed, all, warning.direction, other, meter)
+  }
 }
