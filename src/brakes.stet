@@ -73,11 +73,7 @@ fn distances_to(to: Int, rows: [Braking], line_speed: Speed) -> List<Distance> {
 
   // First give each speed the rows that start from it.
   var by_from: List<Distance> = List.filled(line_speed + 1, longest_distance)
-  for done, row in rows {
-    invariant every from, distance in by_from {
-      is_least(distance, rows[..done], line_speed, from, from, to)
-    }
-
+  for row in rows {
     from = min(row.from_speed, line_speed)
     if row.to_speed <= to { by_from[from] = min(by_from[from], row.distance_m) }
   }

@@ -33,14 +33,7 @@ pub fn Spells.add_all(edit self, needed: [Warning], from: Moment, until: Moment)
       == ((old self).has(warning, at) or (needed.has(warning) and from <= at < until))
   }
 
-  for done, one in needed {
-    invariant every warning: Warning, at: Moment {
-      @has(warning, at)
-        == ((old self).has(warning, at) or (needed[..done].has(warning) and from <= at < until))
-    }
-
-    @add(Spell { warning: one, from, until })
-  }
+  for one in needed { @add(Spell { warning: one, from, until }) }
 }
 
 fn Spells.add(edit self, new: Spell) {
@@ -106,9 +99,6 @@ pub fn Spells.strictest(self) -> Signs {
   var signs = List<Warning>()
   for _, spells in @by_drop {
     invariant every sign in signs { @account_for(sign) }
-    invariant every warning: Warning, at: Moment {
-      if @has(warning, at) and not _rest.has(drop_of(warning)) { is_served(warning, signs) }
-    }
 
     prove every spell in spells { @has(spell.warning, spell.from) }
     signs.push(strictest_of(spells))

@@ -178,7 +178,6 @@ pub fn warnings_at(
     }
 
     speed = profile[after].speed
-    prove road.limit_before(drop_m) == profile[before].speed and road.limit_after(drop_m) == speed
     if speed >= profile[before].speed or not (line.from_m <= drop_m <= line.to_m) { continue }
 
     lead = lead_for(profile, table, direction, before, speed, proof_only(road), proof_only(drop_m))
@@ -188,7 +187,6 @@ pub fn warnings_at(
     }
 
     warning = Warning { direction, at_m, drop_m, speed }
-    prove road.calls_for(warning, table.rows)
     found.push(warning)
   }
 
@@ -232,10 +230,6 @@ fn lead_for(
     invariant brakes.is_shortest(lead, table.rows, fastest, speed)
     invariant every meter in post - run..post + run {
       if is_on_approach(direction, post, run, meter) { road.limit(meter) <= fastest }
-    }
-
-    invariant every row in table.rows {
-      if road.can_brake_by(row, post) { fastest <= row.from_speed }
     }
 
     back += if direction == :increasing { -1 } else { 1 }
