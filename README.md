@@ -50,7 +50,8 @@ call $cal POST /tracks/1/nights/$tonight/issue          # install that warning
 Each takes a bearer token. The roles are `admin`, `controller`, `engineer` and `crew`, and all of
 them may read everything but the accounts. A list of items comes in pages, by `limit` and `after`. A
 write that's sent again within a day with the same `Idempotency-Key` header is only done once, apart
-from making a token.
+from making a token. If its reply was over 1 MiB, as a very long list's can be, the repeat gets 409
+`already_done`, so read the list back.
 
 | Route | Who | What |
 |-|-|-|
@@ -75,17 +76,45 @@ from making a token.
 A `direction` is `increasing` or `decreasing`, toward higher or lower meter posts. A warning stands
 at `at_m`, and tells trains to be down to `speed` by `drop_m`. A night's `plan` has the `changes`,
 the `signs` that they leave, and `flags` for those that are `crowded`, `off_track` or `out_of_order`.
-A list that was issued before there was an `out_of_order` doesn't have it. A plan's
-`starting_that_day` and `ending_that_day` name the restrictions that will start or end between that
-morning and the next, which those signs don't allow for.
+Those signs protect the night's whole *day*, from its morning until just before the next. Each shows
+the lowest speed that its drop needs that day, from the farthest post. A plan also has:
+- `reasons`, a `{sign, restrictions}` for each sign. Those are the restrictions that make its drop, each
+  as `{id, job, speed, from, until}`, with the times that it's in force that day.
+- `holds`, a `{sign, until}` for each old sign that **a crew mustn't remove or change before `until`**,
+  since trains still need it. Any other work may be done at any hour. If a night has several lists,
+  keep to the holds of them all.
+- `starting_that_day` and `ending_that_day`, the ids of the restrictions that start or end in the day.
+
+A list that was issued before there were `reasons`, `holds` or `out_of_order` doesn't have them.
 
 A warning is `unwarned` if no sign on the ground serves it at that moment, so drivers have to be
-cautioned. A morning that's still to come and has no list yet is taken to have its preview's signs.
-The answers to approving and lifting name all that's unwarned on the track just after the decision,
-but **they look at one moment alone**: when the restriction comes into force for an approval, and now
-for a lifting. A drop can still be unwarned later, as when another restriction ends or a night's list
-is missed, so ask the signs route about any other moment. Since each reads the whole track, decisions
-on one track take turns, at about a tenth of a second each when it's full.
+cautioned. A morning that's still to come and has no list yet is taken to have its preview's signs,
+which leave nothing unwarned that day. The answers to approving and lifting name all that's unwarned
+on the track just after the decision, but **they look at one moment alone**: when the restriction
+comes into force for an approval, and now for a lifting. A drop can still be unwarned later, as when a
+night's list is missed or isn't issued again after a late change, so ask the signs route about any
+other moment. Since each reads the whole track, decisions on one track take turns, at a few hundredths
+of a second each when it's full.
+
+## How long a plan takes
+A plan works out the warnings afresh each time that a restriction starts or ends, in its own day and
+the one before. These times are for a day with 2,000 restrictions that all start and end at different
+times, and a table of 1,000 rows:
+
+| The restrictions are | A preview or a list takes |
+|-|-|
+| Spread along the track | 0.2 to 0.8 s |
+| On top of each other | 0.2 to 2 s |
+| End to end, and all within one braking distance, which is the slowest that we know of | 2 to 5 s |
+
+**The limit is 30 s,** after which the request fails. A full track stays well within that, even if both
+days are like the last row. But restrictions that have ended or been lifted don't count toward the
+2,000, and those of the day before still add to the work.
+
+While a plan is worked out, other requests on the same core wait, and after 3 s one that's partway
+through a transaction may fail. Issuing starts again if a decision on its track gets in first, so it
+takes a few times as long while those keep coming. If the plan takes over 2 s, it may need them to
+pause.
 
 ## What's proved
 A proof can't see what a SQL statement does. So these hold of each successful answer, for whatever
@@ -96,16 +125,17 @@ track, restrictions, table and last list the route loaded. That a valid request 
   lower speed, and there are no others. It stands at the shortest distance in the table that's enough
   to brake from the highest limit anywhere between the warning and the drop. If the table has a stop
   from line speed, there's always such a distance. These are the signs that a moment needs. A night's
-  list only brings those on the ground up to date for its morning (see NOTES.md).
+  list has those of its whole day.
 - **Flags.** A warning is flagged as crowded exactly when another for the same direction is closer
   than the track's spacing, and as off the track exactly when it's past an end. `out_of_order` has
   exactly the warnings of the pairs that a train passes in one order and whose drops it reaches in the
   other, each once and in the order of `signs`.
 - **Unwarned drops.** `unwarned` has exactly those of the moment's warnings that no sign on the ground
-  serves, in their order. The signs on the ground are a morning's own if it's still to come and the
-  list that was loaded isn't for it, and otherwise that list's, or none. That morning is never after
-  the moment. That it's the latest such, and finding its list, are only tested. An approval looks
-  after it has saved, at the later of its own time and `starts_at`, and a lifting at its own time.
+  serves, in their order. Those signs are the loaded list's, or none. But if the morning is still to
+  come and that list isn't for it, nothing is named, since a preview serves its whole day. That
+  morning is never after the moment. That it's the latest such, and finding its list, are only tested.
+  An approval looks after it has saved, at the later of its own time and `starts_at`, and a lifting at
+  its own time.
 - **Loading.** A route loads the restrictions of the track that it found, for a span that has the
   moment. If the query gives the rows that `Restriction.is_loaded_for` describes, those that it
   leaves out change no meter's limit. That it does give them is only tested.
@@ -117,13 +147,22 @@ track, restrictions, table and last list the route loaded. That a valid request 
   proposal, and the only other route that can write restrictions is the one that proposes. That an
   approval counts from when it's made, and that an engineer withdraws only their own, are only tested.
 - **A night's list.** The list that's issued is the one that's saved. It's for a morning that's still
-  to come, its signs and flags are that morning's, and its changes lead to exactly those signs from
-  the last list's. So do those of tonight's preview, and a later night's lead from the signs of the
-  morning before. No other route can add a list. When a morning falls, and that a list is for the
-  very next one, are only tested.
+  to come, its flags are those of its signs, and its changes lead to exactly those signs from the last
+  list's. So do those of tonight's preview, and a later night's lead from the whole day's signs of the
+  night before. No other route can add a list. When a morning falls, and that a list is for the very
+  next one, are only tested.
 - **Its items.** No drop has two items, so nothing is listed twice, and a sign that could be changed
   is never removed and installed. A change stays with its drop. A list takes down no sign that's
   absent or still right, and puts up none that's already there.
+- **A day's signs.** A plan's signs serve every warning that any moment of its day needs, so none of
+  those moments has an unwarned drop while the restrictions and the table stay as they were. Each sign's
+  speed is one that some moment needs at its drop, and so is its post. Their order is only tested.
+- **Reasons.** Each sign has one, in order, with exactly the restrictions that make its drop, and the
+  part of the day that each is in force. That they come by id is only tested.
+- **Holds.** A previous sign is held exactly when some moment of the day before needs a warning that it
+  serves and the new signs don't, until the last such moment ends. So whatever part of one list a crew
+  has done, if it has left the held signs, every needed warning that the old signs served is still
+  served. That holds keep the old signs' order, each once, is only tested.
 - **Roles.** Only a caller who signed in as a controller passes the check that it takes to approve,
   reject, lift, issue, add a track or set the table, and only an engineer the one to propose or
   withdraw. Finding a token's account and role is only tested.
@@ -140,18 +179,19 @@ track, restrictions, table and last list the route loaded. That a valid request 
   - The braking table can stop a train on every track.
   - Account 1 has no token but `ADMIN_TOKEN`.
   - An account's role, and a track's ends and line speed, never change.
-- **Checked on every call:** that the table has that stop, and that the row which a decision is about
-  has the id that was asked for.
+- **Checked on every call:** that the table has that stop, that a plan has no two signs for one drop,
+  and that the row which a decision is about has the id that was asked for.
 - **Only tested:** what the queries return, the JSON of the replies, when a night ends, the
   restrictions that start or end that day, the other checks on input (such as the years of a given
   time), tokens, the list of accounts, what only an admin may do, and that old lists can be read.
   - A plain model (src/model.tests) follows two tracks through proposals, every decision, new tables
-    and passing time. Their statuses, profiles, signs, flags, previews, lists and unwarned drops
-    have to match it.
+    and passing time. Their statuses, profiles, signs, flags, previews, lists, reasons, holds and
+    unwarned drops have to match it. So do hundreds of drawn days that are full of ties.
   - The query for restrictions is tried on each order of a start, an end, an approval and a closing,
     a millisecond apart.
   - A simulated driver never breaks a limit, either with the signs that are needed, or with old ones
     and a caution for each that's unwarned.
   - There are also each role against every route, races, crashes and lost replies. test/largest.py
     fills a track through two real copies of the server, and checks that liftings which race each
-    allow for those before them.
+    allow for those before them. test/shifts.py plans a full day of shifts, and slow/heaped.py, which
+    the gate doesn't run, plans the slowest one.

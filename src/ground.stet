@@ -93,7 +93,8 @@ pub fn unwarned(edit tx: Tx, needed: [Warning], track: Track, at: Moment) -> Lis
   (night, morning) = settings.Given<Calendar>.get().last_night(at) else return needed
   last = last_list_by(edit tx, track, night)
 
-  // A preview's signs serve every moment of its day, so there's no need to work them out.
+  // A preview's signs serve every moment of its day (`days.no_moment_is_unwarned`), so there's no
+  // need to work them out.
   if database.now(edit tx) < morning and last?.night != night { return [] }
 
   list = last else return needed

@@ -40,7 +40,7 @@ fn issue(client: TestClient, night: Str = "2027-03-01", track: Int = 1) {
   expect client.post("/tracks/{track}/nights/{night}/issue", "").status() == 201
 }
 
-test "a restriction that starts and ends between two mornings is unwarned throughout" {
+test "a shift that's approved after its day's morning is unwarned throughout" {
   with_railway_at_noon((cal, eve) => {
     terms = Terms { starts_at: "2027-03-01T22:00:00Z", ends_at: "2027-03-02T05:00:00Z" }
     expect unwarned_on_approving(cal, eve, terms) == "3300>5000:60"

@@ -37,7 +37,7 @@ fn add_routes(edit router: http.Router<Text>) {
   tracks.add_routes(edit router)
   proposals.add_routes(edit router)
 
-  // A full track takes over 0.1 s, which is too near the usual limit on a slow machine.
+  // A full track can take 0.1 s, which is too near the usual limit on a slow machine.
   router.with(http.Options { cpu: 2s }, group => {
     decisions.add_routes(edit group)
     moments.add_routes(edit group)
