@@ -1,14 +1,10 @@
 # Notes
 
 ## Open questions for the owner
-- **Should a night's second list repeat or renew the first one's holds?** As the ticket has it, a list
-  only holds signs that it removes or changes itself. So if a shift is extended after its sign's
-  removal was issued, no later list lengthens that hold. The approval's `unwarned` doesn't say so
-  either, since the old signs are taken to stand until the morning.
-- **May a sign ask for more braking than its distance allows?** A sign's speed and distance can come
-  from different moments. In the ticket's case 4, it shows 20 from 1000 m out, at hours when trains
-  pass it at 160 and need 1800 m for that. They do meet the limit that's then in force, which is 100.
-  We follow the ticket, and flag nothing.
+- **May an engineer's repeat put restrictions in force?** The ticket lets an engineer repeat their own
+  restriction, and gives a copy the original's status. For an approved original, that would let an
+  engineer impose it at any times, even for good, and rule 6 says that only a controller can. We keep
+  the rule: those copies are proposals, with no `unwarned`. To skip the queue, a controller repeats it.
 
 ## Rules that must always hold
 1. The lowest applicable limit governs every meter of track.
@@ -28,6 +24,11 @@
 10. No sign of a plan is slower or farther out than its day needs.
 11. A crew that keeps to `holds` never takes away a warning that's still needed before the morning,
     short of a later approval, lifting or table.
+12. A repeat makes all of its copies or none, and leaves the original as it was.
+13. A copy is a restriction like any other: a later decision on it or on the original never changes
+    the other.
+14. If a shift is extended after its sign's removal was issued, issuing that night again keeps the
+    sign for as long as it's needed.
 
 ## Other rules
 - A restriction runs from `from_m` up to `to_m`, which is the higher post in either direction. It
@@ -40,7 +41,17 @@
 - One whose `ends_at` has passed can't be proposed, approved or lifted.
 - A time that's given has to be in the years 0001 to 9999 in UTC, or it gets 400. A restriction that
   was stored with another keeps it.
-- A controller can't propose, and an engineer can't approve. An account's role never changes.
+- A proposed or approved restriction can be repeated for 1 to 31 shifts, which may overlap, even if
+  its own dates have passed. Each copy has a shift's times, and the original's other terms and
+  `proposed_by`. They come in the order given, with rising ids.
+- A controller's copies of an approved restriction are approved by that controller, at the time of the
+  repeat. Each names what's unwarned as its approval would, with all of the copies in place.
+- A repeat is refused for the first of these: the caller's role (403), an unknown id (404), another
+  engineer's restriction (403), a body that can't be read (400, which covers the number of shifts and
+  the years of their times), `wrong_status`, the first shift that has `no_duration` or is
+  `already_over`, and `track_full`.
+- A controller can't propose, except by repeating an engineer's proposal, and an engineer can't
+  approve. An account's role never changes.
 - An admin is trusted with every role, since one can make a token for any account but the first.
   Only an admin can list the accounts, and the list has nothing of their tokens.
 - A track has one line speed, and never changes. Trains are taken to arrive at that speed, so a
@@ -64,7 +75,8 @@
   next. A missed night's work is in the next list.
 - A night's day runs from its morning until just before the next. The set required for that morning
   has one sign for each direction and drop that any moment of the day needs a warning for. It shows
-  the lowest speed of those warnings, and stands as far ahead as the farthest.
+  the lowest speed of those warnings, and stands as far ahead as the farthest. So it may ask for more
+  braking than its distance allows. That isn't flagged, since trains still meet the limit in force.
 - A plan's `flags` are about its signs as they stand together, even if they're needed at different
   hours.
 - A sign's reasons are the restrictions that make its drop at some moment of the day: one is in
@@ -72,13 +84,17 @@
   order of id, and their times are when they're in force, cut to the day.
 - A sign that a plan removes or changes is held if some moment of the day before its morning needs a
   warning that it serves and the plan's signs don't. The hold is until the last such moment ends, even
-  if that has passed. Holds are in the order of the previous signs, and a sign with none may be dealt
-  with at any hour.
+  if that has passed. Those holds are in the order of the previous signs, and a sign with none may be
+  dealt with at any hour.
+- After its own, tonight's plan has holds for the signs that the night's earlier lists removed or
+  changed, worked out afresh by the same rule. Older lists come first, each with its removals before its
+  changes. No sign comes twice, but two for one drop that differ in speed or post each have their own.
 - A list from before `reasons`, `holds` or `out_of_order` reads as it was issued, without them. It may
   only have its morning's signs, and the next list follows on from those.
 - Every issued list is taken to be carried out, in order, by its morning.
 - A night can be issued again, as after a late approval. A crew reads all of a night's lists, since
-  each only has what's left to do. A hold in one also delays a later list's work on that drop.
+  each only has what's left to do. It does all of their work on a drop at once, when the newest list's
+  holds on that drop have ended.
 - A preview of a later night supposes that the night before will have been issued, and so starts from
   that night's whole day's signs.
 - The signs on the ground at a moment go by the latest morning at or before it. If that morning is
