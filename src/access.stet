@@ -63,6 +63,20 @@ pub Controller is verbs.Caller<Text> {
   }
 }
 
+pub type EngineerOrController = engineer(Engineer) | controller(Controller)
+
+pub EngineerOrController is verbs.Caller<Text> {
+  checks = ["engineer or controller"]
+  fn admit(take by: SignedIn<Text>, _given: (), edit tx: verbs.NoDatabase) -> EngineerOrController {
+    claim if succeeds {
+      by.role == Int(if result is :engineer(_) { Role.engineer } else { Role.controller })
+    }
+
+    if by.role == Int(Role.engineer) { return :engineer(Engineer.admit(by, (), edit tx)) }
+    :controller(Controller.admit(by, (), edit tx))
+  }
+}
+
 fn id_if_role(caller: SignedIn<Text>, role: Role) -> Int {
   if caller.role != Int(role) { fail error.forbidden("your role may not do that") }
   caller.id.to_int() else panic("sign_in only gives ids that are numbers")

@@ -18,15 +18,17 @@ import ./decisions
 import ./moments
 import ./nights
 import ./proposals
+import ./repeats
 import ./tracks
 
 // Each of these routes has claims about what it writes, and no other can write those tables.
-claim never uses access.own_proposals except [proposals.propose, decisions.withdraw]
+claim never uses access.own_proposals except [proposals.propose, decisions.withdraw, repeats.repeat]
 
 claim never uses access.restrictions_to_decide except [
   decisions.approve,
   decisions.reject,
   decisions.lift,
+  repeats.repeat,
 ]
 
 claim never uses access.lists_to_issue except [nights.issue]
@@ -36,6 +38,7 @@ fn add_routes(edit router: http.Router<Text>) {
   braking.add_routes(edit router)
   tracks.add_routes(edit router)
   proposals.add_routes(edit router)
+  repeats.add_routes(edit router)
 
   // A full track can take 0.1 s, which is too near the usual limit on a slow machine.
   router.with(http.Options { cpu: 2s }, group => {

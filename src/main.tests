@@ -6,7 +6,8 @@ import server/access_test { Customer }
 import server/scenarios { TestClient, checkpoint, move_clock }
 import ./model { Job, Line, Marks, Night, Part, Sign, Table }
 import ./scenes {
-  Terms, admin, new_account, new_track, put_table, send_proposal, with_railway, with_server,
+  Terms, Times, admin, new_account, new_track, put_table, send_proposal, send_repeat, with_railway,
+  with_server,
 }
 
 with scenarios
@@ -307,6 +308,8 @@ fn set_up_staff(name: Str) -> Customer {
     }
   }
 
+  original = send_proposal(eve, Terms { job: name }, track).int_at("id")
+  _ = send_repeat(cal, original, [Times { starts_at: "2027-03-02T22:00:00Z" }])
   _ = cal.post("/tracks/{track}/nights/2027-03-01/issue", "")
   _ = cy.get("/tracks/{track}/nights/2027-03-02")
   Customer {
@@ -317,7 +320,10 @@ fn set_up_staff(name: Str) -> Customer {
       (cy, "POST PUT PATCH DELETE /*"),
       (admin(), "POST PUT PATCH DELETE /* except /accounts /accounts/*"),
       (cal, "POST /tracks/:id/restrictions /restrictions/:id/withdraw"),
-      (eve, "POST PUT PATCH DELETE /* except /tracks/:id/restrictions /restrictions/:id/withdraw"),
+      (
+        eve,
+        "POST PUT PATCH DELETE /* except /tracks/:id/restrictions /restrictions/:id/withdraw /restrictions/:id/repeat",
+      ),
     ],
   }
 }

@@ -58,19 +58,8 @@ fn propose(engineer: Engineer, edit tx: Tx, id: Int, new: Proposal) -> Created<R
     "speed must be below the line speed",
     code: "not_slower",
   )
-  if new.ends_at is some(end) {
-    error.check(new.starts_at < end, "ends_at must be after starts_at", code: "no_duration")
-    error.check(now < end, "ends_at has already passed", code: "already_over")
-  }
-
-  open = row.required(
-    tx.one<Int>(
-      "select count(*) from {access.restrictions()} where track_id = {id} and over_at > {now}"
-    )
-  )
-  if open >= max_open_per_track {
-    fail error.conflict("the track has too many open restrictions", code: "track_full")
-  }
+  check_times(new.starts_at, new.ends_at, now)
+  check_room(edit tx, id, now, adding: 1)
 
   Created(row.required(tx.execute_one<Restriction>("""
     insert into {access.own_proposals(engineer)}
@@ -79,6 +68,24 @@ fn propose(engineer: Engineer, edit tx: Tx, id: Int, new: Proposal) -> Created<R
       {new.ends_at}, {new.job}, {engineer.id})
     returning *
     """)))
+}
+
+pub fn check_times(starts_at: Moment, ends_at: Moment?, now: Moment) {
+  if ends_at is some(end) {
+    error.check(starts_at < end, "ends_at must be after starts_at", code: "no_duration")
+    error.check(now < end, "ends_at has already passed", code: "already_over")
+  }
+}
+
+pub fn check_room(edit tx: Tx, track_id: Int, now: Moment, adding: Size) {
+  open = row.required(
+    tx.one<Int>(
+      "select count(*) from {access.restrictions()} where track_id = {track_id} and over_at > {now}"
+    )
+  )
+  if open > max_open_per_track - adding {
+    fail error.conflict("the track has too many open restrictions", code: "track_full")
+  }
 }
 
 data Filter is http.Query { status: Status? = none, direction: Direction? = none }

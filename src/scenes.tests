@@ -98,6 +98,12 @@ pub fn impose(controller: TestClient, engineer: TestClient, terms: Terms = Terms
   id
 }
 
+pub data Times is json.Json { starts_at: Text, ends_at: Text? = none }
+
+pub fn send_repeat(client: TestClient, id: Int, shifts: List<Times>) -> Reply {
+  client.post("/restrictions/{id}/repeat", json.object().put("shifts", shifts).finish())
+}
+
 // Returns the warnings in a field of a reply, each as "sign's post>drop's post:speed".
 pub fn warnings_in(reply: Reply, field: Str) -> Text {
   json.decode<List<Warning>>(reply.json_at(field))

@@ -1,0 +1,156 @@
+import tasks
+import time
+import server/scenarios { Reply, TestClient, becomes_true, day, move_clock }
+import ./scenes {
+  Terms, Times, admin, execute, new_account, new_track, send_proposal, send_repeat, warnings_in,
+  with_railway_at_noon,
+}
+
+with scenarios
+
+fn at(date: Int, clock: Str) -> Text { "2027-03-{date.zero_pad(2)}T{clock}:00.000Z" }
+
+fn hours(date: Int, from: Str, until: Str) -> Times {
+  Times { starts_at: at(date, from), ends_at: at(date, until) }
+}
+
+fn shift_of(date: Int) -> Times {
+  Times { starts_at: at(date, "22:00"), ends_at: at(date + 1, "05:00") }
+}
+
+// It's noon on the 7th, and the engineer has proposed restriction 1, for the shift of the 8th.
+fn with_original(scene: fn(TestClient, TestClient)) {
+  with_railway_at_noon((cal, eve) => {
+    move_clock(day * 6)
+    cables = Terms { starts_at: at(8, "22:00"), ends_at: at(9, "05:00"), job: "Cables" }
+    expect send_proposal(eve, cables).int_at("id") == 1
+    scene(cal, eve)
+  })
+}
+
+fn copies_in(reply: Reply) -> List<Restriction> {
+  expect reply.status() == 201
+  json.decode<List<Restriction>>(reply.json_at("restrictions"))
+}
+
+fn stored(client: TestClient, id: Int) -> Restriction {
+  json.decode<Restriction>(client.get("/restrictions/{id}").body)
+}
+
+fn listed(client: TestClient) -> List<Restriction> {
+  json.decode<List<Restriction>>(
+    client.get("/tracks/1/restrictions?direction=increasing").json_at("items")
+  )
+}
+
+fn decide(client: TestClient, id: Int, verb: Str) {
+  expect client.post("/restrictions/{id}/{verb}", "").status() == 200
+}
+
+fn refusal(reply: Reply) -> Text { "{reply.status()} {reply.text_at("code")}" }
+
+// Adds proposals for the other direction, which `listed` leaves out.
+fn take_places(count: Int) {
+  execute("""
+    insert into restriction (track_id, direction, from_m, to_m, speed, starts_at, job, proposed_by)
+    select 1, 'decreasing', n, n + 1, 40, now(), 'Job', 3 from generate_series(1, {count}) n
+    """)
+}
+
+test "an engineer repeats a proposal, and each copy is approved by itself" {
+  with_original((cal, eve) => {
+    original = stored(eve, 1)
+    reply = send_repeat(eve, 1, [shift_of(10), shift_of(9)])
+    expect copies_in(reply).map(one => "{one.id} {one.status} {one.job} {one.starts_at}")
+      == ["2 proposed Cables {at(10, "22:00")}", "3 proposed Cables {at(9, "22:00")}"]
+    expect not reply.contains("unwarned") and listed(eve) == [original] + copies_in(reply)
+
+    signs = "/tracks/1/signs?at={at(9, "23:00")}"
+    expect warnings_in(eve.get(signs), "signs") == ""
+    decide(cal, 3, "approve")
+    expect warnings_in(eve.get(signs), "signs") == "3300>5000:60"
+    expect stored(eve, 1) == original and stored(eve, 2) == copies_in(reply)[0]
+  })
+}
+
+test "a controller's copy of a proposal has its terms, and is still its engineer's" {
+  with_original((cal, eve) => {
+    _ = new_track(cal, "Loop")
+    terms = Terms { direction: "decreasing", from_m: 7, to_m: 90, speed: 35, job: "Points" }
+    original = stored(eve, send_proposal(eve, terms, track: 2).int_at("id"))
+    (starts_at, ends_at) =
+      (time.parse(at(9, "22:00")) else panic("it's a time"), time.parse(at(10, "05:00")))
+    copies = copies_in(send_repeat(cal, 2, List.filled(31, shift_of(9))))
+    expect copies.map(one => one.id.value) == List.filled_by(31, n => n + 3)
+    expect copies.all(one => one == Restriction { ..original, id: one.id, starts_at, ends_at })
+    decide(eve, 3, "withdraw")
+    expect stored(eve, 2) == original
+  })
+}
+
+test "a repeat that's refused adds nothing, and its first bad shift says why" {
+  with_original((_, eve) => {
+    (over, empty) = (hours(7, "08:00", "10:00"), hours(9, "08:00", "08:00"))
+    expect refusal(send_repeat(eve, 1, [shift_of(9), over])) == "400 already_over"
+    expect refusal(send_repeat(eve, 1, [over, empty])) == "400 already_over"
+    expect refusal(send_repeat(eve, 1, [empty, over])) == "400 no_duration"
+    for count in [0, 32] {
+      expect send_repeat(eve, 1, List.filled(count, shift_of(9))).status() == 400
+    }
+
+    for outside in [
+      Times { starts_at: "0001-01-01T00:00:00+01:00" },
+      Times { ..shift_of(9), ends_at: "9999-12-31T23:59:59-05:00" },
+    ] {
+      expect send_repeat(eve, 1, [shift_of(9), outside]).status() == 400
+    }
+
+    take_places(1998)
+    expect refusal(send_repeat(eve, 1, [shift_of(9), shift_of(10)])) == "409 track_full"
+    expect listed(eve).size == 1
+    expect send_repeat(eve, 1, [shift_of(9)]).status() == 201 and listed(eve).size == 2
+  })
+}
+
+test "only its engineer or a controller repeats a restriction, and not once it's closed" {
+  with_original((cal, eve) => {
+    others = [new_account("ed", "engineer"), new_account("cy", "crew"), admin()]
+    for other in others {
+      expect send_repeat(other, 1, [shift_of(9)]).status() == 403
+      expect send_repeat(other, 1, []).status() == 403
+    }
+
+    expect send_repeat(cal, 2, [shift_of(9)]).status() == 404
+    for (client, verbs) in [(cal, "reject"), (eve, "withdraw"), (cal, "approve lift")] {
+      id = send_proposal(eve).int_at("id")
+      for verb in verbs.words() { decide(client, id, verb) }
+      expect refusal(send_repeat(cal, id, [shift_of(9)])) == "409 wrong_status"
+      expect send_repeat(others[0], id, [shift_of(9)]).status() == 403
+    }
+
+    expect listed(eve).size == 4
+  })
+}
+
+test "when two repeats race for a track's last places, one gets all that it asked for" {
+  with_original((cal, eve) => {
+    take_places(1996)
+    (clients, shifts) = ([cal, eve], List.filled(2, shift_of(9)))
+    statuses =
+      simulate(only: [], () => tasks.map_index(2, n => send_repeat(clients[n], 1, shifts).status()))
+    expect statuses.sorted() == [201, 409] and listed(eve).size == 3
+  })
+}
+
+test "whatever fails during a repeat, it makes all of its copies or none, and a retry makes them once" {
+  set_time_limit(5m)
+  with_original((_, eve) => {
+    (original, retrying) = (stored(eve, 1), eve.with_header("idempotency-key", "k"))
+    shifts: List<Times> = [shift_of(9), shift_of(10), shift_of(11)]
+    _ = simulate(() => send_repeat(retrying, 1, shifts))
+    expect becomes_true(1m, () => eve.get("/restrictions/1").end is :status(200))
+    expect listed(eve).size is 1 | 4
+    expect becomes_true(1m, () => send_repeat(retrying, 1, shifts).end is :status(201))
+    expect listed(eve) == [original] + copies_in(send_repeat(retrying, 1, shifts))
+  })
+}
