@@ -26,7 +26,7 @@ pub fn add_routes(edit router: http.Router<Text>) {
 }
 
 // The restriction's own fields, and beside them what's unwarned on its track at one moment.
-data Decided is Json { restriction: Flat<Restriction>, unwarned: List<Warning> }
+pub data Decided is Json { restriction: Flat<Restriction>, unwarned: List<Warning> }
 
 // It names what the signs route would, for its restriction's track and this moment.
 spec fn Decided.is_as_of(self, at: Moment) -> Bool {
@@ -38,7 +38,7 @@ spec fn Decided.is_as_of(self, at: Moment) -> Bool {
 }
 
 // Call this once the decision is saved, so that it counts.
-fn with_unwarned(edit tx: Tx, restriction: Restriction, at: Moment) -> Decided {
+pub fn with_unwarned(edit tx: Tx, restriction: Restriction, at: Moment) -> Decided {
   claim if succeeds {
     result.restriction.value == restriction and result.is_as_of(at)
   }

@@ -38,12 +38,12 @@ fn add_routes(edit router: http.Router<Text>) {
   braking.add_routes(edit router)
   tracks.add_routes(edit router)
   proposals.add_routes(edit router)
-  repeats.add_routes(edit router)
 
   // A full track can take 0.1 s, which is too near the usual limit on a slow machine.
   router.with(http.Options { cpu: 2s }, group => {
     decisions.add_routes(edit group)
     moments.add_routes(edit group)
+    repeats.add_routes(edit group)
   })
 
   // A plan goes through two whole days, which takes seconds if a full track's restrictions are

@@ -1,9 +1,10 @@
 import tasks
 import time
-import server/scenarios { Reply, TestClient, becomes_true, day, move_clock }
+import server/scenarios { Reply, TestClient, becomes_true, checkpoint, day, move_clock }
+import ./days { Hold }
 import ./scenes {
-  Terms, Times, admin, execute, new_account, new_track, send_proposal, send_repeat, warnings_in,
-  with_railway_at_noon,
+  Terms, Times, admin, execute, impose, new_account, new_track, send_proposal, send_repeat,
+  warnings_in, with_railway_at_noon,
 }
 
 with scenarios
@@ -49,6 +50,21 @@ fn decide(client: TestClient, id: Int, verb: Str) {
 
 fn refusal(reply: Reply) -> Text { "{reply.status()} {reply.text_at("code")}" }
 
+fn now() -> Moment { Moment.from_ms(checkpoint().at) }
+
+fn speeds_at(client: TestClient, when: Str) -> List<Int> {
+  reply = client.get("/tracks/1/profile?direction=increasing&at={when}")
+  List.filled_by(reply.int_at("stretches.size"), n => reply.int_at("stretches.{n}.speed"))
+}
+
+const no_changes: Str = `{"install":[],"change":[],"remove":[]}`
+
+// Returns each of a plan's holds as "sign's post:speed until".
+fn holds(reply: Reply) -> List<Text> {
+  json.decode<List<Hold>>(reply.json_at("plan.holds"))
+    .map(hold => "{hold.sign.at_m}:{hold.sign.speed} {hold.until}")
+}
+
 // Adds proposals for the other direction, which `listed` leaves out.
 fn take_places(count: Int) {
   execute("""
@@ -85,6 +101,78 @@ test "a controller's copy of a proposal has its terms, and is still its engineer
     expect copies.all(one => one == Restriction { ..original, id: one.id, starts_at, ends_at })
     decide(eve, 3, "withdraw")
     expect stored(eve, 2) == original
+  })
+}
+
+test "a controller's copies of an approved restriction are approved, and outlast it" {
+  with_original((cal, eve) => {
+    decide(cal, 1, "approve")
+    (cat, original) = (new_account("cat", "controller"), stored(eve, 1))
+    move_clock(1h)
+    sent = now()
+    reply = send_repeat(cat, 1, [shift_of(9), shift_of(10)])
+    for n, one in copies_in(reply) {
+      expect one.status == :approved and one.approved_by == 4 and one.proposed_by == 3
+      expect one.approved_at is some(approval) and sent <= approval <= now()
+      expect reply.json_at("restrictions.{n}.unwarned") == "[]"
+    }
+
+    expect listed(eve) == [original] + copies_in(reply)
+    for night in ["08", "09"] {
+      expect eve.get("/tracks/1/nights/2027-03-{night}").json_at("plan.changes") == no_changes
+    }
+
+    last = eve.get("/tracks/1/nights/2027-03-10")
+    expect warnings_in(last, "plan.changes.remove") == "3300>5000:60"
+    expect holds(last) == ["3300:60 {at(11, "05:00")}"]
+    decide(cal, 1, "lift")
+    expect listed(eve)[1..] == copies_in(reply)
+  })
+}
+
+test "an engineer's copy of an approved restriction waits for a controller" {
+  with_original((cal, eve) => {
+    decide(cal, 1, "approve")
+    reply = send_repeat(eve, 1, [shift_of(9)])
+    expect copies_in(reply).map(one => one.status) == [:proposed]
+    expect not reply.contains("approved") and not reply.contains("unwarned")
+    expect speeds_at(eve, at(9, "23:00")) == [160]
+    decide(cal, 2, "approve")
+    expect speeds_at(eve, at(9, "23:00")) == [160, 60, 160]
+  })
+}
+
+test "a copy that has already started is only in force from the repeat" {
+  with_original((cal, eve) => {
+    decide(cal, 1, "approve")
+    reply = send_repeat(cal, 1, [hours(7, "08:00", "16:00")])
+    expect warnings_in(reply, "restrictions.0.unwarned") == "3300>5000:60"
+    expect speeds_at(eve, at(7, "11:00")) == [160]
+    expect speeds_at(eve, at(7, "13:00")) == [160, 60, 160]
+  })
+}
+
+test "each copy names what's unwarned when it comes into force" {
+  with_original((cal, eve) => {
+    decide(cal, 1, "approve")
+    _ = impose(cal, eve, Terms { from_m: 9000, to_m: 9500, starts_at: at(7, "15:00") })
+    reply =
+      send_repeat(cal, 1, [hours(7, "15:00", "16:00"), shift_of(9), hours(7, "14:00", "16:00")])
+    expect List.filled_by(3, n => warnings_in(reply, "restrictions.{n}.unwarned"))
+      == ["3300>5000:60 7300>9000:60", "", "3300>5000:60"]
+  })
+}
+
+test "a restriction that's over can be repeated, and a copy with no end lasts until it's lifted" {
+  with_original((cal, eve) => {
+    decide(cal, 1, "approve")
+    original = stored(eve, 1)
+    move_clock(day * 3)
+    copies = copies_in(send_repeat(cal, 1, [Times { starts_at: at(11, "22:00") }]))
+    expect copies.map(one => one.status) == [:approved] and copies[0].ends_at is none
+    expect speeds_at(eve, "9999-01-01T00:00:00Z") == [160, 60, 160]
+    decide(cal, 2, "lift")
+    expect speeds_at(eve, "9999-01-01T00:00:00Z") == [160] and stored(eve, 1) == original
   })
 }
 
