@@ -81,11 +81,19 @@ the lowest speed that its drop needs that day, from the farthest post. A plan al
 - `reasons`, a `{sign, restrictions}` for each sign. Those are the restrictions that make its drop, each
   as `{id, job, speed, from, until}`, with the times that it's in force that day.
 - `holds`, a `{sign, until}` for each old sign that **a crew mustn't remove or change before `until`**,
-  since trains still need it. Any other work may be done at any hour. If a night has several lists,
-  keep to the holds of them all.
+  since trains still need it. Any other work may be done at any hour.
 - `starting_that_day` and `ending_that_day`, the ids of the restrictions that start or end in the day.
 
 A list that was issued before there were `reasons`, `holds` or `out_of_order` doesn't have them.
+
+**If a night has several lists,** a crew has the `changes` of them all to make, and goes by the newest
+one's `holds`. After its own, that has fresh holds for the signs that the earlier lists removed or
+changed. So after an overrun, issue the night again. Do all of the lists' work on a drop at once, when
+its last hold has ended:
+- **If one list removes a sign and a later one installs that same sign, leave it standing.** The same
+  goes for a sign that's changed and then changed back.
+- If the later one installs another sign for that drop, treat the two as one change, and leave the old
+  sign until the new one is up.
 
 A warning is `unwarned` if no sign on the ground serves it at that moment, so drivers have to be
 cautioned. A morning that's still to come and has no list yet is taken to have its preview's signs,

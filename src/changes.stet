@@ -91,3 +91,10 @@ pub fn between(previous: Signs, required: Signs) -> Changes {
   changes.install = required.filter(sign => not previous.any(other => is_same_drop(sign, other)))
   changes
 }
+
+// Returns the signs that a plan may have to hold, each once and in the order of its holds. A crew
+// may not yet have done the work of the night's earlier lists, so their old signs may still stand.
+pub fn old_signs(previous: [Warning], earlier: [Changes]) -> List<Warning> {
+  taken_down = earlier.flat_map(list => list.remove + list.change.map(change => change.from))
+  Set.of(previous + taken_down).keys()
+}

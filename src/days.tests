@@ -2,7 +2,7 @@
 import random
 import server/scenarios { Reply, TestClient, move_clock, start }
 import ./model
-import ./scenes { Terms, impose, send_proposal, warnings_in, with_railway_at_noon }
+import ./scenes { Terms, impose, new_track, send_proposal, warnings_in, with_railway_at_noon }
 
 with scenarios
 
@@ -17,6 +17,10 @@ const now: Text = "2027-03-01T12:00:00.000Z"
 
 fn issue(controller: TestClient) -> Reply {
   controller.post("/tracks/1/nights/2027-03-01/issue", "")
+}
+
+fn issue_next(controller: TestClient) -> Reply {
+  controller.post("/tracks/1/nights/2027-03-02/issue", "")
 }
 
 fn next_night(client: TestClient) -> Reply { client.get("/tracks/1/nights/2027-03-02") }
@@ -193,10 +197,68 @@ test "holds keep the old signs' order, may have passed, and never go past the mo
     _ = cal.post("/restrictions/{cancelled}/lift", "")
     move_clock(1h)
 
-    list = cal.post("/tracks/1/nights/2027-03-02/issue", "")
+    list = issue_next(cal)
     expect work(list) == [0, 0, 4]
     expect holds(list) == ["3300:60 {brief(when)}", "7300:60 03T06:00:00", "3700:60 02T07:00:00"]
-    expect holds(cal.post("/tracks/1/nights/2027-03-02/issue", "")).is_empty()
+    expect holds(issue_next(cal)) == holds(list)
+  })
+}
+
+fn held_signs(reply: Reply) -> Text { holds(reply).map(hold => copy hold.cut(' ').0).join(" ") }
+
+test "a list's own holds come first, and then each earlier list's removals and changes" {
+  with_railway_at_noon((cal, eve) => {
+    [_, _, _, second, third] = [
+      shift(9000, 9500, 60, now),
+      shift(9000, 9500, 20, now, at(23)),
+      shift(13_000, 13_500, 60, now, at(23)),
+      shift(5000, 5500, 60, now),
+      shift(17_000, 17_500, 60, now),
+    ].map(terms => impose(cal, eve, terms)) else panic("there are five")
+    _ = issue(cal)
+    move_clock(24h)
+    expect held_signs(issue_next(cal)) == "7200:20 11300:60"
+    _ = cal.post("/restrictions/{second}/lift", "")
+    expect held_signs(issue_next(cal)) == "3300:60 11300:60 7200:20"
+    _ = cal.post("/restrictions/{third}/lift", "")
+    expect held_signs(issue_next(cal)) == "15300:60 11300:60 7200:20 3300:60"
+  })
+}
+
+test "each of a drop's old signs has its own hold, and one that came down twice has just one" {
+  with_railway_at_noon((cal, eve) => {
+    _ = impose(cal, eve, shift(5000, 6000, 20, at(20), at(23)))
+    _ = impose(cal, eve, shift(5000, 6000, 60, at(14), at(16)))
+    tomorrow = impose(cal, eve, shift(5000, 6000, 60, at(8, day: 3)))
+    _ = issue(cal)
+    move_clock(24h)
+    (slower, faster) = ("3200:20 02T23:00:00", "3300:60 02T16:00:00")
+    expect holds(issue_next(cal)) == [slower]
+    _ = cal.post("/restrictions/{tomorrow}/lift", "")
+    expect holds(issue_next(cal)) == [faster, slower]
+
+    again = impose(cal, eve, shift(5000, 6000, 20, at(8, day: 3)))
+    expect holds(issue_next(cal)).is_empty()
+    _ = cal.post("/restrictions/{again}/lift", "")
+    for _ in 0..2 { expect holds(issue_next(cal)) == [slower, faster] }
+  })
+}
+
+test "a list doesn't renew the holds of another night or another track" {
+  with_railway_at_noon((cal, eve) => {
+    cancelled = impose(cal, eve, shift(5000, 6000, 60, at(8)))
+    _ = issue(cal)
+    _ = cal.post("/restrictions/{cancelled}/lift", "")
+    expect work(issue(cal)) == [0, 0, 1]
+
+    _ = new_track(cal, "Loop")
+    on_loop = send_proposal(eve, shift(5000, 6000, 60, now, at(5)), track: 2).int_at("id")
+    expect cal.post("/restrictions/{on_loop}/approve", "").status() == 200
+    expect holds(eve.get("/tracks/2/nights/2027-03-01")).is_empty()
+
+    _ = impose(cal, eve, shift(5000, 6000, 60, at(8), at(23)))
+    move_clock(24h)
+    expect holds(issue_next(cal)).is_empty()
   })
 }
 

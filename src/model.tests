@@ -57,6 +57,7 @@ pub data Line {
   jobs: List<Job> = [],
   standing: List<Sign> = [],               // The signs that the crew has left up.
   lists: List<(Moment, List<Sign>)> = [],  // Each list's morning, and the signs that it left.
+  taken_down: List<(Moment, Sign)> = [],   // Each sign that a list removed or changed, by morning.
 }
 
 // Returns the limit on each meter of the track, from its lowest post up.
@@ -196,7 +197,11 @@ fn work(before: [Sign], after: [Sign]) -> Work {
 // Does each item of a list once, and fails the test at one that a crew couldn't do.
 pub fn Line.carry_out(edit self, list: Work, morning: Moment) {
   var standing = Set.of(@standing)
-  for sign in list.remove + list.change.map(one => one.from) { expect standing.swap_remove(sign) }
+  for sign in list.remove + list.change.map(one => one.from) {
+    expect standing.swap_remove(sign)
+    @taken_down.push((morning, sign))
+  }
+
   for sign in list.install + list.change.map(one => one.to) { expect standing.add(sign) }
   @standing = standing.keys().sorted()
   @lists.push((morning, @standing))
@@ -306,12 +311,13 @@ pub fn Night.sorted(self) -> Night {
 pub fn Line.night(self, table: Table, morning: Moment, before: [Sign]) -> Night {
   signs = @signs_for_day(table, morning)
   approved = @jobs.filter(job => job.status == "approved")
+  earlier = @taken_down.filter(one => one.0 == morning).map(one => one.1)
   Night {
     morning,
     changes: work(before, signs),
     flags: @marks(signs),
     reasons: @explain(table, morning, signs),
-    holds: @hold(table, morning, before, signs),
+    holds: @hold(table, morning, before + earlier, signs),
     signs,
     starting_that_day: approved.filter(job => is_in_day(job.starts, morning)).map(job => job.id),
     ending_that_day: approved.filter(job => is_in_day(job.ends, morning)).map(job => job.id),

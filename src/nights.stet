@@ -110,7 +110,7 @@ spec fn Plan.is_later(self, track: Track, night: Date) -> Bool {
   (any Calendar.tonight(_, _) returned coming { coming != night })
     and any needs_after(_, of_track, of_night, later) returned before {
       (of_track == track and of_night == night and later == -1)
-        and any plan_night(_, previous, _, _) returned _ {
+        and any plan_night(_, previous, _, _, _) returned _ {
           before.day.requires(previous) and @is_for(track, night, previous)
         }
     }
@@ -133,7 +133,8 @@ fn preview(_: SignedIn<Text>, edit tx: Tx, id: Int, night: Date) -> Preview {
 
   day_before = needs_after(edit tx, track, night, later: -1)
   previous: Signs = if night == coming { last_issued(edit tx, track).1 } else { day_before.signs() }
-  plan = plan_night(track, previous, day_before, needs_after(edit tx, track, night))
+  earlier: List<Changes> = if night == coming { work_issued(edit tx, track, night) } else { [] }
+  plan = plan_night(track, previous, earlier, day_before, needs_after(edit tx, track, night))
   Preview { track_id: id, night, plan }
 }
 
@@ -158,14 +159,16 @@ fn issue(controller: Controller, edit tx: Tx, id: Int, night: Date) -> Created<I
   }
 
   (last_number, standing) = last_issued(edit tx, track)
+  earlier = work_issued(edit tx, track, night)
   day_before = needs_after(edit tx, track, night, later: -1)
+  plan = plan_night(track, standing, earlier, day_before, needs_after(edit tx, track, night))
   issued = Issued {
     track_id: id,
     number: last_number + 1,
     night,
     issued_by: controller.id,
     issued_at: now,
-    plan: AsText(plan_night(track, standing, day_before, needs_after(edit tx, track, night))),
+    plan: AsText(plan),
   }
 
   tx.insert(access.lists_to_issue(controller), issued)
@@ -213,7 +216,22 @@ fn last_issued(edit tx: Tx, track: Track) -> (Int, Signs) {
   (last.number, last.plan.value.signs)
 }
 
-fn plan_night(track: Track, previous: Signs, day_before: Needs, needs: Needs) -> Plan {
+// Returns the changes of the lists that the track already has for a night, oldest first.
+fn work_issued(edit tx: Tx, track: Track, night: Date) -> List<Changes> {
+  lists = tx.all<AsText<Changes>>("""
+    select plan -> 'changes' from {access.lists()}
+    where track_id = {track.id} and night = {night} order by number
+    """)
+  lists.map(list => list.value)
+}
+
+fn plan_night(
+  track: Track,
+  previous: Signs,
+  earlier: [Changes],
+  day_before: Needs,
+  needs: Needs,
+) -> Plan {
   claim result.fits(track, previous, day_before.day, needs.day)
 
   (morning, next_morning, that_day) = (needs.day.from, needs.day.until, needs.day.restrictions)
@@ -230,7 +248,7 @@ fn plan_night(track: Track, previous: Signs, day_before: Needs, needs: Needs) ->
       .filter(one => one.ends_at is some(end) and end < next_morning)
       .map(one => one.id.value),
     reasons: needs.reasons(signs),
-    holds: day_before.holds(previous, signs),
+    holds: day_before.holds(changes.old_signs(previous, earlier), signs),
   }
 }
 

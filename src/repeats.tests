@@ -242,3 +242,45 @@ test "whatever fails during a repeat, it makes all of its copies or none, and a 
     expect listed(eve) == [original] + copies_in(send_repeat(retrying, 1, shifts))
   })
 }
+
+// ## Overruns
+
+fn issue(controller: TestClient, night: Str = "2027-03-08") -> Reply {
+  controller.post("/tracks/1/nights/{night}/issue", "")
+}
+
+// It's noon on the 8th, and list 2 has told the crew to remove the original's sign.
+fn with_removal_issued(scene: fn(TestClient)) {
+  with_original((cal, _) => {
+    decide(cal, 1, "approve")
+    expect issue(cal, "2027-03-07").status() == 201
+    move_clock(day)
+    first = issue(cal)
+    expect warnings_in(first, "plan.changes.remove") == "3300>5000:60"
+    expect holds(first) == ["3300:60 {at(9, "05:00")}"]
+    scene(cal)
+    expect cal.get("/tracks/1/lists/2").body == first.body
+  })
+}
+
+test "issuing a night again holds a sign through an overrun, until that's lifted" {
+  with_removal_issued(cal => {
+    expect send_repeat(cal, 1, [hours(9, "05:00", "05:45")]).status() == 201
+    for reply in [cal.get("/tracks/1/nights/2027-03-08"), issue(cal)] {
+      expect reply.json_at("plan.changes") == no_changes
+      expect holds(reply) == ["3300:60 {at(9, "05:45")}"]
+    }
+
+    decide(cal, 2, "lift")
+    expect holds(issue(cal)) == ["3300:60 {at(9, "05:00")}"]
+  })
+}
+
+test "an overrun past the morning has its sign installed again" {
+  with_removal_issued(cal => {
+    expect send_repeat(cal, 1, [hours(9, "05:00", "07:00")]).status() == 201
+    second = issue(cal)
+    expect warnings_in(second, "plan.changes.install") == "3300>5000:60"
+      and holds(second).is_empty()
+  })
+}
