@@ -30,11 +30,15 @@ data Draft {
   is_shift: Bool,  // Whether it lasts for hours, and not days.
 }
 
+// Its shifts begin 7 hours apart, from now or from the end of the original.
+data Again { track: Which, back: Small, is_by_controller: Bool, count: Small, lasts: Small }
+
 type Step =
   | impose(Draft)
   | propose(Draft, then: Verb?)
   | decide(Verb, Which, back: Small)
   | lift(Which, back: Small)
+  | repeat(Again)
   | replace_table(rate: Small, gap: Small)
   | pass(Small)
   | issue(Which)
@@ -120,6 +124,44 @@ fn Railway.decide(edit self, verb: Verb, track: Which, back: Int) {
   }
 }
 
+fn Railway.repeat(edit self, again: Again) {
+  edit line = @lines[Int(again.track)]
+  if line.jobs.is_empty() { return }
+
+  original = line.jobs[line.jobs.size - 1 - again.back % line.jobs.size]
+  (sent, hour) = (now(), now().round_down(1h))
+  copies = List.filled_by(1 + again.count % 3, n => {
+    starts = max(original.ends else hour, hour) + 7h * n
+    ends: Moment? = if again.lasts == 8 { none } else { starts + 1h * (again.lasts + 1) }
+    Job { ..original, starts, ends }
+  })
+
+  shifts =
+    copies.map(job => Times { starts_at: "{job.starts}", ends_at: job.ends.map(end => "{end}") })
+  reply = send_repeat(if again.is_by_controller { @cal } else { @eve }, original.id, shifts)
+  status = original.status_of_copies(again.is_by_controller) else {
+    expect reply.status() == 409
+    return
+  }
+
+  approved = if status == "approved" {
+    time.parse(reply.text_at("restrictions.0.approved_at"))
+  } else {
+    none
+  }
+
+  if approved is some(when) { expect sent <= when <= now() }
+  for n, job in copies {
+    line.jobs.push(Job { ..job, id: reply.int_at("restrictions.{n}.id"), status, approved })
+  }
+
+  if approved is none { return }
+  for n, job in copies {
+    expect json.decode<List<Sign>>(reply.json_at("restrictions.{n}.unwarned")).sorted()
+      == line.unwarned(@table, max(job.starts, now()), now())
+  }
+}
+
 data Listed is Json { id: Int, status: Text }
 
 // A decision changes its own restriction, and no other on either track.
@@ -182,6 +224,7 @@ fn Railway.follow(edit self, step: Step) {
     :propose(draft, then) => @propose(draft, then)
     :decide(verb, track, back) => @decide(verb, track, back)
     :lift(track, back) => @decide(:lift, track, back)
+    :repeat(again) => @repeat(again)
     :replace_table(rate, gap) => @replace_table(1 + rate, 1 + gap)
     :pass(turns) => move_clock(7h * turns)
     :issue(track) => @issue(track)
@@ -189,7 +232,7 @@ fn Railway.follow(edit self, step: Step) {
     :preview(track, later) => @preview(track, later % 4)
   }
 
-  if step is :decide(_, _, _) | :lift(_, _) { @check_statuses() }
+  if step is :decide(_, _, _) | :lift(_, _) | :repeat(_) { @check_statuses() }
 }
 
 fn compare_with_model(steps: [Step]) {
@@ -227,7 +270,7 @@ fn any_step(edit rng: Rng) -> Step {
     is_shift,
   }
 
-  match rng.below(16) {
+  match rng.below(18) {
     0..=3 => :impose(draft)
     4 => :propose(draft, none)
     5 => :propose(draft, verb)
@@ -238,7 +281,8 @@ fn any_step(edit rng: Rng) -> Step {
     10..=11 => :issue(track)
     12 => :preview(track, a)
     13 => :look(track, none)
-    else => :look(track, a)
+    14..=15 => :look(track, a)
+    else => :repeat(Again { track, back: a / 3, is_by_controller: b < 6, count: c, lasts: d })
   }
 }
 
@@ -246,7 +290,7 @@ fn any_step(edit rng: Rng) -> Step {
 test "the service agrees with the model through busy weeks" {
   set_time_limit(120s)
   var rng = random.new(each(1, 2, 3, 4, 5, 6))
-  compare_with_model(List.filled_by(160, _ => any_step(edit rng)))
+  compare_with_model(List.filled_by(180, _ => any_step(edit rng)))
 }
 
 // ## Given times

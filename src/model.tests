@@ -46,6 +46,12 @@ pub fn Job.decide(edit self, verb: Str, now: Moment) -> Bool {
   true
 }
 
+// Returns the status that its copies get, or none if it can't be repeated.
+pub fn Job.status_of_copies(self, is_by_controller: Bool) -> Text? {
+  if @status != "proposed" and @status != "approved" { return none }
+  if is_by_controller { @status } else { "proposed" }
+}
+
 pub data Sign is Json, Ordered { direction: Text, at_m: Int, drop_m: Int, speed: Int }
 
 pub data Line {

@@ -129,6 +129,18 @@ def run(morning):
         left = sorted(pool.map(left_by_lifting, range(1, 101)))
     assert left == list(range(COUNT - 101, COUNT - 1)), f"{len(set(left))} of 100 answers differ"
 
+    # The largest repeats. Today has no signs up, so each copy names every warning on the track.
+    now = datetime.datetime.now(datetime.timezone.utc)
+    shifts = [{"starts_at": f"{now + datetime.timedelta(minutes=n + 1):%FT%T}.000Z"} for n in range(31)]
+    repeat = f"/restrictions/{ids[-1]}/repeat"
+    needed = call(engineer, "GET", "/tracks/1/signs")["signs"]
+    for _ in range(3):
+        copies = timed(controller, "POST", repeat, {"shifts": shifts}, 201)["restrictions"]
+        assert [{"starts_at": one["starts_at"]} for one in copies] == shifts
+        assert all(one["unwarned"] == needed for one in copies)
+    assert call(controller, "POST", repeat, {"shifts": shifts[:9]}, 409)["code"] == "track_full"
+    call(controller, "POST", repeat, {"shifts": shifts[:8]}, 201)
+
 
 def with_servers(scene):
     # The morning is half a day away, so that it can't come while this runs.
