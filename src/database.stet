@@ -185,6 +185,12 @@ pub Migrations is db.Schema {
           and jsonb_typeof(new.plan -> 'changes' -> 'remove') = 'array'
         """,
     ).ignorable(),
+
+    // Tonight's plan reads the night's lists, and its track may have years of others.
+    db.step(
+      "index_lists_by_night",
+      "create index concurrently if not exists sign_list_by_night on sign_list (track_id, night)",
+    ),
   ]
 }
 
