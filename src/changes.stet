@@ -92,9 +92,28 @@ pub fn between(previous: Signs, required: Signs) -> Changes {
   changes
 }
 
-// Returns the signs that a plan may have to hold, each once and in the order of its holds. A crew
-// may not yet have done the work of the night's earlier lists, so their old signs may still stand.
+// A crew may not yet have done the work of the night's earlier lists. So a sign may be standing if
+// the last of them left it, or if any of them removed or changed it.
+pub spec fn may_stand(sign: Warning, previous: [Warning], earlier: [Changes]) -> Bool {
+  previous.has(sign) or any list in earlier { list.takes_down(sign) }
+}
+
+// However often a night is issued, it loses sight of no sign that stood when it began.
+pub proof fn no_list_forgets_a_sign(
+  sign: Warning,
+  previous: [Warning],
+  earlier: [Changes],
+  list: Changes,
+  left: [Warning],
+) {
+  require list.are_between(previous, left) and may_stand(sign, previous, earlier)
+  claim may_stand(sign, left, earlier + [list])
+}
+
+// Returns the signs that a plan may have to hold, each once and in the order of its holds.
 pub fn old_signs(previous: [Warning], earlier: [Changes]) -> List<Warning> {
+  claim every sign: Warning { result.has(sign) == may_stand(sign, previous, earlier) }
+
   taken_down = earlier.flat_map(list => list.remove + list.change.map(change => change.from))
   Set.of(previous + taken_down).keys()
 }

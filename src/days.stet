@@ -4,7 +4,7 @@ import server/row_ids { Id }
 import ./access { Restrictions }
 import ./brakes { Brakes }
 import ./braking { Braking }
-import ./changes { Signs, drop_of, is_same_drop }
+import ./changes { Changes, Signs, drop_of, is_same_drop, may_stand }
 import ./ground { is_served, serves }
 import ./restriction { Restriction }
 import ./speeds { Stretch }
@@ -198,17 +198,21 @@ spec fn Day.relies_on(self, old_sign: Warning, signs: [Warning], at: Moment) -> 
   }
 }
 
-// A previous sign is held for every moment that relies on it, and no longer.
-pub spec fn Day.are_holds(self, holds: [Hold], previous: [Warning], signs: [Warning]) -> Bool {
-  (every sign in previous {
-    every at: Moment {
-      if @relies_on(sign, signs, at) {
-        any hold in holds { hold.sign == sign and at < hold.until }
-      }
+// Each sign that may be standing is held for every moment that relies on it, and no longer.
+pub spec fn Day.are_holds(
+  self,
+  holds: [Hold],
+  previous: [Warning],
+  earlier: [Changes],
+  signs: [Warning],
+) -> Bool {
+  (every sign: Warning, at: Moment {
+    if may_stand(sign, previous, earlier) and @relies_on(sign, signs, at) {
+      any hold in holds { hold.sign == sign and at < hold.until }
     }
   })
     and every hold in holds {
-      previous.has(hold.sign)
+      may_stand(hold.sign, previous, earlier)
         and not signs.has(hold.sign)
         and hold.until <= @until
         and @relies_on(hold.sign, signs, hold.until - 1us)
@@ -216,10 +220,11 @@ pub spec fn Day.are_holds(self, holds: [Hold], previous: [Warning], signs: [Warn
 }
 
 // Returns the holds for the night that ends this day, whose list leads from `previous` to `signs`.
-pub fn Needs.holds(self, previous: [Warning], signs: [Warning]) -> List<Hold> {
-  claim @day.are_holds(result, previous, signs)
+// `earlier` has the changes of the lists that the night already has.
+pub fn Needs.holds(self, previous: [Warning], earlier: [Changes], signs: [Warning]) -> List<Hold> {
+  claim @day.are_holds(result, previous, earlier, signs)
 
-  previous.filter_map(sign => @hold(sign, signs))
+  changes.old_signs(previous, earlier).filter_map(sign => @hold(sign, signs))
 }
 
 // A sign that stays is among `signs`, so it's never held.
@@ -257,27 +262,32 @@ pub proof fn no_moment_is_unwarned(
   prove every warning in needed { day.needs(warning, at) }
 }
 
-// Whichever of the night's work a crew has done by a moment, if it has left each sign that's still
-// held, then a warning that the old signs served is served by those that stand.
+// Whichever of the night's work a crew has done by a moment, if it has left each sign that the
+// newest list still holds, then a warning that the signs it found served is served by those that
+// stand. It may have found signs that an earlier list took down, as when a shift has been extended
+// since.
 pub proof fn a_crew_takes_no_warning_away(
   day: Day,
   previous: [Warning],
+  earlier: [Changes],
   signs: [Warning],
   holds: [Hold],
+  found: [Warning],
   standing: [Warning],
   at: Moment,
   needed: Warning,
 ) {
-  require day.are_holds(holds, previous, signs)
+  require day.are_holds(holds, previous, earlier, signs)
+  require every sign in found { may_stand(sign, previous, earlier) }
   require every hold in holds {
-    if at < hold.until { standing.has(hold.sign) }
+    if at < hold.until and found.has(hold.sign) { standing.has(hold.sign) }
   }
 
-  require every sign in previous {
+  require every sign in found {
     standing.has(sign) or every new in signs {
       if drop_of(new) == drop_of(sign) { standing.has(new) }
     }
   }
 
-  claim if day.needs(needed, at) and is_served(needed, previous) { is_served(needed, standing) }
+  claim if day.needs(needed, at) and is_served(needed, found) { is_served(needed, standing) }
 }

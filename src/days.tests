@@ -363,7 +363,7 @@ fn compare_days(drawn: [Drawn]) {
   expect json.decode<List<model.Sign>>(json.encode(signs)).sorted() == expected.signs
   expect json.decode<List<model.Explained>>(json.encode(after.reasons(signs))).sorted()
     == expected.reasons
-  expect json.decode<List<model.Kept>>(json.encode(before.holds(previous, signs))).sorted()
+  expect json.decode<List<model.Kept>>(json.encode(before.holds(previous, [], signs))).sorted()
     == expected.holds
 
   // Increasing comes first, and each direction is in order of its drops' posts.

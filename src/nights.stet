@@ -46,24 +46,44 @@ data Plan is Json {
 
 // A plan's signs are those that its day requires, its changes lead to them from the previous signs,
 // and its flags and reasons are theirs. Its holds go by the day before.
-spec fn Plan.fits(self, track: Track, previous: [Warning], day_before: Day, day: Day) -> Bool {
+spec fn Plan.fits(
+  self,
+  track: Track,
+  previous: [Warning],
+  earlier: [Changes],
+  day_before: Day,
+  day: Day,
+) -> Bool {
   opaque
   @morning == day.from
     and day.requires(@signs)
     and @changes.are_between(previous, @signs)
     and @flags.are_for(@signs, track.line(), track.sign_spacing_m)
     and (@reasons is some(reasons) and day.explains(@signs, reasons))
-    and (@holds is some(holds) and day_before.are_holds(holds, previous, @signs))
+    and (@holds is some(holds) and day_before.are_holds(holds, previous, earlier, @signs))
 }
 
 // It goes by the two days on either side of its night's end, as they were loaded for the track.
-spec fn Plan.is_for(self, track: Track, night: Date, previous: [Warning]) -> Bool {
+spec fn Plan.is_for(
+  self,
+  track: Track,
+  night: Date,
+  previous: [Warning],
+  earlier: [Changes],
+) -> Bool {
   any needs_after(_, of_track, of_night, later) returned before {
     (of_track == track and of_night == night and later == -1)
       and any needs_after(_, same_track, same_night, zero) returned after {
         (same_track == track and same_night == night and zero == 0)
-          and @fits(track, previous, before.day, after.day)
+          and @fits(track, previous, earlier, before.day, after.day)
       }
+  }
+}
+
+// It also renews the holds of the lists that were loaded for its track and night.
+spec fn Plan.follows(self, track: Track, night: Date, previous: [Warning]) -> Bool {
+  any work_issued(_, of_track, of_night) returned earlier {
+    of_track == track and of_night == night and @is_for(track, night, previous, earlier)
   }
 }
 
@@ -93,7 +113,7 @@ data Issued is Json, Row {
 spec fn Issued.follows_last_list(self) -> Bool {
   any tracks.find(_, sought) returned track {
     sought == @track_id and any last_issued(_, of_track) returned latest {
-      of_track == track and @number == latest.0 + 1 and @plan.value.is_for(track, @night, latest.1)
+      of_track == track and @number == latest.0 + 1 and @plan.value.follows(track, @night, latest.1)
     }
   }
 }
@@ -102,7 +122,7 @@ data Preview is Json { track_id: Int, night: Date, plan: Plan }
 
 spec fn Plan.is_tonights(self, track: Track, night: Date) -> Bool {
   is_tonight(night) and any last_issued(_, of_track) returned latest {
-    of_track == track and @is_for(track, night, latest.1)
+    of_track == track and @follows(track, night, latest.1)
   }
 }
 
@@ -111,7 +131,7 @@ spec fn Plan.is_later(self, track: Track, night: Date) -> Bool {
     and any needs_after(_, of_track, of_night, later) returned before {
       (of_track == track and of_night == night and later == -1)
         and any plan_night(_, previous, _, _, _) returned _ {
-          before.day.requires(previous) and @is_for(track, night, previous)
+          before.day.requires(previous) and @is_for(track, night, previous, [])
         }
     }
 }
@@ -232,7 +252,7 @@ fn plan_night(
   day_before: Needs,
   needs: Needs,
 ) -> Plan {
-  claim result.fits(track, previous, day_before.day, needs.day)
+  claim result.fits(track, previous, earlier, day_before.day, needs.day)
 
   (morning, next_morning, that_day) = (needs.day.from, needs.day.until, needs.day.restrictions)
   signs = needs.signs()
@@ -248,7 +268,7 @@ fn plan_night(
       .filter(one => one.ends_at is some(end) and end < next_morning)
       .map(one => one.id.value),
     reasons: needs.reasons(signs),
-    holds: day_before.holds(changes.old_signs(previous, earlier), signs),
+    holds: day_before.holds(previous, earlier, signs),
   }
 }
 
