@@ -3,7 +3,7 @@
 import error
 import format { Flat }
 import json { Json }
-import server/db { Tx }
+import server/db { Db, Tx }
 import server/http { Created }
 import server/row
 import server/verbs { Verbs }
@@ -27,12 +27,40 @@ data Repeat is Json { shifts: Shifts }
 data Copied is Json { restriction: Flat<Restriction>, unwarned: List<Warning>? }
 data Copies is Json { restrictions: List<Copied> }
 
+spec fn may_repeat(caller: EngineerOrController, original: Restriction) -> Bool {
+  original.status is :proposed | :approved and match caller {
+    :engineer(engineer) => engineer.id == original.proposed_by
+    :controller(_) => true
+  }
+}
+
 fn repeat(
   caller: EngineerOrController,
   edit tx: Tx,
   id: Int,
   body: http.Later<Repeat>,
 ) -> Created<Copies> {
+  // Nothing is stored until the caller, the original, every shift and the room for them all pass.
+  claim before add_copy(_, by, source, _, when) {
+    may_repeat(by, source) and any http.Later<Repeat>.read(_) returned sent {
+      (every one in sent.shifts {
+        one.ends_at is not some(end) or (one.starts_at < end and when < end)
+      })
+        and any proposals.check_room(_, track_id, _, adding) returned _ {
+          track_id == source.track_id and adding == sent.shifts.size
+        }
+    }
+  }
+
+  claim before add_copy(_, by, _, _, when) {
+    by == caller and any database.now(_) returned now { now == when }
+  }
+
+  claim never uses Db.write except [add_copy]
+
+  // What's unwarned is only looked up once the last copy is stored.
+  claim before add_copy { describe never called }
+
   original = error.found(tx.find<Restriction>(access.restrictions(), id))
   if caller is :engineer(engineer) and engineer.id != original.proposed_by {
     fail error.forbidden("only its engineer or a controller may repeat a restriction")
@@ -58,6 +86,9 @@ fn add_copy(
   shift: Shift,
   now: Moment,
 ) -> Restriction {
+  claim Tx.execute_one.calls.size <= 1
+  claim never uses Db.write except [Tx.execute_one]
+
   rows = match caller {
     :engineer(engineer) => access.own_proposals(engineer)
     :controller(controller) => access.restrictions_to_decide(controller)
@@ -80,6 +111,29 @@ fn copy_of(
   caller: EngineerOrController,
   now: Moment,
 ) -> Restriction {
+  claim result.starts_at == shift.starts_at and result.ends_at == shift.ends_at
+  claim original == Restriction {
+    ..result,
+    starts_at: original.starts_at,
+    ends_at: original.ends_at,
+    status: original.status,
+    approved_by: original.approved_by,
+    approved_at: original.approved_at,
+  }
+
+  claim if original.status == :approved and caller is :controller(controller) {
+    result.status == :approved and result.approved_by == controller.id and result.approved_at == now
+  } else {
+    result.status == :proposed
+  }
+
+  // No engineer slows a train, nor does work that was never agreed, and no past moment changes.
+  claim every at: Moment {
+    if result.is_in_force(at) {
+      caller is :controller(_) and original.status == :approved and now <= at
+    }
+  }
+
   moved = Restriction { ..original, starts_at: shift.starts_at, ends_at: shift.ends_at }
 
   // Only a controller puts a restriction in force, so an engineer's copies always wait for one.
@@ -92,6 +146,15 @@ fn copy_of(
 
 // Call this once all of the copies are stored, so that they all count.
 fn describe(edit tx: Tx, added: Restriction) -> Copied {
+  claim if succeeds {
+    result.restriction.value == added and match added.approved_at {
+      some(when) => any decisions.with_unwarned(_, one, at) returned named {
+        one == added and at == max(added.starts_at, when) and result.unwarned == named.unwarned
+      }
+      none => result.unwarned is none
+    }
+  }
+
   approval = added.approved_at else return Copied { restriction: Flat(added), unwarned: none }
   decided = decisions.with_unwarned(edit tx, added, max(added.starts_at, approval))
   Copied { restriction: decided.restriction, unwarned: decided.unwarned }
