@@ -50,8 +50,8 @@ call $cal POST /tracks/1/nights/$tonight/issue          # install that warning
 Each takes a bearer token. The roles are `admin`, `controller`, `engineer` and `crew`, and all of
 them may read everything but the accounts. A list of items comes in pages, by `limit` and `after`. A
 write that's sent again within a day with the same `Idempotency-Key` header is only done once, apart
-from making a token. If its reply was over 1 MiB, as a very long list's can be, the repeat gets 409
-`already_done`, so read the list back.
+from making a token. If its reply was over 1 MiB, as a very long list's or a repeat's can be, sending
+it again gets 409 `already_done`, so read back what it made.
 
 | Route | Who | What |
 |-|-|-|
@@ -66,12 +66,18 @@ from making a token. If its reply was over 1 MiB, as a very long list's can be, 
 | `GET /tracks/:id/restrictions?status=&direction=`, `GET /restrictions/:id` | | |
 | `POST /restrictions/:id/approve`, `/reject`, `/lift` | controller | Approving and lifting also say what's `unwarned` |
 | `POST /restrictions/:id/withdraw` | its engineer | Takes back a proposal |
+| `POST /restrictions/:id/repeat` | its engineer, or a controller | Copies it for each of `{shifts: [{starts_at, ends_at?}]}`, and gives those `{restrictions}` |
 | `GET /tracks/:id/profile?direction=&at=` | | The speeds at a moment, which is now by default |
 | `GET /tracks/:id/signs?at=` | | The warnings that a moment needs, their flags, and those that are `unwarned` |
 | `GET /tracks/:id/nights/:date` | | Previews the list for tonight or a later night |
 | `POST /tracks/:id/nights/:date/issue` | controller | Issues tonight's list, and keeps it |
 | `GET /tracks/:id/lists?night=`, `GET /tracks/:id/lists/:number` | | The lists that were issued |
 | `GET /healthz` | no token | Whether the server is up, even if its database isn't |
+
+A repeat takes 1 to 31 shifts, and makes all of its copies or none. The original has to be proposed or
+approved, though it may be over. If a controller repeats an approved one, the copies are approved at
+once, and each has `unwarned` as its approval would. **An engineer's copies are always proposals,** since
+only a controller puts a restriction in force.
 
 A `direction` is `increasing` or `decreasing`, toward higher or lower meter posts. A warning stands
 at `at_m`, and tells trains to be down to `speed` by `drop_m`. A night's `plan` has the `changes`,
@@ -102,7 +108,8 @@ on the track just after the decision, but **they look at one moment alone**: whe
 comes into force for an approval, and now for a lifting. A drop can still be unwarned later, as when a
 night's list is missed or isn't issued again after a late change, so ask the signs route about any
 other moment. Since each reads the whole track, decisions on one track take turns, at a few hundredths
-of a second each when it's full.
+of a second each when it's full. A repeat with 31 approved copies then takes about 0.3 s, and starts
+again if a decision gets in first.
 
 ## How long a plan takes
 A plan works out the warnings afresh each time that a restriction starts or ends, in its own day and
@@ -117,7 +124,8 @@ times, and a table of 1,000 rows:
 
 **The limit is 30 s,** after which the request fails. A full track stays well within that, even if both
 days are like the last row. But restrictions that have ended or been lifted don't count toward the
-2,000, and those of the day before still add to the work.
+2,000, and those of the day before still add to the work. So do the night's earlier lists: after 120
+that each moved 1,900 signs, a list took 0.6 s longer.
 
 While a plan is worked out, other requests on the same core wait, and after 3 s one that's partway
 through a transaction may fail. Issuing starts again if a decision on its track gets in first, so it
@@ -152,8 +160,14 @@ track, restrictions, table and last list the route loaded. That a valid request 
   other restriction still holds on all of its meters, and no meter outside the lifted one changes
   speed. The proof trusts the library to save a row by its id.
 - **Other decisions.** Approving, rejecting and withdrawing each save at most one row, which was a
-  proposal, and the only other route that can write restrictions is the one that proposes. That an
+  proposal, and the only other routes that can write restrictions propose or repeat them. That an
   approval counts from when it's made, and that an engineer withdraws only their own, are only tested.
+- **Repeats.** Nothing is stored unless the original is proposed or approved, the caller is its engineer
+  or a controller, and no shift is empty or over. A copy is made with a shift's times and the original's
+  other terms. It's approved exactly when a controller repeats an approved original, and is never in
+  force before the repeat. What's unwarned is looked up after the last copy is stored, for the moment
+  that an approval would use. Storing one for each shift and in their order, all or none, leaving the
+  original alone, and counting the 2,000 are only tested.
 - **A night's list.** The list that's issued is the one that's saved. It's for a morning that's still
   to come, its flags are those of its signs, and its changes lead to exactly those signs from the last
   list's. So do those of tonight's preview, and a later night's lead from the whole day's signs of the
@@ -167,13 +181,15 @@ track, restrictions, table and last list the route loaded. That a valid request 
   speed is one that some moment needs at its drop, and so is its post. Their order is only tested.
 - **Reasons.** Each sign has one, in order, with exactly the restrictions that make its drop, and the
   part of the day that each is in force. That they come by id is only tested.
-- **Holds.** A previous sign is held exactly when some moment of the day before needs a warning that it
-  serves and the new signs don't, until the last such moment ends. So whatever part of one list a crew
-  has done, if it has left the held signs, every needed warning that the old signs served is still
-  served. That holds keep the old signs' order, each once, is only tested.
+- **Holds.** An old sign is a previous one, or one that an earlier list of the night removed or changed.
+  It's held exactly when some moment of the day before needs a warning that it serves and the new signs
+  don't, until the last such moment ends. So whichever drops a crew has brought up to date, if it has
+  left the signs that the newest list holds, every needed warning that the signs it found would serve
+  is still served. That covers a shift that was extended before that list. Finding the night's earlier
+  lists, and that holds are in order and each there once, are only tested.
 - **Roles.** Only a caller who signed in as a controller passes the check that it takes to approve,
-  reject, lift, issue, add a track or set the table, and only an engineer the one to propose or
-  withdraw. Finding a token's account and role is only tested.
+  reject, lift, issue, add a track or set the table, only an engineer the one to propose or withdraw,
+  and only those two the one to repeat. Finding a token's account and role is only tested.
 - **Proposals.** One is refused unless it lies on its track and is below the line speed. That it's
   stored as it was sent is only tested.
 
@@ -184,6 +200,7 @@ track, restrictions, table and last list the route loaded. That a valid request 
     the signs of the one before to its own. None is ever changed or deleted. The rest of a plan isn't
     checked, and a last list that the service can't read stops that track's lists. If it's the signs
     that can't be read, the signs route, approving and lifting fail too, for moments that go by it.
+    Changes that can't be read in any of a night's lists stop that night's later ones.
   - The braking table can stop a train on every track.
   - Account 1 has no token but `ADMIN_TOKEN`.
   - An account's role, and a track's ends and line speed, never change.
@@ -192,8 +209,8 @@ track, restrictions, table and last list the route loaded. That a valid request 
 - **Only tested:** what the queries return, the JSON of the replies, when a night ends, the
   restrictions that start or end that day, the other checks on input (such as the years of a given
   time), tokens, the list of accounts, what only an admin may do, and that old lists can be read.
-  - A plain model (src/model.tests) follows two tracks through proposals, every decision, new tables
-    and passing time. Their statuses, profiles, signs, flags, previews, lists, reasons, holds and
+  - A plain model (src/model.tests) follows two tracks through proposals, repeats, every decision, new
+    tables and passing time. Their statuses, profiles, signs, flags, previews, lists, reasons, holds and
     unwarned drops have to match it. So do hundreds of drawn days that are full of ties.
   - The query for restrictions is tried on each order of a start, an end, an approval and a closing,
     a millisecond apart.
@@ -201,5 +218,5 @@ track, restrictions, table and last list the route loaded. That a valid request 
     and a caution for each that's unwarned.
   - There are also each role against every route, races, crashes and lost replies. test/largest.py
     fills a track through two real copies of the server, and checks that liftings which race each
-    allow for those before them. test/shifts.py plans a full day of shifts, and slow/heaped.py, which
-    the gate doesn't run, plans the slowest one.
+    allow for those before them. It also makes the largest repeats. test/shifts.py plans a full day of
+    shifts, and slow/heaped.py, which the gate doesn't run, plans the slowest one.
