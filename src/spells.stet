@@ -98,6 +98,7 @@ pub fn Spells.strictest(self) -> Signs {
 
   var signs = List<Warning>()
   for _, spells in @by_drop {
+    // Each sign so far takes its speed and its post from warnings that are needed.
     invariant every sign in signs { @account_for(sign) }
 
     prove every spell in spells { @has(spell.warning, spell.from) }
