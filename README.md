@@ -101,6 +101,9 @@ its last hold has ended:
 - If the later one installs another sign for that drop, treat the two as one change, and leave the old
   sign until the new one is up.
 
+A list from a build that didn't renew holds only has its own. If that's a night's newest, keep to the
+holds of all of its lists, or issue it again.
+
 A warning is `unwarned` if no sign on the ground serves it at that moment, so drivers have to be
 cautioned. A morning that's still to come and has no list yet is taken to have its preview's signs,
 which leave nothing unwarned that day. The answers to approving and lifting name all that's unwarned
