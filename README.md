@@ -137,7 +137,11 @@ pause.
 
 ## What's proved
 A proof can't see what a SQL statement does. So these hold of each successful answer, for whatever
-track, restrictions, table and last list the route loaded. That a valid request succeeds is tested.
+track, restrictions, table and lists the route loaded. **That the right rows are loaded, that what's
+stored is what was worked out, and that a valid request succeeds are only tested.**
+
+A sign *serves* a warning if it has the same direction and drop, shows that speed or a lower one, and
+stands at least as far ahead.
 - **Profiles.** A profile covers the whole track, and gives each meter the lowest of the line speed
   and the restrictions in force there, at the moment and in the direction that were asked for.
 - **Signs.** In both directions, each drop on the track has exactly one warning, which shows the
@@ -148,16 +152,15 @@ track, restrictions, table and last list the route loaded. That a valid request 
 - **Flags.** A warning is flagged as crowded exactly when another for the same direction is closer
   than the track's spacing, and as off the track exactly when it's past an end. `out_of_order` has
   exactly the warnings of the pairs that a train passes in one order and whose drops it reaches in the
-  other, each once and in the order of `signs`.
+  other, each once and in the order of `signs`. Only an answer's own `signs` are compared, so an old sign
+  that's still held can crowd a new one with no flag.
 - **Unwarned drops.** `unwarned` has exactly those of the moment's warnings that no sign on the ground
-  serves, in their order. Those signs are the loaded list's, or none. But if the morning is still to
-  come and that list isn't for it, nothing is named, since a preview serves its whole day. That
-  morning is never after the moment. That it's the latest such, and finding its list, are only tested.
-  An approval looks after it has saved, at the later of its own time and `starts_at`, and a lifting at
-  its own time.
-- **Loading.** A route loads the restrictions of the track that it found, for a span that has the
-  moment. If the query gives the rows that `Restriction.is_loaded_for` describes, those that it
-  leaves out change no meter's limit. That it does give them is only tested.
+  serves, in their order. An approval looks at when the restriction comes into force, and a lifting at
+  its own time, each after it's saved. The ground goes by a morning at or before the moment, and nothing
+  is named if that morning is still to come and has no list. That it's the latest such morning is only
+  tested. **A sign counts as standing until the next morning, even if a crew has already removed it.**
+- **Loading.** A route asks for its own track's restrictions, for a span that includes the moment.
+  Leaving out those that are never in force in that span changes no meter's limit.
 - **Lifting.** The lift route saves one row, that of the approved restriction that it was asked
   about, and writes nothing else. That edit ends it at once, and changes no earlier moment. Every
   other restriction still holds on all of its meters, and no meter outside the lifted one changes
@@ -166,11 +169,13 @@ track, restrictions, table and last list the route loaded. That a valid request 
   proposal, and the only other routes that can write restrictions propose or repeat them. That an
   approval counts from when it's made, and that an engineer withdraws only their own, are only tested.
 - **Repeats.** Nothing is stored unless the original is proposed or approved, the caller is its engineer
-  or a controller, and no shift is empty or over. A copy is made with a shift's times and the original's
-  other terms. It's approved exactly when a controller repeats an approved original, and is never in
-  force before the repeat. What's unwarned is looked up after the last copy is stored, for the moment
-  that an approval would use. Storing one for each shift and in their order, all or none, leaving the
-  original alone, and counting the 2,000 are only tested.
+  or a controller, and no shift is empty or over. A copy is worked out with a shift's times and the
+  original's other terms. It's approved exactly when a controller repeats an approved original, and is
+  never in force before the repeat. What's unwarned is looked up after the last copy is stored, for the
+  moment that an approval would use. These are only tested:
+  - The original is the one that was asked for, and is left as it was.
+  - Those very copies are stored and returned, one for each shift and in order, all or none.
+  - They count toward the track's 2,000.
 - **A night's list.** The list that's issued is the one that's saved. It's for a morning that's still
   to come, its flags are those of its signs, and its changes lead to exactly those signs from the last
   list's. So do those of tonight's preview, and a later night's lead from the whole day's signs of the
@@ -184,17 +189,17 @@ track, restrictions, table and last list the route loaded. That a valid request 
   speed is one that some moment needs at its drop, and so is its post. Their order is only tested.
 - **Reasons.** Each sign has one, in order, with exactly the restrictions that make its drop, and the
   part of the day that each is in force. That they come by id is only tested.
-- **Holds.** An old sign is a previous one, or one that an earlier list of the night removed or changed.
-  It's held exactly when some moment of the day before needs a warning that it serves and the new signs
-  don't, until the last such moment ends. So whichever drops a crew has brought up to date, if it has
-  left the signs that the newest list holds, every needed warning that the signs it found would serve
-  is still served. That covers a shift that was extended before that list. Finding the night's earlier
-  lists, and that holds are in order and each there once, are only tested.
+- **Holds.** An old sign is one that a plan starts from, or that an earlier list of the night removed or
+  changed. It's held exactly when the day that ends at the plan's morning needs a warning that it serves
+  and the new signs don't. The hold lasts until that need is over. So a crew that keeps to the newest
+  list's holds, and does each drop's work at once, never leaves a warning unserved that was served before.
+  That includes a shift that was extended before that list. **But a hold doesn't put back a sign that's
+  already down, or keep one that's too close or too fast for the extended shift.** That holds are in order,
+  and each there once, is only tested.
 - **Roles.** Only a caller who signed in as a controller passes the check that it takes to approve,
   reject, lift, issue, add a track or set the table, only an engineer the one to propose or withdraw,
   and only those two the one to repeat. Finding a token's account and role is only tested.
-- **Proposals.** One is refused unless it lies on its track and is below the line speed. That it's
-  stored as it was sent is only tested.
+- **Proposals.** One is refused unless it lies on its track and is below the line speed.
 
 ## What's tested or checked
 - **Checked by the database at each commit, whoever writes:**
