@@ -72,3 +72,73 @@ questions above ran on the simulated clock.
 README.md said more of repeats than the claims do. In a scratch copy I had a repeat load the wrong
 original, and store each copy at 1 km/h with no end, and all 115 claims were still proved. It also said
 that the proof of holds "covers a shift that was extended", which the first two questions limit.
+
+## 2027-01-07, a second review, at 45ecddc
+The code is as it was for the review above, and I didn't try its cases again. The usual track and table
+are the same too. Everything here ran on the built server, with the real clock.
+
+### Bugs, worst first
+**1. After `MORNING` is made later, a drop with no sign can be left out of `unwarned`.**
+- Input, all at 21:31 on the 7th:
+  1. With `MORNING=21:01`, issue the night of the 7th for the bare track.
+  2. Restart with `MORNING=22:01`, so that tonight is the night of the 6th again.
+  3. Approve 60 on 5000–6000, from 02:01 until 04:01 on the 9th. Its `unwarned` rightly has 60 at 3300,
+     and so do the signs for 02:01 on the 9th.
+  4. Issue the night of the 6th. That list has no signs either.
+  5. Ask for the signs for 02:01 on the 9th again, and approve 60 on 9000–9500 for the same hours.
+- Right answer: 60 at 3300 is still unwarned, and the approval names 60 at 7300 too. NOTES.md only lets
+  a morning go by its preview if "the track has no list for it yet". This one has list 1, which counts
+  "even if it was issued under" another `MORNING`, and neither list has a sign.
+- What it did: both answers in step 5 had an empty `unwarned`, while `lists?night=2027-01-07` still
+  showed that night as issued. It's rare, since step 4 has to fall between the old morning and the new.
+
+**2. Two days of many shifts over many drops run out of memory, so the night's list can't be issued.**
+- Input: a track from 0 to 2,000,000 at 160. For each n from 0 to 969, it has 20 on the 100 meters from
+  10000 + 2000n, from now with no end. A controller repeats a brief 60 on the whole track for 1,025 shifts
+  today, with gaps between them. Mine lasted 5 ms each, to save waiting. Once they're over, the
+  controller repeats it for 1,025 more in tonight's day, of 30 s in each minute. The track then has
+  1,995 open restrictions. Preview tonight, and issue it.
+- Right answer: 200 and 201. The track is within its limits, and README.md gives time as the only limit
+  on a plan, even if both of its days are full.
+- What it did: the preview got 507 and issuing got 500, each in under half a second, with `this needs
+  more than a request's memory limit of 268435456 bytes`. Three more tries after a restart got 500, and
+  no list was issued. Previews with only one such day worked. Few real tracks would come near this.
+
+### For the owner to decide
+I saw each of these. They break no rule in README.md or NOTES.md, but could hurt someone.
+
+1. **A lifting that's sent with a later time takes effect now.** `POST /restrictions/:id/lift` with
+   `?at=2027-02-01T00:00:00Z`, or with that `at` in a body, got 200 and ended the restriction at once.
+   Likewise, approving a 60 with the body `{"speed": 20}` approved the 60, and `signs?time=…` and
+   `signs?at=` both answered for now. Should a route refuse input that it doesn't read?
+2. **Canceling a coming restriction, or changing the table, can leave a drop unwarned and not say so.**
+   60 on 3000–7000 and 20 on 5000–5500 both run from 08:00 until 16:00 on the 8th, and tonight's list has
+   the 20's sign at 4500. Lifting the 60 on the 7th gives an empty `unwarned`, since it looks at now. But
+   from 08:00, trains have 500 m to brake where they need 1800. And after a table that makes 160 to 60
+   take 1750 m, a listed 60 at 3300 no longer serves, but the answer is just the table. Only the signs
+   route names either. Should these answers say which tracks need their night issued again?
+3. **A hold can leave a crew no time for its change.** The same 60 and 20 run from 22:00 on the 8th until
+   06:00, and 100 on 5000–6000 starts then, with 160 to 100 in 1000 m. That night's plan changes 20 at
+   4500 to 100 at 4000, which is due by 06:00, and holds the old sign until 06:00. README.md has a crew do
+   a drop's work at once, when its hold has ended, so the new sign is late though it counts as standing.
+   Should a crew put the new sign up first?
+4. **Any account's previews can hold up approvals on other tracks.** On track A of the first review's
+   bug 1, a preview took 8 to 10 s here, where README.md gives 2 to 5 s for its slowest. A crew's token kept
+   eight going for 25 s, on one copy with four cores. Of 100 approvals on another track, 9 got 503, the
+   slowest after 30 s, and 4 of the 15 previews got 504. One preview at a time did no harm. Should plans
+   be limited to a few at once?
+5. **A dropped digit in the table's gentlest row is accepted.** With 160 to 100 in 100 m for 1000, the
+   table got 200, and the list put that warning 100 m from its drop with no flag. Should a distance that
+   no train could meet be refused?
+
+### Also tried, with nothing wrong
+- Cutting the server's database connections again and again, during 200 rounds of proposing, approving
+  and issuing, with retries under the same keys. Each was done once, and each list read back as given.
+- Through two copies at once: 201 tracks' lists, 2,000 approvals across them, 200 tables, each of 200
+  track names twice, and 32 new tokens for one account, of which one then worked.
+- Upgrading from the build at 335d35d with both running, a dump and a restore, and a new `ADMIN_TOKEN`.
+- Issuing without a pause as a real morning passed, a repeat whose body took 4.5 s to arrive, and a
+  repeat after 45 lists of 1,800 signs, which took 0.4 s.
+- Zones from 12 hours behind UTC to 14 ahead, Lord Howe's half-hour change, the first and last years in
+  each, and bad settings. Odd dates in paths and filters, and odd job text in a stored list.
+- Truncating tables and breaking the braking table by plain SQL, and README.md's "Try it" as written.
