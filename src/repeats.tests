@@ -284,3 +284,97 @@ test "an overrun past the morning has its sign installed again" {
       and holds(second).is_empty()
   })
 }
+
+// ## Signs that may be down
+
+// It's noon on the 8th. Restriction 1 runs from 08:00 until 16:00, and last night's list signed it.
+fn with_day_job(scene: fn(TestClient, TestClient)) {
+  with_railway_at_noon((cal, eve) => {
+    move_clock(day * 6)
+    _ = impose(cal, eve, Terms { starts_at: at(8, "08:00"), ends_at: at(8, "16:00") })
+    expect warnings_in(issue(cal, "2027-03-07"), "plan.signs") == "3300>5000:60"
+    move_clock(day)
+    scene(cal, eve)
+  })
+}
+
+fn unwarned_on_repeating(controller: TestClient, shifts: List<Times>) -> List<Text> {
+  reply = send_repeat(controller, 1, shifts)
+  List.filled_by(shifts.size, n => warnings_in(reply, "restrictions.{n}.unwarned"))
+}
+
+fn unwarned_at(client: TestClient, when: Str) -> Text {
+  warnings_in(client.get("/tracks/1/signs?at={when}"), "unwarned")
+}
+
+test "a sign that a list has let go isn't counted on again before the morning" {
+  ends = each("05:00", "07:00")
+  with_day_job((cal, eve) => {
+    move_clock(5h)
+    first = issue(cal)
+    expect warnings_in(first, "plan.changes.remove") == "3300>5000:60"
+    expect holds(first) == ["3300:60 {at(8, "16:00")}"]
+
+    move_clock(6h)
+    expect unwarned_on_repeating(cal, [hours(9, "00:00", ends)]) == ["3300>5000:60"]
+    expect unwarned_at(eve, at(9, "01:00")) == "3300>5000:60"
+
+    second = issue(cal)
+    expect unwarned_at(eve, at(9, "01:00")) == "3300>5000:60"
+    expect unwarned_at(eve, at(8, "10:00")) == ""
+    if ends == "05:00" {
+      expect second.json_at("plan.changes") == no_changes
+      expect holds(second) == ["3300:60 {at(9, "05:00")}"]
+    } else {
+      expect warnings_in(second, "plan.changes.install") == "3300>5000:60"
+      expect unwarned_at(eve, at(9, "05:59")) == "3300>5000:60"
+      expect unwarned_at(eve, at(9, "06:00")) == ""
+    }
+  })
+}
+
+test "a second list only saves a sign if it comes before the first one's hold ends" {
+  (delay, unwarned) = each((30m, ""), (61m, "3300>5000:60"))
+  with_day_job((cal, eve) => {
+    expect holds(issue(cal)) == ["3300:60 {at(8, "16:00")}"]
+    move_clock(3h)
+    expect unwarned_on_repeating(cal, [hours(8, "16:00", "18:00")]) == ["3300>5000:60"]
+    move_clock(delay)
+    expect holds(issue(cal)) == ["3300:60 {at(8, "18:00")}"]
+    expect unwarned_at(eve, at(8, "17:00")) == unwarned
+  })
+}
+
+test "once a sign may have been changed, both the old one and the new have to serve" {
+  is_slower = each(true, false)
+  with_day_job((cal, eve) => {
+    speed = if is_slower { 20 } else { 100 }
+    _ = impose(cal, eve, Terms { speed, starts_at: at(9, "08:00") })
+    move_clock(5h)
+    list = issue(cal)
+    expect list.int_at("plan.changes.change.0.from.at_m") == 3300
+    move_clock(6h)
+    unwarned = unwarned_on_repeating(cal, [hours(9, "00:00", "05:00")])
+    if is_slower {
+      expect warnings_in(list, "plan.signs") == "3200>5000:20"
+      expect holds(list).is_empty() and unwarned == [""]
+    } else {
+      expect warnings_in(list, "plan.signs") == "4000>5000:100"
+      expect holds(list) == ["3300:60 {at(8, "16:00")}"] and unwarned == ["3300>5000:60"]
+    }
+  })
+}
+
+test "approvals, liftings and each copy of a repeat allow for a sign that may be down" {
+  with_day_job((cal, eve) => {
+    _ = issue(cal)
+    shifts: List<Times> = [shift_of(11), hours(8, "16:00", "20:00"), hours(8, "15:59", "16:00")]
+    expect unwarned_on_repeating(cal, shifts) == ["", "3300>5000:60", ""]
+
+    move_clock(5h)
+    id = send_proposal(eve).int_at("id")
+    for verb in ["approve", "lift"] {
+      expect warnings_in(cal.post("/restrictions/{id}/{verb}", ""), "unwarned") == "3300>5000:60"
+    }
+  })
+}
