@@ -41,8 +41,10 @@ type Step =
   | repeat(Again)
   | replace_table(rate: Small, gap: Small)
   | pass(Small)
+  | pass_hours(Small)
   | issue(Which)
   | look(Which, when: Small?)
+  | look_around(Which)
   | preview(Which, later: Small)
 
 // The service's two clients, and what the model says that it holds.
@@ -181,7 +183,7 @@ fn Railway.issue(edit self, track: Which) {
 
   expect plan.reasons.map(reason => reason.sign) == plan.signs
 
-  line.carry_out(plan.changes, morning_after(tonight()))
+  line.carry_out(plan, json.decode<Moment>(list.json_at("issued_at")))
   expect line.standing == line.signs_for_day(@table, morning_after(tonight()))
   expect @eve.get("/tracks/{line.id}/lists/{line.lists.size}").body == list.body
 
@@ -218,6 +220,21 @@ fn Railway.look(self, track: Which, when: Small?) {
     == line.unwarned(@table, at else now(), now())
 }
 
+// Asks what's unwarned at each time within a day of now that a job starts, a list is issued or a
+// hold ends, and just before it.
+fn Railway.look_around(self, track: Which) {
+  line = @lines[Int(track)]
+  turns = line.jobs.map(job => job.starts)
+    + line.lists.flat_map(list => [list.issued, list.morning] + list.holds.map(hold => hold.until))
+  for turn in Set.of(turns.filter(one => now() - 24h < one < now() + 24h)) {
+    for at in [turn - 1ms, turn] {
+      reply = @eve.get("/tracks/{line.id}/signs?at={at}")
+      expect json.decode<List<Sign>>(reply.json_at("unwarned")).sorted()
+        == line.unwarned(@table, at, now())
+    }
+  }
+}
+
 fn Railway.follow(edit self, step: Step) {
   match step {
     :impose(draft) => @propose(draft, :approve)
@@ -227,8 +244,10 @@ fn Railway.follow(edit self, step: Step) {
     :repeat(again) => @repeat(again)
     :replace_table(rate, gap) => @replace_table(1 + rate, 1 + gap)
     :pass(turns) => move_clock(7h * turns)
+    :pass_hours(hours) => move_clock(1h * hours)
     :issue(track) => @issue(track)
     :look(track, when) => @look(track, when)
+    :look_around(track) => @look_around(track)
     :preview(track, later) => @preview(track, later % 4)
   }
 
@@ -291,6 +310,36 @@ test "the service agrees with the model through busy weeks" {
   set_time_limit(120s)
   var rng = random.new(each(1, 2, 3, 4, 5, 6))
   compare_with_model(List.filled_by(180, _ => any_step(edit rng)))
+}
+
+// Short shifts keep coming and going at three drops, and each night is issued several times.
+fn any_late_step(edit rng: Rng) -> Step {
+  [a, b, c, d] = List.filled_by(4, _ => rng.below(9)) else panic("there are four")
+  track = Which.main_line
+  match rng.below(16) {
+    0..=2 => :impose(Draft {
+      track,
+      is_increasing: true,
+      start: a % 3 * 3,
+      length: b,
+      slower: c,
+      delay: d / 2,
+      lasts: a / 3,
+      is_shift: true,
+    })
+    3 => :repeat(Again { track, back: a, is_by_controller: true, count: b, lasts: c / 2 })
+    4 => :lift(track, a / 3)
+    5 => :replace_table(a, b / 3)
+    6..=10 => :pass_hours(a)
+    11..=14 => :issue(track)
+    else => :look_around(track)
+  }
+}
+
+test "whenever a crew comes, what it may leave without a sign is named, and nothing else is" {
+  set_time_limit(120s)
+  var rng = random.new(each(1, 2, 3, 4, 5, 6))
+  compare_with_model(List.filled_by(120, _ => any_late_step(edit rng)))
 }
 
 // ## Given times

@@ -61,9 +61,17 @@ pub data Line {
   speed: Int,
   spacing: Int,
   jobs: List<Job> = [],
-  standing: List<Sign> = [],               // The signs that the crew has left up.
-  lists: List<(Moment, List<Sign>)> = [],  // Each list's morning, and the signs that it left.
-  taken_down: List<(Moment, Sign)> = [],   // Each sign that a list removed or changed, by morning.
+  standing: List<Sign> = [],  // The signs that the crew has left up.
+  lists: List<Sheet> = [],
+}
+
+// An issued list, with the signs that it removed or changed.
+pub data Sheet {
+  morning: Moment,
+  issued: Moment,
+  signs: List<Sign>,
+  taken_down: List<Sign>,
+  holds: List<Kept>,
 }
 
 // Returns the limit on each meter of the track, from its lowest post up.
@@ -118,6 +126,8 @@ fn Sign.lead(self) -> Int { (@drop_m - @at_m).abs() }
 fn Sign.shares_drop(self, other: Sign) -> Bool {
   @direction == other.direction and @drop_m == other.drop_m
 }
+
+fn Sign.shares_any_drop(self, others: [Sign]) -> Bool { others.any(other => @shares_drop(other)) }
 
 pub fn Line.signs_for_day(self, table: Table, morning: Moment) -> List<Sign> {
   needed = @times_of_day(morning).flat_map(at => @signs(table, at))
@@ -201,41 +211,61 @@ fn work(before: [Sign], after: [Sign]) -> Work {
 }
 
 // Does each item of a list once, and fails the test at one that a crew couldn't do.
-pub fn Line.carry_out(edit self, list: Work, morning: Moment) {
+pub fn Line.carry_out(edit self, plan: Night, issued: Moment) {
   var standing = Set.of(@standing)
-  for sign in list.remove + list.change.map(one => one.from) {
-    expect standing.swap_remove(sign)
-    @taken_down.push((morning, sign))
-  }
-
+  list = plan.changes
+  taken_down = list.remove + list.change.map(one => one.from)
+  for sign in taken_down { expect standing.swap_remove(sign) }
   for sign in list.install + list.change.map(one => one.to) { expect standing.add(sign) }
   @standing = standing.keys().sorted()
-  @lists.push((morning, @standing))
+  @lists.push(Sheet {
+    morning: plan.morning,
+    issued,
+    signs: @standing,
+    taken_down,
+    holds: plan.holds,
+  })
 }
 
 // Every morning is at 06:00 UTC.
 fn Line.on_the_ground(self, table: Table, at: Moment, now: Moment) -> List<Sign> {
   morning = (at - 6h).round_down(24h) + 6h
-  if morning > now and @lists.all(list => list.0 != morning) {
+  if morning > now and @lists.all(list => list.morning != morning) {
     return @signs_for_day(table, morning)
   }
 
   var left = List<Sign>()
-  for (its_morning, signs) in @lists {
-    if its_morning <= morning { left = signs }
+  for list in @lists {
+    if list.morning <= morning { left = list.signs }
   }
 
   left
 }
 
+// A crew comes, reads the lists that a night has so far, and removes or changes every sign that the
+// newest one's holds allow. Returns what it leaves.
+fn Line.visit(self, found: [Sign], morning: Moment, when: Moment) -> List<Sign> {
+  in_hand = @lists.filter(list => list.morning == morning and list.issued <= when)
+  newest = in_hand.last() else return found
+  held = newest.holds.filter(hold => when < hold.until).map(hold => hold.sign)
+  due = in_hand.flat_map(list => list.taken_down).filter(sign => not sign.shares_any_drop(held))
+  found.filter(sign => not sign.shares_any_drop(due))
+    + newest.signs.filter(sign => sign.shares_any_drop(due))
+}
+
+// Returns the warnings that would go unserved if no crew had come yet, or if one had come at the
+// worst time for them.
 pub fn Line.unwarned(self, table: Table, at: Moment, now: Moment) -> List<Sign> {
-  standing = @on_the_ground(table, at, now)
-  by_drop = Map.of(standing, sign => ((copy sign.direction, sign.drop_m), copy sign))
-  @signs(table, at).filter(needed => {
-    sign = by_drop.get((needed.direction, needed.drop_m)) else return true
-    sign.speed > needed.speed
-      or (sign.drop_m - sign.at_m).abs() < (needed.drop_m - needed.at_m).abs()
-  })
+  found = @on_the_ground(table, at, now)
+  var possible: List<List<Sign>> = [found]
+  for list in @lists.filter(one => at < one.morning) {
+    for when in [list.issued] + list.holds.map(hold => hold.until) {
+      if when <= at { possible.push(@visit(found, list.morning, when)) }
+    }
+  }
+
+  @signs(table, at)
+    .filter(needed => possible.any(signs => not signs.any(sign => sign.serves(needed))))
 }
 
 pub data Part is Json { from_m: Int, to_m: Int, speed: Int }
@@ -317,7 +347,7 @@ pub fn Night.sorted(self) -> Night {
 pub fn Line.night(self, table: Table, morning: Moment, before: [Sign]) -> Night {
   signs = @signs_for_day(table, morning)
   approved = @jobs.filter(job => job.status == "approved")
-  earlier = @taken_down.filter(one => one.0 == morning).map(one => one.1)
+  earlier = @lists.filter(list => list.morning == morning).flat_map(list => list.taken_down)
   Night {
     morning,
     changes: work(before, signs),
