@@ -18,8 +18,8 @@
 6. Only a controller puts a restriction in force, lifts it or sets the braking distances, and what
    was approved is never rewritten.
 7. Only the newest of an account's tokens works.
-8. A warning that a moment needs is either served by a sign on the ground or named as unwarned, and
-   never both.
+8. A warning that a moment needs is either served by a sign that's sure to be on the ground or named
+   as unwarned, and never both.
 9. A warning is flagged as out of order exactly when it's one of such a pair.
 10. No sign of a plan is slower or farther out than its day needs.
 11. A crew that keeps to `holds` never takes away a warning that's still needed before the morning,
@@ -29,6 +29,8 @@
     the other.
 14. If a shift is extended after its sign's removal was issued, issuing that night again keeps the
     sign for as long as it's needed.
+15. If crews keep to their lists and holds, every warning that they may have left without a sign that
+    serves it is named as unwarned for that moment.
 
 ## Other rules
 - A restriction runs from `from_m` up to `to_m`, which is the higher post in either direction. It
@@ -105,6 +107,11 @@
   issued under others.
 - A warning is unwarned unless a sign on the ground has the same direction and drop, shows that speed
   or a lower one, and stands at least as far ahead of the drop.
+- A list frees a drop if it or an earlier list of its night removes or changes a sign there. That's
+  once it's issued and its holds there have ended, unless the night's next list was issued strictly
+  before then. One from before `holds` frees its drops as it's issued.
+- From then until just before the list's morning, a warning at that drop is also unwarned unless the
+  list's `signs` serve it. No later list undoes that, even one that holds or installs the sign.
 - An approval names what's unwarned on its track when the restriction comes into force, and a lifting
   what's unwarned now. Neither is ever refused on that account.
 - A sign is known by its direction and its drop. It's a "change" if its speed or its post differs,

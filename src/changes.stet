@@ -24,8 +24,15 @@ spec fn Changes.puts_up(self, sign: Warning) -> Bool {
   @install.has(sign) or any change in @change { change.to == sign }
 }
 
-spec fn Changes.takes_down(self, sign: Warning) -> Bool {
+pub spec fn Changes.takes_down(self, sign: Warning) -> Bool {
   @remove.has(sign) or any change in @change { change.from == sign }
+}
+
+// Returns the signs that are removed, and then those that are changed.
+pub fn Changes.taken_down(self) -> List<Warning> {
+  claim every sign: Warning { result.has(sign) == @takes_down(sign) }
+
+  @remove + @change.map(change => change.from)
 }
 
 // Applying the changes to the previous signs gives exactly the required ones.
@@ -114,6 +121,5 @@ pub proof fn no_list_forgets_a_sign(
 pub fn old_signs(previous: [Warning], earlier: [Changes]) -> List<Warning> {
   claim every sign: Warning { result.has(sign) == may_stand(sign, previous, earlier) }
 
-  taken_down = earlier.flat_map(list => list.remove + list.change.map(change => change.from))
-  Set.of(previous + taken_down).keys()
+  Set.of(previous + earlier.flat_map(list => list.taken_down())).keys()
 }

@@ -12,6 +12,7 @@ import server/http
 import server/verbs { Verbs }
 import ./access { Controller, Engineer, Restrictions }
 import ./database
+import ./freed { OpenList }
 import ./ground
 import ./moments
 import ./restriction { Restriction, Status }
@@ -30,22 +31,37 @@ pub data Decided is Json { restriction: Flat<Restriction>, unwarned: List<Warnin
 
 // It names what the signs route would, for its restriction's track and this moment.
 spec fn Decided.is_as_of(self, at: Moment) -> Bool {
+  any freed.open_lists(_, _, _) returned open {
+    freed.were_loaded(open, @restriction.value.track_id, at) and @goes_by(open, at)
+  }
+}
+
+spec fn Decided.goes_by(self, open: [OpenList], at: Moment) -> Bool {
   any tracks.find(_, sought) returned track {
     sought == @restriction.value.track_id and any moments.required_signs(_, _, _) returned needed {
-      moments.are_signs_of(needed, track, at) and ground.are_unwarned(@unwarned, needed, track, at)
+      moments.are_signs_of(needed, track, at)
+        and ground.are_unwarned(@unwarned, needed, track, open, at)
     }
   }
 }
 
 // Call this once the decision is saved, so that it counts.
-pub fn with_unwarned(edit tx: Tx, restriction: Restriction, at: Moment) -> Decided {
+pub fn with_unwarned(
+  edit tx: Tx,
+  restriction: Restriction,
+  open: [OpenList],
+  at: Moment,
+) -> Decided {
   claim if succeeds {
-    result.restriction.value == restriction and result.is_as_of(at)
+    result.restriction.value == restriction and result.goes_by(open, at)
   }
 
   track = tracks.find(edit tx, restriction.track_id)
   needed = moments.required_signs(edit tx, track, at)
-  Decided { restriction: Flat(restriction), unwarned: ground.unwarned(edit tx, needed, track, at) }
+  Decided {
+    restriction: Flat(restriction),
+    unwarned: ground.unwarned(edit tx, needed, track, open, at),
+  }
 }
 
 fn approve(controller: Controller, edit tx: Tx, id: Int) -> Decided {
@@ -77,7 +93,9 @@ fn approve(controller: Controller, edit tx: Tx, id: Int) -> Decided {
   }
 
   tx.save(access.restrictions_to_decide(controller), found, approved)
-  with_unwarned(edit tx, approved, max(approved.starts_at, now))
+  at = max(approved.starts_at, now)
+  open = freed.open_lists(edit tx, approved.track_id, [at])
+  with_unwarned(edit tx, approved, open, at)
 }
 
 fn reject(controller: Controller, edit tx: Tx, id: Int) -> Restriction {
@@ -145,7 +163,8 @@ fn lift(controller: Controller, edit tx: Tx, id: Int) -> Decided {
   refuse_if_ended(found, now)
   lifted = found.lifted(controller.id, now)
   tx.save(access.restrictions_to_decide(controller), found, lifted)
-  with_unwarned(edit tx, lifted, now)
+  open = freed.open_lists(edit tx, lifted.track_id, [now])
+  with_unwarned(edit tx, lifted, open, now)
 }
 
 fn find_with_status(edit tx: Tx, id: Int, needed: Status) -> Restriction {

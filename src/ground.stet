@@ -8,6 +8,7 @@ import server/db { Tx }
 import ./access
 import ./calendar { Calendar }
 import ./database
+import ./freed { OpenList }
 import ./tracks { Track }
 import ./warnings { Warning }
 
@@ -29,7 +30,18 @@ pub spec fn are_unserved(named: [Warning], needed: [Warning], standing: [Warning
 pub fn unserved(needed: [Warning], standing: [Warning]) -> List<Warning> {
   claim are_unserved(result, needed, standing)
 
-  needed.filter(warning => not standing.any(sign => serves(sign, warning)))
+  by_drop = standing.group_by(sign => sign.drop())
+  prove every sign in standing { by_drop.get(sign.drop()) is some(there) and there.has(sign) }
+  prove every _, there in by_drop {
+    every sign in there { standing.has(sign) }
+  }
+
+  needed.filter(warning => {
+    has_sign =
+      by_drop.get(warning.drop()) is some(there) and there.any(sign => serves(sign, warning))
+    prove has_sign == is_served(warning, standing)
+    not has_sign
+  })
 }
 
 // A slower or an earlier sign for the same drop still has a train braking in time.
@@ -41,6 +53,36 @@ pub fn serves(sign: Warning, needed: Warning) -> Bool {
       :increasing => sign.at_m <= needed.at_m
       :decreasing => sign.at_m >= needed.at_m
     }
+}
+
+// A warning is named exactly when the signs that stood at the end of the last night don't serve it,
+// or a crew may have left it unserved since. They keep their order.
+spec fn are_in_doubt(
+  named: [Warning],
+  needed: [Warning],
+  stood: [Warning],
+  open: [OpenList],
+  ended: Date,
+  at: Moment,
+) -> Bool {
+  opaque
+  named == needed.filter(
+    warning => not is_served(warning, stood) or freed.may_be_down(warning, open, ended, at)
+  )
+}
+
+fn in_doubt(
+  needed: [Warning],
+  stood: [Warning],
+  open: [OpenList],
+  ended: Date,
+  at: Moment,
+) -> List<Warning> {
+  claim are_in_doubt(result, needed, stood, open, ended, at)
+
+  (unsigned, at_risk) = (Set.of(unserved(needed, stood)), freed.at_risk(needed, open, ended, at))
+  prove every warning in needed { unsigned.has(warning) != is_served(warning, stood) }
+  needed.filter(warning => unsigned.has(warning) or at_risk.has(warning))
 }
 
 data Listed is Row { night: Date, signs: AsText<List<Warning>> }
@@ -55,12 +97,18 @@ fn last_list_by(edit tx: Tx, track: Track, night: Date) -> Listed? {
     """)
 }
 
-// What's named goes by the latest morning at or before the moment, and the list that was loaded for
-// it.
-pub spec fn are_unwarned(named: [Warning], needed: [Warning], track: Track, at: Moment) -> Bool {
+// What's named goes by the latest morning at or before the moment, the list that was loaded for it,
+// and the open lists.
+pub spec fn are_unwarned(
+  named: [Warning],
+  needed: [Warning],
+  track: Track,
+  open: [OpenList],
+  at: Moment,
+) -> Bool {
   any Calendar.last_night(_, moment) returned found {
     moment == at and match found {
-      some((night, morning)) => are_unwarned_after(named, needed, track, night, morning)
+      some((night, morning)) => are_unwarned_after(named, needed, track, open, at, night, morning)
       none => named == needed
     }
   }
@@ -70,15 +118,17 @@ spec fn are_unwarned_after(
   named: [Warning],
   needed: [Warning],
   track: Track,
+  open: [OpenList],
+  at: Moment,
   night: Date,
   morning: Moment,
 ) -> Bool {
   any last_list_by(_, of_track, by_night) returned last {
     of_track == track and by_night == night and any database.now(_) returned now {
       if now < morning and not (last is some(its_own) and its_own.night == night) {
-        named.is_empty()
+        are_in_doubt(named, needed, needed, open, night, at)
       } else if last is some(list) {
-        are_unserved(named, needed, list.signs.value)
+        are_in_doubt(named, needed, list.signs.value, open, night, at)
       } else {
         named == needed
       }
@@ -86,17 +136,26 @@ spec fn are_unwarned_after(
   }
 }
 
-// Returns those of a moment's warnings that no sign on the ground serves.
-pub fn unwarned(edit tx: Tx, needed: [Warning], track: Track, at: Moment) -> List<Warning> {
-  claim if succeeds { are_unwarned(result, needed, track, at) }
+// Returns those of a moment's warnings that no sign on the ground is sure to serve. `open` has the
+// lists that were loaded for that track and moment.
+pub fn unwarned(
+  edit tx: Tx,
+  needed: [Warning],
+  track: Track,
+  open: [OpenList],
+  at: Moment,
+) -> List<Warning> {
+  claim if succeeds { are_unwarned(result, needed, track, open, at) }
 
   (night, morning) = settings.Given<Calendar>.get().last_night(at) else return needed
   last = last_list_by(edit tx, track, night)
 
-  // A preview's signs serve every moment of its day (`days.no_moment_is_unwarned`), so there's no
-  // need to work them out.
-  if database.now(edit tx) < morning and last?.night != night { return [] }
+  // A preview's signs serve every moment of its day (`days.no_moment_is_unwarned`), so the moment's
+  // own warnings can stand in for them.
+  if database.now(edit tx) < morning and last?.night != night {
+    return in_doubt(needed, needed, open, night, at)
+  }
 
   list = last else return needed
-  unserved(needed, list.signs.value)
+  in_doubt(needed, list.signs.value, open, night, at)
 }

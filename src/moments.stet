@@ -9,6 +9,7 @@ import ./changes { Signs }
 import ./database
 import ./days { Day, Needs }
 import ./flags { Flags }
+import ./freed
 import ./ground
 import ./restriction { Restriction }
 import ./speeds { Stretch }
@@ -93,14 +94,18 @@ fn show_signs(_: SignedIn<Text>, edit tx: Tx, id: Int, when: When) -> SignsAt {
       sought == id
         and are_signs_of(result.signs, track, result.at)
         and result.flags.are_for(result.signs, track.line(), track.sign_spacing_m)
-        and ground.are_unwarned(result.unwarned, result.signs, track, result.at)
+        and any freed.open_lists(_, _, _) returned open {
+          freed.were_loaded(open, id, result.at)
+            and ground.are_unwarned(result.unwarned, result.signs, track, open, result.at)
+        }
     }
   }
 
   track = tracks.find(edit tx, id)
   at = when.at else database.now(edit tx)
   signs = required_signs(edit tx, track, at)
-  unwarned = ground.unwarned(edit tx, signs, track, at)
+  open = freed.open_lists(edit tx, id, [at])
+  unwarned = ground.unwarned(edit tx, signs, track, open, at)
   SignsAt { at, signs, flags: flags.flag(signs, track.line(), track.sign_spacing_m), unwarned }
 }
 

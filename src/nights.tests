@@ -144,6 +144,20 @@ test "a list from before out_of_order, reasons and holds reads as it was issued,
   })
 }
 
+test "a list from before holds frees its drops as it's issued" {
+  with_railway_at_noon((cal, eve) => {
+    move_clock(-day)
+    _ = impose(cal, eve, Terms { ends_at: "2027-03-01T16:00:00Z" })
+    signs = plan_in(send_issue(cal, "2027-02-28")).signs
+    move_clock(day)
+    store_list(1, 2, Changes { install: [], change: [], remove: signs }, [])
+    for (hour, unwarned) in [(11, ""), (13, "3300>5000:60")] {
+      expect warnings_in(eve.get("/tracks/1/signs?at=2027-03-01T{hour}:00:00Z"), "unwarned")
+        == unwarned
+    }
+  })
+}
+
 test "the morning is set by the server's settings" {
   with_railway((cal, _) => {
     kill()

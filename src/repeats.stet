@@ -10,6 +10,7 @@ import server/verbs { Verbs }
 import ./access { EngineerOrController }
 import ./database
 import ./decisions
+import ./freed { OpenList }
 import ./proposals
 import ./restriction { Restriction }
 import ./units { GivenTime }
@@ -61,6 +62,15 @@ fn repeat(
   // What's unwarned is only looked up once the last copy is stored.
   claim before add_copy { describe never called }
 
+  // It goes by lists that were loaded for the original's track, and for each copy's moment.
+  claim before describe(_, added, lists) {
+    if added.approved_at is some(when) {
+      any proposals.check_room(_, track_id, _, _) returned _ {
+        freed.were_loaded(lists, track_id, max(added.starts_at, when))
+      }
+    }
+  }
+
   original = error.found(tx.find<Restriction>(access.restrictions(), id))
   if caller is :engineer(engineer) and engineer.id != original.proposed_by {
     fail error.forbidden("only its engineer or a controller may repeat a restriction")
@@ -76,7 +86,11 @@ fn repeat(
   proposals.check_room(edit tx, original.track_id, now, adding: shifts.size)
 
   copies = shifts.map(shift => add_copy(edit tx, caller, original, shift, now))
-  Created(Copies { restrictions: copies.map(added => describe(edit tx, added)) })
+
+  // A full track's lists are large, so they're read once for all of the copies.
+  starts = copies.filter_map(added => added.approved_at.map(when => max(added.starts_at, when)))
+  open = freed.open_lists(edit tx, original.track_id, starts)
+  Created(Copies { restrictions: copies.map(added => describe(edit tx, added, open)) })
 }
 
 fn add_copy(
@@ -145,17 +159,20 @@ fn copy_of(
 }
 
 // Call this once all of the copies are stored, so that they all count.
-fn describe(edit tx: Tx, added: Restriction) -> Copied {
+fn describe(edit tx: Tx, added: Restriction, open: [OpenList]) -> Copied {
   claim if succeeds {
     result.restriction.value == added and match added.approved_at {
-      some(when) => any decisions.with_unwarned(_, one, at) returned named {
-        one == added and at == max(added.starts_at, when) and result.unwarned == named.unwarned
+      some(when) => any decisions.with_unwarned(_, one, lists, at) returned named {
+        one == added
+          and lists == open
+          and at == max(added.starts_at, when)
+          and result.unwarned == named.unwarned
       }
       none => result.unwarned is none
     }
   }
 
   approval = added.approved_at else return Copied { restriction: Flat(added), unwarned: none }
-  decided = decisions.with_unwarned(edit tx, added, max(added.starts_at, approval))
+  decided = decisions.with_unwarned(edit tx, added, open, max(added.starts_at, approval))
   Copied { restriction: decided.restriction, unwarned: decided.unwarned }
 }

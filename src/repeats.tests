@@ -365,6 +365,19 @@ test "once a sign may have been changed, both the old one and the new have to se
   })
 }
 
+test "when an overrun races the list that removes its sign, it's held or the copy says it isn't" {
+  with_day_job((cal, _) => {
+    (unwarned, list) = simulate(
+      only: [],
+      () => tasks.all(
+        () => unwarned_on_repeating(cal, [hours(8, "16:00", "18:00")]),
+        () => issue(cal),
+      ),
+    )
+    expect holds(list) == ["3300:60 {at(8, if unwarned == [""] { "18:00" } else { "16:00" })}"]
+  })
+}
+
 test "approvals, liftings and each copy of a repeat allow for a sign that may be down" {
   with_day_job((cal, eve) => {
     _ = issue(cal)

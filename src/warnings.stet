@@ -10,6 +10,11 @@ import ./units { Direction, Distance, Speed, longest_distance }
 // A sign at `at_m`, which tells trains running in `direction` to be down to `speed` by `drop_m`.
 pub data Warning is Json { direction: Direction, at_m: Int, drop_m: Int, speed: Speed }
 
+// A drop is known by its direction and its post.
+pub type Drop = (Direction, Int)
+
+pub fn Warning.drop(self) -> Drop { (@direction, @drop_m) }
+
 // What one direction of a track allows at one moment. Past the track's ends, that's its line speed.
 spec data Road { line_speed: Int, all: [Restriction], direction: Direction, at: Moment }
 

@@ -1,0 +1,144 @@
+// The drops that a night's lists have freed. A crew may remove or change their signs at any time
+// before the morning, and nobody tells us when it has.
+import json { AsText, Json }
+import settings
+import sql { Row }
+import time { Date }
+import server/db { Tx }
+import ./access
+import ./calendar { Calendar }
+import ./changes { Changes, drop_of }
+import ./days { Hold }
+import ./ground { is_served }
+import ./warnings { Drop, Warning }
+
+// What a plan tells a crew. One from before there were holds kept no sign up.
+pub data Orders is Json { changes: Changes, signs: List<Warning>, holds: List<Hold> = [] }
+
+// An issued list whose work may or may not have been done.
+pub data OpenList is Row { night: Date, issued_at: Moment, orders: AsText<Orders> }
+
+// Returns the track's lists that are issued by the last of some moments and not yet due at the
+// first, oldest first. They can be for several nights even at one moment, if MORNING has been made
+// later.
+pub fn open_lists(edit tx: Tx, track_id: Int, moments: [Moment]) -> List<OpenList> {
+  (first, last) = (moments.min() else return [], moments.max() else never)
+  (ended, _) = settings.Given<Calendar>.get().last_night(first) else return []
+
+  // That night may be in the year 0, which Postgres can't be sent as a date.
+  tx.all<OpenList>("""
+    select night, issued_at, plan - array['reasons', 'flags'] as orders from {access.lists()}
+    where track_id = {track_id} and issued_at <= {last}
+      and night > date '1970-01-01' + {ended.day_number()}::int
+    order by number
+    """)
+}
+
+pub spec fn were_loaded(lists: [OpenList], track_id: Int, at: Moment) -> Bool {
+  any open_lists(_, of_track, moments) returned loaded {
+    of_track == track_id and moments.has(at) and loaded == lists
+  }
+}
+
+// The list is for that night, and removes or changes a sign at the drop.
+spec fn OpenList.has_work(self, night: Date, drop: Drop) -> Bool {
+  opaque
+  @night == night and any sign: Warning {
+    @orders.value.changes.takes_down(sign) and drop_of(sign) == drop
+  }
+}
+
+spec fn has_work(lists: [OpenList], night: Date, drop: Drop) -> Bool {
+  any list in lists { list.has_work(night, drop) }
+}
+
+fn OpenList.work(self) -> List<(Date, Drop)> {
+  claim every night: Date, drop: Drop { result.has((night, drop)) == @has_work(night, drop) }
+
+  @orders.value.changes.taken_down().map(sign => (@night, sign.drop()))
+}
+
+// A crew may do a list's work on a drop at this time. The list is its night's newest, and its holds
+// there have ended.
+spec fn may_work(lists: [OpenList], index: Int, drop: Drop, when: Moment) -> Bool {
+  list = lists.get(index) else return false
+  next = lists[index + 1..].first_where(later => later.night == list.night)
+  list.issued_at <= when
+    and not (next is some(newer) and newer.issued_at < when)
+    and every hold in list.orders.value.holds {
+      if drop_of(hold.sign) == drop { hold.until <= when }
+    }
+}
+
+// By this moment, the list has freed the warning's drop, and its signs don't serve the warning.
+spec fn exposes(lists: [OpenList], index: Int, needed: Warning, at: Moment) -> Bool {
+  list = lists.get(index) else return false
+  has_work(lists[..index + 1], list.night, drop_of(needed))
+    and (any when: Moment { when <= at and may_work(lists, index, drop_of(needed), when) })
+    and not is_served(needed, list.orders.value.signs)
+}
+
+// `ended` is the last night to have ended by the moment.
+pub spec fn may_be_down(needed: Warning, lists: [OpenList], ended: Date, at: Moment) -> Bool {
+  opaque
+  any index, list in lists {
+    ended.is_before(list.night) and exposes(lists, index, needed, at)
+  }
+}
+
+// Returns those of a moment's warnings that a crew may have left with no sign that serves them.
+pub fn at_risk(needed: [Warning], lists: [OpenList], ended: Date, at: Moment) -> Set<Warning> {
+  claim every warning in needed {
+    result.has(warning) == may_be_down(warning, lists, ended, at)
+  }
+
+  var found = Set<Warning>(), work = Set<(Date, Drop)>()
+  for index, list in lists {
+    invariant every night: Date, drop: Drop {
+      if ended.is_before(night) {
+        work.has((night, drop)) == has_work(lists[..index], night, drop)
+      }
+    }
+
+    invariant every warning in needed {
+      found.has(warning) == any done in 0..index {
+        ended.is_before(lists[done].night) and exposes(lists, done, warning, at)
+      }
+    }
+
+    if not ended.is_before(list.night) { continue }
+
+    work.extend(list.work())
+    found.extend(exposed_by(lists, index, needed, work, at))
+  }
+
+  found
+}
+
+// `work` has each night's drops where a sign is removed or changed, up to and including this list.
+fn exposed_by(
+  lists: [OpenList],
+  index: Size,
+  needed: [Warning],
+  work: Set<(Date, Drop)>,
+  at: Moment,
+) -> List<Warning> {
+  proved require index < lists.size and every drop: Drop {
+    work.has((lists[index].night, drop)) == has_work(lists[..index + 1], lists[index].night, drop)
+  }
+
+  claim every warning in needed { result.has(warning) == exposes(lists, index, warning, at) }
+
+  list = lists[index]
+  orders = list.orders.value
+
+  // Holds only run out, so the last time that a crew could go by this list is the worst.
+  next = lists[index + 1..].first_where(later => later.night == list.night)
+  latest = min(at, next?.issued_at else at)
+  if latest < list.issued_at { return [] }
+
+  held = Set.of(orders.holds.filter(hold => latest < hold.until).map(hold => hold.sign.drop()))
+  prove every drop: Drop { held.has(drop) != may_work(lists, index, drop, latest) }
+  freed = needed.filter(one => work.has((list.night, one.drop())) and not held.has(one.drop()))
+  ground.unserved(freed, orders.signs)
+}
