@@ -272,6 +272,25 @@ test "a sign isn't held for a warning that it's too weak to serve" {
   })
 }
 
+test "a sign that's too fast is held, unless its replacement is as slow and as far out" {
+  with_railway_at_noon((cal, eve) => {
+    _ = impose(cal, eve, shift(5000, 6000, 60, at(8), at(16)))
+    _ = issue(cal)
+    _ = impose(cal, eve, shift(5000, 6000, 10, at(0, day: 3), at(5, day: 3)))
+    expect warnings_in(moment(eve, at(0, day: 3)), "signs") == "3000>5000:10"
+    move_clock(24h)
+    removing = next_night(eve)
+    expect warnings_in(removing, "plan.changes.remove") == "3300>5000:60"
+    expect holds(removing) == ["3300:60 03T05:00:00"]
+    expect removing.text_at("plan.holds.0.caution_from") == at(0, day: 3)
+
+    _ = impose(cal, eve, shift(5000, 6000, 20, at(8, day: 3)))
+    changing = next_night(eve)
+    expect work(changing) == [0, 1, 0] and warnings_in(changing, "plan.signs") == "3200>5000:20"
+    expect holds(changing).is_empty()
+  })
+}
+
 test "a day is as long as the clocks make it" {
   with_railway_at_noon((cal, eve) => {
     start(["TIME_ZONE=Europe/London"])

@@ -285,6 +285,35 @@ test "an overrun past the morning has its sign installed again" {
   })
 }
 
+test "an inner restriction that outlasts the outer one keeps its sign, with a caution" {
+  with_railway_at_noon((cal, eve) => {
+    move_clock(day * 6)
+    night_job = Terms { starts_at: at(8, "22:00"), ends_at: at(9, "05:00") }
+    _ = impose(cal, eve, Terms { ..night_job, from_m: 3000, to_m: 7000 })
+    inner = impose(cal, eve, Terms { ..night_job, to_m: 5500, speed: 20 })
+    _ = issue(cal, "2027-03-07")
+    move_clock(day)
+    first = issue(cal)
+    expect warnings_in(first, "plan.changes.remove") == "1300>3000:60 4500>5000:20"
+    expect holds(first) == ["1300:60 {at(9, "05:00")}", "4500:20 {at(9, "05:00")}"]
+    expect not first.contains("caution_from")
+
+    expect send_repeat(cal, inner, [hours(9, "04:55", "05:45")]).status() == 201
+    for reply in [
+      cal.get("/tracks/1/nights/2027-03-08"),
+      issue(cal),
+      cal.get("/tracks/1/lists/3"),
+    ] {
+      expect holds(reply) == ["1300:60 {at(9, "05:00")}", "4500:20 {at(9, "05:45")}"]
+      expect not reply.json_at("plan.holds.0").contains("caution_from")
+      expect reply.text_at("plan.holds.1.caution_from") == at(9, "05:00")
+    }
+
+    expect unwarned_at(eve, at(9, "05:10")) == "3200>5000:20"
+    expect cal.get("/tracks/1/lists/2").body == first.body
+  })
+}
+
 // ## Signs that may be down
 
 // It's noon on the 8th. Restriction 1 runs from 08:00 until 16:00, and last night's list signed it.
