@@ -290,4 +290,9 @@ pub proof fn a_crew_takes_no_warning_away(
   }
 
   claim if day.needs(needed, at) and is_served(needed, found) { is_served(needed, standing) }
+
+  // Nor is a drop that needs a warning left bare, however weak the sign that it had.
+  claim if day.needs(needed, at) and (any sign in found { drop_of(sign) == drop_of(needed) }) {
+    any sign in standing { drop_of(sign) == drop_of(needed) }
+  }
 }

@@ -374,6 +374,10 @@ fn needs_of(line: model.Line, from: Moment) -> Needs {
   Needs(Day { line: track, restrictions, table, from, until: from + 24h })
 }
 
+fn as_kept(all: List<Hold>) -> List<model.Kept> {
+  json.decode<List<model.Kept>>(json.encode(all)).sorted_by(hold => hold.sign)
+}
+
 fn compare_days(drawn: [Drawn]) {
   (line, morning) = (line_of(drawn), first_morning + 24h)
   (before, after) = (needs_of(line, first_morning), needs_of(line, morning))
@@ -382,8 +386,12 @@ fn compare_days(drawn: [Drawn]) {
   expect json.decode<List<model.Sign>>(json.encode(signs)).sorted() == expected.signs
   expect json.decode<List<model.Explained>>(json.encode(after.reasons(signs))).sorted()
     == expected.reasons
-  expect json.decode<List<model.Kept>>(json.encode(before.holds(previous, [], signs))).sorted()
-    == expected.holds
+  expect as_kept(before.holds(previous, [], signs)) == expected.holds
+
+  // Signs that were listed before half of the day's jobs were approved are often too weak for it.
+  early = line_of(drawn[..drawn.size / 2])
+  expect as_kept(before.holds(needs_of(early, first_morning).signs(), [], signs))
+    == line.night(steps, morning, early.signs_for_day(steps, first_morning)).holds
 
   // Increasing comes first, and each direction is in order of its drops' posts.
   expect signs.map(sign => (sign.direction == :decreasing, sign.drop_m)).is_sorted()

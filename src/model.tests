@@ -171,21 +171,25 @@ fn Sign.serves(self, needed: Sign) -> Bool {
   @shares_drop(needed) and @speed <= needed.speed and @lead() >= needed.lead()
 }
 
-pub data Kept is Json, Ordered { sign: Sign, until: Moment }
+pub data Kept is Json { sign: Sign, until: Moment, caution_from: Moment? = none }
 
-// Goes through the day before a morning, and puts off each old sign's work while it's needed.
+// Goes through the day before a morning, and puts off each old sign's work while its drop needs
+// more than the new signs give, unless the work leaves one that's as good.
 fn Line.hold(self, table: Table, morning: Moment, before: [Sign], after: [Sign]) -> List<Kept> {
   times = @times_of_day(morning - 24h)
-  var kept = Map<Sign, Moment>()
+  weakened = before.filter(one => not after.any(sign => sign.serves(one)))
+  var kept = Map<Sign, Kept>()
   for i, at in times {
     for needed in @signs(table, at).filter(one => not after.any(sign => sign.serves(one))) {
-      for sign in before.filter(one => not after.has(one) and one.serves(needed)) {
-        kept[sign] = times.get(i + 1) else morning
+      for sign in weakened.filter(one => one.shares_drop(needed)) {
+        edit hold = kept.get_or_insert(sign, Kept { sign, until: at })
+        hold.until = times.get(i + 1) else morning
+        if hold.caution_from is none and not sign.serves(needed) { hold.caution_from = at }
       }
     }
   }
 
-  kept.map((sign, until) => Kept { sign, until }).sorted()
+  kept.values().sorted_by(hold => hold.sign)
 }
 
 pub data Swap is Json, Ordered { from: Sign, to: Sign }
@@ -339,7 +343,7 @@ pub fn Night.sorted(self) -> Night {
     signs: @signs.sorted(),
     flags: @flags.sorted(),
     reasons: @reasons.sorted(),
-    holds: @holds.sorted(),
+    holds: @holds.sorted_by(hold => hold.sign),
   }
 }
 
