@@ -31,6 +31,8 @@
     sign for as long as it's needed.
 15. If crews keep to their lists and holds, every warning that they may have left without a sign that
     serves it is named as unwarned for that moment.
+16. A crew that keeps to the newest list's holds never takes away the only sign of a drop that still
+    needs a warning before the morning, short of a later approval, lifting or table.
 
 ## Other rules
 - A restriction runs from `from_m` up to `to_m`, which is the higher post in either direction. It
@@ -85,9 +87,12 @@
   force, a train enters it at the drop, and that moment needs a warning there at its speed. They're in
   order of id, and their times are when they're in force, cut to the day.
 - A sign that a plan removes or changes is held if some moment of the day before its morning needs a
-  warning that it serves and the plan's signs don't. The hold is until the last such moment ends, even
-  if that has passed. Those holds are in the order of the previous signs, and a sign with none may be
-  dealt with at any hour.
+  warning at its drop that the plan's signs don't serve, even one that it doesn't serve either. The hold
+  is until the last such moment ends, even if that has passed. A sign whose replacement is at least as
+  slow and as far out has none. Those holds are in the order of the previous signs, and a sign with none
+  may be dealt with at any hour.
+- A hold has `caution_from` if its sign is too close or too fast for any of those warnings. That's the
+  first such moment of the day, even if it has passed. A list from before there was one doesn't get it.
 - After its own, tonight's plan has holds for the signs that the night's earlier lists removed or
   changed, worked out afresh by the same rule. Older lists come first, each with its removals before its
   changes. No sign comes twice, but two for one drop that differ in speed or post each have their own.

@@ -188,14 +188,32 @@ fn Needs.makes_drop(self, one: Restriction, sign: Warning) -> Bool {
   })
 }
 
-// An old sign that has to stay as it is until a time.
-pub data Hold is Json { sign: Warning, until: Moment }
+// An old sign that has to stay as it is until a time. If it's too close or too fast for a warning
+// that it's held for, drivers need a caution as well, and `caution_from` is when that first
+// happens.
+pub data Hold is Json { sign: Warning, until: Moment, caution_from: Moment? = none }
 
-// The moment needs a warning that the old sign serves and the new signs don't.
+// The moment needs a warning at a sign's drop, and the new signs don't serve it.
+spec fn Day.lacks(self, warning: Warning, old_sign: Warning, signs: [Warning], at: Moment) -> Bool {
+  @needs(warning, at) and drop_of(warning) == drop_of(old_sign) and not is_served(warning, signs)
+}
+
+// Even a weak sign is better than none, but not than one that's as slow and as far out.
 spec fn Day.relies_on(self, old_sign: Warning, signs: [Warning], at: Moment) -> Bool {
+  not is_served(old_sign, signs) and any warning: Warning { @lacks(warning, old_sign, signs, at) }
+}
+
+spec fn Day.needs_caution(self, old_sign: Warning, signs: [Warning], at: Moment) -> Bool {
   any warning: Warning {
-    @needs(warning, at) and is_served(warning, [old_sign]) and not is_served(warning, signs)
+    @lacks(warning, old_sign, signs, at) and not is_served(warning, [old_sign])
   }
+}
+
+// A hold has the first moment that needs a caution, and has none if no moment does.
+spec fn Day.dates_caution(self, hold: Hold, signs: [Warning]) -> Bool {
+  (every at: Moment {
+    if @needs_caution(hold.sign, signs, at) { hold.caution_from is some(first) and first <= at }
+  }) and if hold.caution_from is some(first) { @needs_caution(hold.sign, signs, first) }
 }
 
 // Each sign that may be standing is held for every moment that relies on it, and no longer.
@@ -216,6 +234,7 @@ pub spec fn Day.are_holds(
         and not signs.has(hold.sign)
         and hold.until <= @until
         and @relies_on(hold.sign, signs, hold.until - 1us)
+        and @dates_caution(hold, signs)
     }
 }
 
@@ -237,13 +256,19 @@ fn Needs.hold(self, sign: Warning, signs: [Warning]) -> Hold? {
     hold.sign == sign and hold.until <= @day.until and @day.relies_on(sign, signs, hold.until - 1us)
   }
 
+  claim if result is some(hold) { @day.dates_caution(hold, signs) }
+
   new = signs.filter(other => is_same_drop(other, sign))
-  relying = @spells.at_drop(sign).filter(
-    spell => serves(sign, spell.warning) and not new.any(other => serves(other, spell.warning))
-  )
+  if new.any(other => serves(other, sign)) { return none }
+
+  relying =
+    @spells.at_drop(sign).filter(spell => not new.any(other => serves(other, spell.warning)))
   last = try relying.max_by(spell => spell.until)
   prove @spells.has(last.warning, last.until - 1us)
-  Hold { sign, until: last.until }
+
+  beyond_it = relying.filter(spell => not serves(sign, spell.warning))
+  prove every spell in beyond_it { @spells.has(spell.warning, spell.from) }
+  Hold { sign, until: last.until, caution_from: beyond_it.min_by(spell => spell.from)?.from }
 }
 
 // With a day's signs on the ground, none of its moments has an unwarned drop.

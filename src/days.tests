@@ -232,7 +232,7 @@ test "each of a drop's old signs has its own hold, and one that came down twice 
     tomorrow = impose(cal, eve, shift(5000, 6000, 60, at(8, day: 3)))
     _ = issue(cal)
     move_clock(24h)
-    (slower, faster) = ("3200:20 02T23:00:00", "3300:60 02T16:00:00")
+    (slower, faster) = ("3200:20 02T23:00:00", "3300:60 02T23:00:00")
     expect holds(issue_next(cal)) == [slower]
     _ = cal.post("/restrictions/{tomorrow}/lift", "")
     expect holds(issue_next(cal)) == [faster, slower]
@@ -262,13 +262,14 @@ test "a list doesn't renew the holds of another night or another track" {
   })
 }
 
-test "a sign isn't held for a warning that it's too weak to serve" {
+test "a sign is held for a warning that it's too weak to serve, and its caution may have begun" {
   with_railway_at_noon((cal, eve) => {
     _ = impose(cal, eve, shift(5000, 6000, 60, at(8), at(10)))
     _ = issue(cal)
     _ = impose(cal, eve, shift(5000, 6000, 20, at(9), at(23)))
     move_clock(24h)
-    expect holds(next_night(eve)) == ["3300:60 02T09:00:00"]
+    expect holds(next_night(eve)) == ["3300:60 02T23:00:00"]
+    expect next_night(eve).text_at("plan.holds.0.caution_from") == at(9)
   })
 }
 
