@@ -33,8 +33,12 @@
     serves it is named as unwarned for that moment.
 16. A crew that keeps to the newest list's holds never takes away the only sign of a drop that still
     needs a warning before the morning, short of a later approval, lifting or table.
+17. A request with input that its route doesn't read changes nothing.
 
 ## Other rules
+- A query name that a route doesn't read is refused just after the token and the role, so before an
+  unknown id. A name that it does read may be empty, as in `at=`, which is like leaving it out.
+- A write that reads no body takes `{}` with any spacing. A GET's body is ignored.
 - A restriction runs from `from_m` up to `to_m`, which is the higher post in either direction. It
   lies on its track, and is below the line speed. One for both directions is two restrictions.
 - It's in force from `starts_at` or its approval, whichever is later, until just before `ends_at` or
@@ -50,9 +54,9 @@
   `proposed_by`. They come in the order given, with rising ids.
 - A controller's copies of an approved restriction are approved by that controller, at the time of the
   repeat. Each names what's unwarned as its approval would, with all of the copies in place.
-- A repeat is refused for the first of these: the caller's role (403), an unknown id (404), another
-  engineer's restriction (403), a body that can't be read (400, which covers the number of shifts and
-  the years of their times), `wrong_status`, the first shift that has `no_duration` or is
+- A repeat is refused for the first of these: the caller's role (403), a query (400), an unknown id
+  (404), another engineer's restriction (403), a body that can't be read (400, which covers the number
+  of shifts and the years of their times), `wrong_status`, the first shift that has `no_duration` or is
   `already_over`, and `track_full`.
 - A controller can't propose, except by repeating an engineer's proposal, and an engineer can't
   approve. An account's role never changes.

@@ -8,3 +8,7 @@ limits src/main.stet
   // One file says which rows a statement can reach. Plain SQL can reach any (stet doc POSTGRES).
   only src/access may use server/tables
   nobody may use db.unchecked
+
+  // One file adds the routes, so that each refuses input that it doesn't read.
+  only src/routes may use verbs.Verbs.read, verbs.Verbs.query, verbs.Verbs.write, verbs.Verbs.change
+  only src/routes may use http.Request.any_sent

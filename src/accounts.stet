@@ -6,15 +6,15 @@ import server/db { Page, Tx }
 import server/http { Created, Staff }
 import server/owned
 import server/row
-import server/verbs { Verbs }
 import ./access { Role }
+import ./routes { NoBody }
 
 pub fn add_routes(edit router: http.Router<Text>) {
-  router.change("POST /accounts", add_account)
-  router.read("GET /accounts", list_accounts)
+  routes.change(edit router, "POST /accounts", add_account)
+  routes.read(edit router, "GET /accounts", list_accounts)
 
   // A token is never stored, so a retry can't be sent the same one. It gets a new one.
-  router.change("POST /accounts/:id/token", replace_token, key: :ignored)
+  routes.change(edit router, "POST /accounts/:id/token", replace_token, key: :ignored)
 }
 
 type Name = Text where 1 <= it.char_count() <= 100
@@ -37,7 +37,7 @@ fn list_accounts(staff: Staff<Text>, paging: owned.Wanted<100>) -> Page<Account>
 
 // The account's last token stops working. `must_change` fails with 404 if no row matches, and
 // the database refuses a token for the first account.
-fn replace_token(staff: Staff<Text>, edit tx: Tx, id: Int) -> http.Response {
+fn replace_token(staff: Staff<Text>, edit tx: Tx, id: Int, _: NoBody) -> http.Response {
   token = auth.new_token()
   tx.must_change(
     "update {access.accounts_for_staff(staff)} set token_hash = {token.hash} where id = {id}"

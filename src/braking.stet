@@ -4,14 +4,14 @@ import json { Json }
 import sql { Row }
 import server/db { Tx }
 import server/http { SignedIn }
-import server/verbs { Verbs }
 import ./access { Controller }
 import ./units { Distance, Speed, top_speed }
+import ./routes
 
 pub fn add_routes(edit router: http.Router<Text>) {
-  router.query("GET /braking-table", show_table)
+  routes.query(edit router, "GET /braking-table", show_table)
   router.with(http.Options { max_body: 200_000 }, group => {
-    group.change("PUT /braking-table", replace_table)
+    routes.change(edit group, "PUT /braking-table", replace_table)
   })
 }
 

@@ -9,7 +9,6 @@ import json { Json }
 import sql { Everyone }
 import server/db { Db, Tx }
 import server/http
-import server/verbs { Verbs }
 import ./access { Controller, Engineer, Restrictions }
 import ./database
 import ./freed { OpenList }
@@ -18,12 +17,13 @@ import ./moments
 import ./restriction { Restriction, Status }
 import ./tracks
 import ./warnings { Warning }
+import ./routes { NoBody }
 
 pub fn add_routes(edit router: http.Router<Text>) {
-  router.change("POST /restrictions/:id/approve", approve)
-  router.change("POST /restrictions/:id/reject", reject)
-  router.change("POST /restrictions/:id/withdraw", withdraw)
-  router.change("POST /restrictions/:id/lift", lift)
+  routes.change(edit router, "POST /restrictions/:id/approve", approve)
+  routes.change(edit router, "POST /restrictions/:id/reject", reject)
+  routes.change(edit router, "POST /restrictions/:id/withdraw", withdraw)
+  routes.change(edit router, "POST /restrictions/:id/lift", lift)
 }
 
 // The restriction's own fields, and beside them what's unwarned on its track at one moment.
@@ -64,7 +64,7 @@ pub fn with_unwarned(
   }
 }
 
-fn approve(controller: Controller, edit tx: Tx, id: Int) -> Decided {
+fn approve(controller: Controller, edit tx: Tx, id: Int, _: NoBody) -> Decided {
   claim before Tx.save<Restrictions, Everyone, Restriction>(_, _, was, saved) {
     was.id.value == id and was.status == :proposed and saved.approved_by == controller.id
   }
@@ -98,7 +98,7 @@ fn approve(controller: Controller, edit tx: Tx, id: Int) -> Decided {
   with_unwarned(edit tx, approved, open, at)
 }
 
-fn reject(controller: Controller, edit tx: Tx, id: Int) -> Restriction {
+fn reject(controller: Controller, edit tx: Tx, id: Int, _: NoBody) -> Restriction {
   claim before Tx.save<Restrictions, Everyone, Restriction>(_, _, was, saved) {
     was.id.value == id
       and was.status == :proposed
@@ -116,7 +116,7 @@ fn reject(controller: Controller, edit tx: Tx, id: Int) -> Restriction {
   rejected
 }
 
-fn withdraw(engineer: Engineer, edit tx: Tx, id: Int) -> Restriction {
+fn withdraw(engineer: Engineer, edit tx: Tx, id: Int, _: NoBody) -> Restriction {
   claim before Tx.save<Restrictions, Everyone, Restriction>(_, _, was, saved) {
     was.id.value == id
       and was.status == :proposed
@@ -139,7 +139,7 @@ fn withdraw(engineer: Engineer, edit tx: Tx, id: Int) -> Restriction {
 }
 
 // This only marks the one restriction. No profile is stored, so there's none to repair.
-fn lift(controller: Controller, edit tx: Tx, id: Int) -> Decided {
+fn lift(controller: Controller, edit tx: Tx, id: Int, _: NoBody) -> Decided {
   // Its one write is the edit that `lifting_spares_the_others` is about.
   claim before Tx.save<Restrictions, Everyone, Restriction>(_, _, was, saved) {
     was.id.value == id

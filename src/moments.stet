@@ -2,7 +2,6 @@
 import json { Json }
 import server/db { Tx }
 import server/http { SignedIn }
-import server/verbs { Verbs }
 import ./access
 import ./braking
 import ./changes { Signs }
@@ -16,10 +15,11 @@ import ./speeds { Stretch }
 import ./tracks { Track }
 import ./units { Direction, GivenTime }
 import ./warnings { Warning }
+import ./routes
 
 pub fn add_routes(edit router: http.Router<Text>) {
-  router.query("GET /tracks/:id/profile", show_profile)
-  router.query("GET /tracks/:id/signs", show_signs)
+  routes.query(edit router, "GET /tracks/:id/profile", show_profile)
+  routes.query(edit router, "GET /tracks/:id/signs", show_signs)
 }
 
 // Returns the track's restrictions that may be in force at some time from `first` to `last`. This

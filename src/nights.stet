@@ -11,7 +11,6 @@ import time { Date }
 import server/db { Db, Page, Tx }
 import server/http { Created, SignedIn }
 import server/owned
-import server/verbs { Verbs }
 import ./access { Controller, Lists }
 import ./calendar { Calendar }
 import ./changes { Changes, Signs }
@@ -21,12 +20,13 @@ import ./flags { Flags }
 import ./moments
 import ./tracks { Track }
 import ./warnings { Warning }
+import ./routes { NoBody }
 
 pub fn add_routes(edit router: http.Router<Text>) {
-  router.query("GET /tracks/:id/nights/:night", preview)
-  router.change("POST /tracks/:id/nights/:night/issue", issue)
-  router.query("GET /tracks/:id/lists", list_issued)
-  router.query("GET /tracks/:id/lists/:number", show_issued)
+  routes.query(edit router, "GET /tracks/:id/nights/:night", preview)
+  routes.change(edit router, "POST /tracks/:id/nights/:night/issue", issue)
+  routes.query(edit router, "GET /tracks/:id/lists", list_issued)
+  routes.query(edit router, "GET /tracks/:id/lists/:number", show_issued)
 }
 
 data Plan is Json {
@@ -159,7 +159,7 @@ fn preview(_: SignedIn<Text>, edit tx: Tx, id: Int, night: Date) -> Preview {
 }
 
 // A night may be issued again, as after a late approval. The new list only has what's still to do.
-fn issue(controller: Controller, edit tx: Tx, id: Int, night: Date) -> Created<Issued> {
+fn issue(controller: Controller, edit tx: Tx, id: Int, night: Date, _: NoBody) -> Created<Issued> {
   claim before Tx.insert<Lists, sql.Everyone, Issued>(_, _, list) {
     list.track_id == id and list.night == night and is_tonight(night) and list.follows_last_list()
   }

@@ -5,17 +5,17 @@ import server/db { Db, Page, Tx }
 import server/http { Created, SignedIn }
 import server/owned
 import server/row
-import server/verbs { Verbs }
 import ./access { Engineer }
 import ./database
 import ./restriction { Restriction, Status }
 import ./tracks
 import ./units { Direction, GivenTime, Post, Speed }
+import ./routes
 
 pub fn add_routes(edit router: http.Router<Text>) {
-  router.change("POST /tracks/:id/restrictions", propose)
-  router.query("GET /tracks/:id/restrictions", list_restrictions)
-  router.read("GET /restrictions/:id", show_restriction)
+  routes.change(edit router, "POST /tracks/:id/restrictions", propose)
+  routes.query(edit router, "GET /tracks/:id/restrictions", list_restrictions)
+  routes.read(edit router, "GET /restrictions/:id", show_restriction)
 }
 
 // How many restrictions a track may have that aren't yet over. This bounds the work of a profile.

@@ -6,7 +6,6 @@ import json { Json }
 import server/db { Db, Tx }
 import server/http { Created }
 import server/row
-import server/verbs { Verbs }
 import ./access { EngineerOrController }
 import ./database
 import ./decisions
@@ -15,9 +14,10 @@ import ./proposals
 import ./restriction { Restriction }
 import ./units { GivenTime }
 import ./warnings { Warning }
+import ./routes
 
 pub fn add_routes(edit router: http.Router<Text>) {
-  router.change("POST /restrictions/:id/repeat", repeat)
+  routes.change(edit router, "POST /restrictions/:id/repeat", repeat)
 }
 
 data Shift is Json { starts_at: GivenTime, ends_at: GivenTime? = none }

@@ -26,6 +26,7 @@ test "a request isn't carried out as if part of it hadn't been sent" {
       expect cal.post(path, body).status() == 400
     }
 
+    expect cal.post("/restrictions/1/lift", "later").text_at("error") == "this route reads no body"
     expect cal.post("{issue}?preview=true", "").status() == 400
     expect eve.get("/restrictions/1").text_at("status") == "approved"
     expect eve.get("/restrictions/2").text_at("status") == "proposed"

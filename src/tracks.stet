@@ -6,15 +6,15 @@ import server/db { Page, Tx }
 import server/http { Created, SignedIn }
 import server/owned
 import server/row_ids { Id }
-import server/verbs { Verbs }
 import ./access { Controller, Tracks }
 import ./speeds { Stretch }
 import ./units { Distance, Post, Speed }
+import ./routes
 
 pub fn add_routes(edit router: http.Router<Text>) {
-  router.change("POST /tracks", add_track)
-  router.read("GET /tracks", list_tracks)
-  router.query("GET /tracks/:id", show_track)
+  routes.change(edit router, "POST /tracks", add_track)
+  routes.read(edit router, "GET /tracks", list_tracks)
+  routes.query(edit router, "GET /tracks/:id", show_track)
 }
 
 pub data Track is Json, Row {
