@@ -94,6 +94,20 @@ test "the ground changes at the morning that the settings give, up to the first 
   })
 }
 
+test "a morning that has a list doesn't go by its preview when an earlier night is issued after it" {
+  with_railway_at_noon((cal, eve) => {
+    start(["MORNING=11:30"])
+    issue(cal)
+    start(["MORNING=12:30"])
+    terms = Terms { starts_at: "2027-03-03T02:00:00Z", ends_at: "2027-03-03T04:00:00Z" }
+    expect unwarned_on_approving(cal, eve, terms) == "3300>5000:60"
+    issue(cal, "2027-02-28")
+    expect unwarned_at(eve, terms.starts_at) == "3300>5000:60"
+    expect unwarned_on_approving(cal, eve, Terms { ..terms, from_m: 9000, to_m: 9500 })
+      == "3300>5000:60 7300>9000:60"
+  })
+}
+
 test "an approval from tomorrow's morning is only unwarned if tonight's list came before it" {
   is_issued = each(false, true)
   with_railway_at_noon((cal, eve) => {
