@@ -1,9 +1,9 @@
 // Tests of the whole service.
 import json { Json }
 import random { Rng }
-import time { Date }
+import time
 import server/access_test { Customer }
-import server/scenarios { TestClient, checkpoint, move_clock }
+import server/scenarios { TestClient, checkpoint, move_clock, start }
 import ./model { Job, Line, Marks, Night, Part, Sign, Table }
 import ./scenes {
   Terms, Times, admin, new_account, new_track, put_table, send_proposal, send_repeat, with_railway,
@@ -42,6 +42,7 @@ type Step =
   | replace_table(rate: Small, gap: Small)
   | pass(Small)
   | pass_hours(Small)
+  | move_mornings(Small)
   | issue(Which)
   | look(Which, when: Small?)
   | look_around(Which)
@@ -51,8 +52,6 @@ type Step =
 type Railway { cal: TestClient, eve: TestClient, lines: List<Line>, table: Table = [] }
 
 fn now() -> Moment { Moment.from_ms(checkpoint().at) }
-fn tonight() -> Date { time.date(now() - 6h) }
-fn morning_after(night: Date) -> Moment { night.start_of_day() + 30h }
 
 // The tracks share some of their posts, so that one's restrictions would show on the other.
 fn open_railway() -> Railway {
@@ -85,6 +84,13 @@ fn Railway.replace_table(edit self, rate: Int, gap: Int) {
   can_stop = rows.any(((from, to, _)) => to == 0 and @lines.all(line => line.speed <= from))
   expect put_table(@cal, rows).status() == if can_stop { 200 } else { 409 }
   if can_stop { @table = rows }
+}
+
+// Restarts the server with its mornings some hours from this one, so that tonight often changes.
+fn Railway.move_mornings(edit self, hours: Int) {
+  hour = (now().seconds() / 3600 + hours) % 24
+  start(["MORNING={hour.zero_pad(2)}:00"])
+  for edit line in @lines { line.move_mornings(1h * hour) }
 }
 
 fn Railway.propose(edit self, draft: Draft, then: Verb?) {
@@ -177,25 +183,26 @@ fn Railway.check_statuses(self) {
 
 fn Railway.issue(edit self, track: Which) {
   edit line = @lines[Int(track)]
-  list = @cal.post("/tracks/{line.id}/nights/{tonight()}/issue", "")
+  morning = line.last_morning(now()) + 24h
+  list = @cal.post("/tracks/{line.id}/nights/{time.date(morning - 24h)}/issue", "")
   plan = json.decode<Night>(list.json_at("plan"))
-  expect plan.sorted() == line.night(@table, morning_after(tonight()), line.standing)
+  expect plan.sorted() == line.night(@table, morning, line.standing)
 
   expect plan.reasons.map(reason => reason.sign) == plan.signs
 
   line.carry_out(plan, json.decode<Moment>(list.json_at("issued_at")))
-  expect line.standing == line.signs_for_day(@table, morning_after(tonight()))
+  expect line.standing == line.signs_for_day(@table, morning)
   expect @eve.get("/tracks/{line.id}/lists/{line.lists.size}").body == list.body
 
   // No moment of the list's day has an unwarned drop.
-  for at in line.times_of_day(morning_after(tonight())) {
+  for at in line.times_of_day(morning) {
     expect @eve.get("/tracks/{line.id}/signs?at={at}").json_at("unwarned") == "[]"
   }
 }
 
 fn Railway.preview(self, track: Which, later: Int) {
   line = @lines[Int(track)]
-  morning = morning_after(tonight()) + 24h * later
+  morning = line.last_morning(now()) + 24h * (later + 1)
   before = if later == 0 { line.standing } else { line.signs_for_day(@table, morning - 24h) }
   reply = @eve.get("/tracks/{line.id}/nights/{time.date(morning - 24h)}")
   expect json.decode<Night>(reply.json_at("plan")).sorted() == line.night(@table, morning, before)
@@ -245,6 +252,7 @@ fn Railway.follow(edit self, step: Step) {
     :replace_table(rate, gap) => @replace_table(1 + rate, 1 + gap)
     :pass(turns) => move_clock(7h * turns)
     :pass_hours(hours) => move_clock(1h * hours)
+    :move_mornings(hours) => @move_mornings(hours - 4)
     :issue(track) => @issue(track)
     :look(track, when) => @look(track, when)
     :look_around(track) => @look_around(track)
@@ -340,6 +348,14 @@ test "whenever a crew comes, what it may leave without a sign is named, and noth
   set_time_limit(120s)
   var rng = random.new(each(1, 2, 3, 4, 5, 6))
   compare_with_model(List.filled_by(120, _ => any_late_step(edit rng)))
+}
+
+test "the service agrees with the model whatever order the nights are issued in" {
+  set_time_limit(120s)
+  var rng = random.new(each(1, 2, 3, 4, 5, 6))
+  compare_with_model(List.filled_by(120, _ => {
+    if rng.chance(0.25) { :move_mornings(rng.below(9)) } else { any_late_step(edit rng) }
+  }))
 }
 
 // ## Given times

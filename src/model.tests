@@ -63,6 +63,7 @@ pub data Line {
   jobs: List<Job> = [],
   standing: List<Sign> = [],  // The signs that the crew has left up.
   lists: List<Sheet> = [],
+  mornings: Duration = 6h,  // How long after midnight in UTC each night ends.
 }
 
 // An issued list, with the signs that it removed or changed.
@@ -231,9 +232,18 @@ pub fn Line.carry_out(edit self, plan: Night, issued: Moment) {
   })
 }
 
-// Every morning is at 06:00 UTC.
+// A list stays with its night, and so is due at the new time.
+pub fn Line.move_mornings(edit self, to: Duration) {
+  for edit list in @lists { list.morning += to - @mornings }
+  @mornings = to
+}
+
+pub fn Line.last_morning(self, at: Moment) -> Moment {
+  (at - @mornings).round_down(24h) + @mornings
+}
+
 fn Line.on_the_ground(self, table: Table, at: Moment, now: Moment) -> List<Sign> {
-  morning = (at - 6h).round_down(24h) + 6h
+  morning = @last_morning(at)
   if morning > now and @lists.all(list => list.morning != morning) {
     return @signs_for_day(table, morning)
   }
