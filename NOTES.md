@@ -1,6 +1,11 @@
 # Notes
 
 ## Open questions for the owner
+- **Should an earlier night's list put an end to a later night's freeing?** Say that a list frees a drop,
+  `MORNING` is made later, and the night before is issued and installs that sign again. Crews work in
+  order, so the sign stands all day, as rule 3 says. But the ticket frees the drop until the first list's
+  own morning, for every `unwarned`, and a crew that reads only that night's lists would remove the
+  sign. So we go on naming the warning until then, which at worst costs a caution.
 - **May an engineer's repeat put restrictions in force?** The ticket lets an engineer repeat their own
   restriction, and gives a copy the original's status. For an approved original, that would let an
   engineer impose it at any times, even for good, and rule 6 says that only a controller can. We keep
@@ -109,11 +114,12 @@
 - A preview of a later night supposes that the night before will have been issued, and so starts from
   that night's whole day's signs.
 - The signs on the ground at a moment go by the latest morning at or before it. If that morning is
-  still to come and the track has no list for it yet, they're the signs of its preview, which leave
-  nothing unwarned that day. Otherwise they're those of the track's last list for that morning or an
+  still to come and the track has no list for it yet, they're the signs of its preview, which serve
+  every warning that day. Otherwise they're those of the track's last list for that morning or an
   earlier one, or none without one.
 - A list's morning is that of its night by the present `MORNING` and `TIME_ZONE`, even if it was
-  issued under others.
+  issued under others. So nights can be issued out of order. A morning that has a list still never goes
+  by its preview, and the last list is the one that was issued last.
 - A warning is unwarned unless a sign on the ground has the same direction and drop, shows that speed
   or a lower one, and stands at least as far ahead of the drop.
 - A list frees a drop if it or an earlier list of its night removes or changes a sign there. That's

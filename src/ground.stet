@@ -97,6 +97,14 @@ fn last_list_by(edit tx: Tx, track: Track, night: Date) -> Listed? {
     """)
 }
 
+// A night's list needn't be that last one, since a change of MORNING can bring an earlier night
+// back.
+fn has_list(edit tx: Tx, track: Track, night: Date) -> Bool {
+  tx.one<Int>(
+    "select number from {access.lists()} where track_id = {track.id} and night = {night} limit 1"
+  ) is not none
+}
+
 // What's named goes by the latest morning at or before the moment, the list that was loaded for it,
 // and the open lists.
 pub spec fn are_unwarned(
@@ -123,16 +131,23 @@ spec fn are_unwarned_after(
   night: Date,
   morning: Moment,
 ) -> Bool {
-  any last_list_by(_, of_track, by_night) returned last {
-    of_track == track and by_night == night and any database.now(_) returned now {
-      if now < morning and not (last is some(its_own) and its_own.night == night) {
-        are_in_doubt(named, needed, needed, open, night, at)
-      } else if last is some(list) {
-        are_in_doubt(named, needed, list.signs.value, open, night, at)
-      } else {
-        named == needed
+  any database.now(_) returned now {
+    if now < morning and has_no_list(track, night) {
+      are_in_doubt(named, needed, needed, open, night, at)
+    } else {
+      any last_list_by(_, of_track, by_night) returned last {
+        of_track == track and by_night == night and match last {
+          some(list) => are_in_doubt(named, needed, list.signs.value, open, night, at)
+          none => named == needed
+        }
       }
     }
+  }
+}
+
+spec fn has_no_list(track: Track, night: Date) -> Bool {
+  any has_list(_, of_track, of_night) returned found {
+    of_track == track and of_night == night and not found
   }
 }
 
@@ -148,14 +163,13 @@ pub fn unwarned(
   claim if succeeds { are_unwarned(result, needed, track, open, at) }
 
   (night, morning) = settings.Given<Calendar>.get().last_night(at) else return needed
-  last = last_list_by(edit tx, track, night)
 
   // A preview's signs serve every moment of its day (`days.no_moment_is_unwarned`), so the moment's
   // own warnings can stand in for them.
-  if database.now(edit tx) < morning and last?.night != night {
+  if database.now(edit tx) < morning and not has_list(edit tx, track, night) {
     return in_doubt(needed, needed, open, night, at)
   }
 
-  list = last else return needed
+  list = last_list_by(edit tx, track, night) else return needed
   in_doubt(needed, list.signs.value, open, night, at)
 }

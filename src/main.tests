@@ -194,18 +194,28 @@ fn Railway.issue(edit self, track: Which) {
   expect line.standing == line.signs_for_day(@table, morning)
   expect @eve.get("/tracks/{line.id}/lists/{line.lists.size}").body == list.body
 
-  // No moment of the list's day has an unwarned drop.
+  // No moment of the list's day has an unwarned drop. If MORNING has brought this night back,
+  // though, a later night's list may already have freed one.
+  is_overtaken = line.lists.any(other => other.morning > morning)
   for at in line.times_of_day(morning) {
-    expect @eve.get("/tracks/{line.id}/signs?at={at}").json_at("unwarned") == "[]"
+    named = json.decode<List<Sign>>(@eve.get("/tracks/{line.id}/signs?at={at}").json_at("unwarned"))
+    expect named.sorted() == if is_overtaken { line.unwarned(@table, at, now()) } else { [] }
   }
 }
 
 fn Railway.preview(self, track: Which, later: Int) {
   line = @lines[Int(track)]
   morning = line.last_morning(now()) + 24h * (later + 1)
-  before = if later == 0 { line.standing } else { line.signs_for_day(@table, morning - 24h) }
+
+  // Only tonight's plan goes by the lists, even if a later night already has one.
+  expected = if later == 0 {
+    line.night(@table, morning, line.standing)
+  } else {
+    Line { ..line, lists: [] }.night(@table, morning, line.signs_for_day(@table, morning - 24h))
+  }
+
   reply = @eve.get("/tracks/{line.id}/nights/{time.date(morning - 24h)}")
-  expect json.decode<Night>(reply.json_at("plan")).sorted() == line.night(@table, morning, before)
+  expect json.decode<Night>(reply.json_at("plan")).sorted() == expected
 }
 
 // Reads the track as it is now, or at a whole hour of the past or the future.
