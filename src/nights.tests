@@ -90,6 +90,23 @@ test "a list flags crowding, and names the restrictions that start or end during
   })
 }
 
+test "a start at the morning is in the day that it opens, and an end in the day that it closes" {
+  with_railway_at_noon((cal, eve) => {
+    early = Terms { starts_at: "2027-03-02T06:00:00Z", ends_at: "2027-03-02T14:00:00Z" }
+    late = Terms { starts_at: "2027-03-02T22:00:00Z", ends_at: "2027-03-03T06:00:00Z" }
+    both: List<Int> = [
+      impose(cal, eve, early),
+      impose(cal, eve, Terms { ..late, from_m: 9000, to_m: 9500 }),
+    ]
+    plan = plan_in(send_issue(cal))
+    expect (plan.starting_that_day, plan.ending_that_day) == (both, both)
+    for date in [2, 3] {
+      later = plan_in(eve.get("/tracks/1/nights/2027-03-0{date}"))
+      expect later.starting_that_day.is_empty() and later.ending_that_day.is_empty()
+    }
+  })
+}
+
 test "warnings out of order are flagged in the signs, the preview and the list" {
   with_railway_at_noon((cal, eve) => {
     for terms in [
