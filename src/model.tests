@@ -370,10 +370,12 @@ pub fn Line.night(self, table: Table, morning: Moment, before: [Sign]) -> Night 
     holds: @hold(table, morning, before + earlier, signs),
     signs,
     starting_that_day: approved.filter(job => is_in_day(job.starts, morning)).map(job => job.id),
-    ending_that_day: approved.filter(job => is_in_day(job.ends, morning)).map(job => job.id),
+    ending_that_day: approved
+      .filter(job => is_in_day(job.ends.map(end => end - 1us), morning))
+      .map(job => job.id),
   }
 }
 
 fn is_in_day(at: Moment?, morning: Moment) -> Bool {
-  at is some(moment) and morning < moment < morning + 24h
+  at is some(moment) and morning <= moment < morning + 24h
 }

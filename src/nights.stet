@@ -57,6 +57,7 @@ spec fn Plan.fits(
   opaque
   @morning == day.from
     and day.requires(@signs)
+    and day.has_starts_and_ends(@starting_that_day, @ending_that_day)
     and @changes.are_between(previous, @signs)
     and @flags.are_for(@signs, track.line(), track.sign_spacing_m)
     and (@reasons is some(reasons) and day.explains(@signs, reasons))
