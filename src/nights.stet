@@ -35,7 +35,8 @@ data Plan is Json {
   signs: Signs,  // What stands once the changes are made.
   flags: Flags,
 
-  // The ids of restrictions that start or end after this morning and before the next.
+  // The ids of restrictions that start or end in the day. A start at a morning is in the day that
+  // it opens, and an end in the day that it closes.
   starting_that_day: List<Int>,
   ending_that_day: List<Int>,
 
@@ -263,10 +264,10 @@ fn plan_night(
     signs,
     flags: flags.flag(signs, track.line(), track.sign_spacing_m),
     starting_that_day: that_day
-      .filter(one => morning < one.starts_at < next_morning)
+      .filter(one => morning <= one.starts_at < next_morning)
       .map(one => one.id.value),
     ending_that_day: that_day
-      .filter(one => one.ends_at is some(end) and end < next_morning)
+      .filter(one => one.ends_at is some(end) and morning < end <= next_morning)
       .map(one => one.id.value),
     reasons: needs.reasons(signs),
     holds: day_before.holds(previous, earlier, signs),

@@ -75,14 +75,14 @@ test "a list makes up for missed nights, late decisions and a new table" {
 test "a list flags crowding, and names the restrictions that start or end during the day" {
   with_railway((cal, eve) => {
     (morning, next_morning) = ("2027-03-02T06:00:00Z", "2027-03-03T06:00:00Z")
-    _ = impose(cal, eve, Terms { starts_at: morning, ends_at: next_morning })
+    whole = impose(cal, eve, Terms { starts_at: morning, ends_at: next_morning })
     _ = impose(cal, eve, Terms { starts_at: next_morning })
     _ = impose(cal, eve, Terms { ends_at: morning })
     brief =
       impose(cal, eve, Terms { starts_at: "2027-03-02T10:00:00Z", ends_at: "2027-03-02T15:00:00Z" })
     _ = impose(cal, eve, Terms { from_m: 5400, speed: 40 })
     plan = plan_in(send_issue(cal))
-    expect plan.starting_that_day == [brief] and plan.ending_that_day == [brief]
+    expect plan.starting_that_day == [whole, brief] and plan.ending_that_day == [whole, brief]
     expect plan.work() == "+3300:60 +5100:40" and plan.flags.crowded.is_empty()
     _ = impose(cal, eve, Terms { from_m: 5500, speed: 20 })
     expect plan_in(send_issue(cal)).flags.crowded.map(sign => sign.brief())
