@@ -110,7 +110,7 @@
 - Every issued list is taken to be carried out, in order, by its morning.
 - A night can be issued again, as after a late approval. A crew reads all of a night's lists, since
   each only has what's left to do. It does all of their work on a drop at once, when the newest list's
-  holds on that drop have ended.
+  holds on that drop have ended. If one lasts until the morning, the new sign goes up beforehand.
 - A preview of a later night supposes that the night before will have been issued, and so starts from
   that night's whole day's signs.
 - The signs on the ground at a moment go by the latest morning at or before it. If that morning is

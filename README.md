@@ -53,6 +53,10 @@ write that's sent again within a day with the same `Idempotency-Key` header is o
 from making a token. If its reply was over 1 MiB, as a very long list's or a repeat's can be, sending
 it again gets 409 `already_done`, so read back what it made.
 
+**Input that a route doesn't read gets 400, and changes nothing.** That's a query name, which the
+answer's `field` gives, or a field of a body. A write that reads no body takes none or `{}`. A bad token
+or the wrong role is refused first, and `/healthz` takes anything.
+
 | Route | Who | What |
 |-|-|-|
 | `POST /accounts` | admin | Adds `{name, role}` |
@@ -87,10 +91,15 @@ the lowest speed that its drop needs that day, from the farthest post. A plan al
 - `reasons`, a `{sign, restrictions}` for each sign. Those are the restrictions that make its drop, each
   as `{id, job, speed, from, until}`, with the times that it's in force that day.
 - `holds`, a `{sign, until}` for each old sign that **a crew mustn't remove or change before `until`**,
-  since trains still need it. Any other work may be done at any hour.
+  since its drop still needs a warning that the new signs don't serve. If the old sign is too close or too
+  fast for such a warning, the hold also has `caution_from`, the first moment of the day when that's so.
+  A sign whose replacement is at least as slow and as far out has no hold, and any work that has none
+  may be done at any hour.
 - `starting_that_day` and `ending_that_day`, the ids of the restrictions that start or end in the day.
+  A start at a morning is in the day that it opens, and an end in the day that it closes.
 
-A list that was issued before there were `reasons`, `holds` or `out_of_order` doesn't have them.
+A list that was issued before there were `reasons`, `holds`, `caution_from` or `out_of_order` doesn't
+have them.
 
 **If a night has several lists,** a crew has the `changes` of them all to make, and goes by the newest
 one's `holds`. After its own, that has fresh holds for the signs that the earlier lists removed or
@@ -104,15 +113,35 @@ its last hold has ended:
 A list from a build that didn't renew holds only has its own. If that's a night's newest, keep to the
 holds of all of its lists, or issue it again.
 
-A warning is `unwarned` if no sign on the ground serves it at that moment, so drivers have to be
-cautioned. A morning that's still to come and has no list yet is taken to have its preview's signs,
-which leave nothing unwarned that day. The answers to approving and lifting name all that's unwarned
-on the track just after the decision, but **they look at one moment alone**: when the restriction
-comes into force for an approval, and now for a lifting. A drop can still be unwarned later, as when a
-night's list is missed or isn't issued again after a late change, so ask the signs route about any
-other moment. Since each reads the whole track, decisions on one track take turns, at a few hundredths
-of a second each when it's full. A repeat with 31 approved copies then takes about 0.3 s, and starts
-again if a decision gets in first.
+A warning is `unwarned` if no sign on the ground is sure to serve it at that moment, so drivers have to
+be cautioned. The ground has the last morning's signs. A morning that's still to come and has no list
+yet is taken to have its preview's, which serve its whole day.
+
+**A sign that a crew may have taken down isn't counted on.** Where a night's lists remove or change a
+sign, each list *frees* that drop once it's issued and its holds there have ended, unless the night's
+next list was issued before then. From then until that morning, a warning there is also unwarned unless
+that list's `signs` serve it. So for an overrun, issue the night again before the old hold ends.
+
+## Limits
+- **After a late approval, lifting or table, issue the night again.** The answers to approving and
+  lifting name all that's unwarned on the track, but **they look at one moment alone**: when the
+  restriction comes into force for an approval, and now for a lifting. A new table names nothing. A drop
+  can still be unwarned later, so ask the signs route about any other moment.
+- An engineer's copies are proposals, so their overrun isn't in force until a controller approves it.
+- No sign comes twice in `holds`, but that means the exact sign. Two for one drop that differ in speed or
+  post each have a hold.
+- Held signs aren't compared for flags, so one can crowd a new sign with no flag.
+- Whether a braking distance is believable is for the controller to judge. A table that has 160 to 100 in
+  100 m is accepted, and signs are placed by it.
+- If a hold lasts until the morning, the crew puts the new sign up beforehand, and takes the old one down
+  afterward.
+- On extreme tracks, a plan can run out of memory, be started again by other tracks' decisions until it
+  fails, or make other requests fail. The next section says when.
+- Decisions on one track take turns, since each reads the whole track. When it's full, each takes a few
+  hundredths of a second. A repeat with 31 approved copies takes about 0.3 s, and starts again if a
+  decision gets in first.
+- Every `unwarned` also reads the lists that its moment's night already has. On a full track, each of
+  those adds about 5 ms, or 10 ms to the largest repeat.
 
 ## How long a plan takes
 A plan works out the warnings afresh each time that a restriction starts or ends, in its own day and
@@ -125,15 +154,16 @@ times, and a table of 1,000 rows:
 | On top of each other | 0.2 to 2 s |
 | End to end, and all within one braking distance, which is the slowest that we know of | 2 to 5 s |
 
-**The limit is 30 s,** after which the request fails. A full track stays well within that, even if both
-days are like the last row. But restrictions that have ended or been lifted don't count toward the
-2,000, and those of the day before still add to the work. So do the night's earlier lists: after 120
-that each moved 1,900 signs, a list took 0.6 s longer.
+**The limits are 30 s and 256 MiB,** past which the request fails. A full track stays well within that
+time, even if both days are like the last row. But restrictions that have ended or been lifted don't
+count toward the 2,000, and those of the day before still add to the work. So do the night's earlier
+lists: after 120 that each moved 1,900 signs, a list took 0.6 s longer. Memory ran out when 1,025 shifts
+covered and uncovered 970 drops on each of the two days.
 
 While a plan is worked out, other requests on the same core wait, and after 3 s one that's partway
-through a transaction may fail. Issuing starts again if a decision on its track gets in first, so it
-takes a few times as long while those keep coming. If the plan takes over 2 s, it may need them to
-pause.
+through a transaction may fail. Issuing starts again if a decision gets in first, even one on another
+track, so it takes a few times as long while those keep coming. If the plan takes over 2 s, it may fail
+unless they pause.
 
 ## What's proved
 A proof can't see what a SQL statement does. So these hold of each successful answer, for whatever
@@ -154,11 +184,13 @@ stands at least as far ahead.
   exactly the warnings of the pairs that a train passes in one order and whose drops it reaches in the
   other, each once and in the order of `signs`. Only an answer's own `signs` are compared, so an old sign
   that's still held can crowd a new one with no flag.
-- **Unwarned drops.** `unwarned` has exactly those of the moment's warnings that no sign on the ground
-  serves, in their order. An approval looks at when the restriction comes into force, and a lifting at
-  its own time, each after it's saved. The ground goes by a morning at or before the moment, and nothing
-  is named if that morning is still to come and has no list. That it's the latest such morning is only
-  tested. **A sign counts as standing until the next morning, even if a crew has already removed it.**
+- **Unwarned drops.** `unwarned` has exactly those of the moment's warnings that the last morning's signs
+  don't serve, or whose drop is freed by a list whose signs don't, in their order. So a warning is named
+  if there's been any time when a crew could work to the night's newest list, keep to its holds, and leave
+  the warning unserved. An approval looks at when the restriction comes into force, and a lifting at its
+  own time, each after it's saved. The ground goes by a morning at or before the moment, and only freed
+  drops are named if that morning is still to come and has no list. That it's the latest such morning,
+  and finding whether it has a list, are only tested.
 - **Loading.** A route asks for its own track's restrictions, for a span that includes the moment.
   Leaving out those that are never in force in that span changes no meter's limit.
 - **Lifting.** The lift route saves one row, that of the approved restriction that it was asked
@@ -189,13 +221,16 @@ stands at least as far ahead.
   speed is one that some moment needs at its drop, and so is its post. Their order is only tested.
 - **Reasons.** Each sign has one, in order, with exactly the restrictions that make its drop, and the
   part of the day that each is in force. That they come by id is only tested.
+- **Starts and ends.** A plan names exactly the restrictions whose `starts_at` is in its day, and those
+  whose last moment before `ends_at` is.
 - **Holds.** An old sign is one that a plan starts from, or that an earlier list of the night removed or
-  changed. It's held exactly when the day that ends at the plan's morning needs a warning that it serves
-  and the new signs don't. The hold lasts until that need is over. So a crew that keeps to the newest
-  list's holds, and does each drop's work at once, never leaves a warning unserved that was served before.
+  changed. It's held exactly when no new sign serves it, and the day that ends at the plan's morning needs
+  a warning at its drop that the new signs don't serve. The hold lasts until that need is over. It has
+  `caution_from` exactly when the old sign doesn't serve one of those warnings, and that's the first such
+  moment. So a crew that keeps to the newest list's holds, and does each drop's work at once, never leaves
+  a warning unserved that was served before, and never takes away the only sign of a drop that needs one.
   That includes a shift that was extended before that list. **But a hold doesn't put back a sign that's
-  already down, or keep one that's too close or too fast for the extended shift.** That holds are in order,
-  and each there once, is only tested.
+  already down.** That holds are in order, and each there once, is only tested.
 - **Roles.** Only a caller who signed in as a controller passes the check that it takes to approve,
   reject, lift, issue, add a track or set the table, only an engineer the one to propose or withdraw,
   and only those two the one to repeat. Finding a token's account and role is only tested.
@@ -206,20 +241,23 @@ stands at least as far ahead.
   - A restriction's terms and decisions are never rewritten, and it's never deleted.
   - A track's lists are numbered in turn, each is in a controller's name, and its changes lead from
     the signs of the one before to its own. None is ever changed or deleted. The rest of a plan isn't
-    checked, and a last list that the service can't read stops that track's lists. If it's the signs
-    that can't be read, the signs route, approving and lifting fail too, for moments that go by it.
+    checked, and a last list that the service can't read stops that track's lists. If it's the signs,
+    changes or holds that can't be read, an answer whose `unwarned` goes by that list can fail too.
     Changes that can't be read in any of a night's lists stop that night's later ones.
   - The braking table can stop a train on every track.
   - Account 1 has no token but `ADMIN_TOKEN`.
   - An account's role, and a track's ends and line speed, never change.
 - **Checked on every call:** that the table has that stop, that a plan has no two signs for one drop,
   and that the row which a decision is about has the id that was asked for.
-- **Only tested:** what the queries return, the JSON of the replies, when a night ends, the
-  restrictions that start or end that day, the other checks on input (such as the years of a given
-  time), tokens, the list of accounts, what only an admin may do, and that old lists can be read.
+- **Only tested:** what the queries return, the JSON of the replies, when a night ends, the other checks
+  on input (such as the years of a given time), tokens, the list of accounts, what only an admin may do,
+  and that old lists can be read.
   - A plain model (src/model.tests) follows two tracks through proposals, repeats, every decision, new
-    tables and passing time. Their statuses, profiles, signs, flags, previews, lists, reasons, holds and
-    unwarned drops have to match it. So do hundreds of drawn days that are full of ties.
+    tables, changes of `MORNING` and passing time. Their statuses, profiles, signs, flags, previews, lists,
+    reasons and holds have to match it. So do hundreds of drawn days that are full of ties. What's unwarned
+    has to be just what its crew could leave unserved, whenever it comes.
+  - Every route is sent query names that it doesn't read, and every write such bodies. Each has to be
+    refused, and leave the rows as they were.
   - The query for restrictions is tried on each order of a start, an end, an approval and a closing,
     a millisecond apart.
   - A simulated driver never breaks a limit, either with the signs that are needed, or with old ones
