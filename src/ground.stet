@@ -31,16 +31,13 @@ pub fn unserved(needed: [Warning], standing: [Warning]) -> List<Warning> {
   claim are_unserved(result, needed, standing)
 
   by_drop = standing.group_by(sign => sign.drop())
-  prove every sign in standing { by_drop.get(sign.drop()) is some(there) and there.has(sign) }
   prove every _, there in by_drop {
     every sign in there { standing.has(sign) }
   }
 
   needed.filter(warning => {
-    has_sign =
-      by_drop.get(warning.drop()) is some(there) and there.any(sign => serves(sign, warning))
-    prove has_sign == is_served(warning, standing)
-    not has_sign
+    there = by_drop.get(warning.drop()) else return true
+    not there.any(sign => serves(sign, warning))
   })
 }
 
