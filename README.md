@@ -221,8 +221,8 @@ stands at least as far ahead.
   speed is one that some moment needs at its drop, and so is its post. Their order is only tested.
 - **Reasons.** Each sign has one, in order, with exactly the restrictions that make its drop, and the
   part of the day that each is in force. That they come by id is only tested.
-- **Starts and ends.** A plan names exactly the restrictions whose `starts_at` is in its day, and those
-  whose last moment before `ends_at` is.
+- **Starts and ends.** Of the restrictions that it loaded, a plan names exactly those whose `starts_at` is in
+  its day, and those whose last moment before `ends_at` is.
 - **Holds.** An old sign is one that a plan starts from, or that an earlier list of the night removed or
   changed. It's held exactly when no new sign serves it, and the day that ends at the plan's morning needs
   a warning at its drop that the new signs don't serve. The hold lasts until that need is over. It has
