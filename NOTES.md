@@ -1,16 +1,5 @@
 # Notes
 
-## Open questions for the owner
-- **Should an earlier night's list put an end to a later night's freeing?** Say that a list frees a drop,
-  `MORNING` is made later, and the night before is issued and installs that sign again. Crews work in
-  order, so the sign stands all day, as rule 3 says. But the ticket frees the drop until the first list's
-  own morning, for every `unwarned`, and a crew that reads only that night's lists would remove the
-  sign. So we go on naming the warning until then, which at worst costs a caution.
-- **May an engineer's repeat put restrictions in force?** The ticket lets an engineer repeat their own
-  restriction, and gives a copy the original's status. For an approved original, that would let an
-  engineer impose it at any times, even for good, and rule 6 says that only a controller can. We keep
-  the rule: those copies are proposals, with no `unwarned`. To skip the queue, a controller repeats it.
-
 ## Rules that must always hold
 1. The lowest applicable limit governs every meter of track.
 2. Lifting one restriction never lifts another that overlaps it.
@@ -58,7 +47,8 @@
   its own dates have passed. Each copy has a shift's times, and the original's other terms and
   `proposed_by`. They come in the order given, with rising ids.
 - A controller's copies of an approved restriction are approved by that controller, at the time of the
-  repeat. Each names what's unwarned as its approval would, with all of the copies in place.
+  repeat. Each names what's unwarned as its approval would, with all of the copies in place. An
+  engineer's copies are always proposals.
 - A repeat is refused for the first of these: the caller's role (403), a query (400), an unknown id
   (404), another engineer's restriction (403), a body that can't be read (400, which covers the number
   of shifts and the years of their times), `wrong_status`, the first shift that has `no_duration` or is
@@ -126,7 +116,8 @@
   once it's issued and its holds there have ended, unless the night's next list was issued strictly
   before then. One from before `holds` frees its drops as it's issued.
 - From then until just before the list's morning, a warning at that drop is also unwarned unless the
-  list's `signs` serve it. No later list undoes that, even one that holds or installs the sign.
+  list's `signs` serve it. No later list undoes that, even one that holds or installs the sign, or one
+  for an earlier night that `MORNING` has brought back.
 - An approval names what's unwarned on its track when the restriction comes into force, and a lifting
   what's unwarned now. Neither is ever refused on that account.
 - A sign is known by its direction and its drop. It's a "change" if its speed or its post differs,
