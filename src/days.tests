@@ -2,34 +2,12 @@
 import random
 import server/scenarios { Reply, TestClient, move_clock, start }
 import ./model
-import ./scenes { Terms, impose, new_track, send_proposal, warnings_in, with_railway_at_noon }
+import ./scenes {
+  Terms, at, get_signs, holds_in, impose, issue_night, new_track, preview_night, send_proposal,
+  shift, unwarned_at, unwarned_on_approving, warnings_in, with_railway_at_noon, work_in,
+}
 
 with scenarios
-
-// Returns a time on the 2nd, or on another day of that month.
-fn at(hour: Int, day: Int = 2) -> Text { "2027-03-0{day}T{hour.zero_pad(2)}:00:00.000Z" }
-
-fn shift(from_m: Int, to_m: Int, speed: Int, starts_at: Text, ends_at: Text? = none) -> Terms {
-  Terms { from_m, to_m, speed, starts_at, ends_at }
-}
-
-const now: Text = "2027-03-01T12:00:00.000Z"
-
-fn issue(controller: TestClient) -> Reply {
-  controller.post("/tracks/1/nights/2027-03-01/issue", "")
-}
-
-fn issue_next(controller: TestClient) -> Reply {
-  controller.post("/tracks/1/nights/2027-03-02/issue", "")
-}
-
-fn next_night(client: TestClient) -> Reply { client.get("/tracks/1/nights/2027-03-02") }
-fn moment(client: TestClient, when: Str) -> Reply { client.get("/tracks/1/signs?at={when}") }
-
-fn unwarned_on_approving(controller: TestClient, engineer: TestClient, terms: Terms) -> Text {
-  id = send_proposal(engineer, terms).int_at("id")
-  warnings_in(controller.post("/restrictions/{id}/approve", ""), "unwarned")
-}
 
 // Returns the day of the month and the time, as "02T06:00:00".
 fn brief(when: Moment) -> Text { "{when}"[8..19] }
@@ -45,22 +23,11 @@ fn reasons(reply: Reply) -> List<Text> {
   )
 }
 
-// Returns each hold as "sign's post:speed until".
-fn holds(reply: Reply) -> List<Text> {
-  json.decode<List<Hold>>(reply.json_at("plan.holds"))
-    .map(hold => "{hold.sign.at_m}:{hold.sign.speed} {brief(hold.until)}")
-}
-
-// Returns how many signs a plan installs, changes and removes.
-fn work(reply: Reply) -> List<Int> {
-  ["install", "change", "remove"].map(kind => reply.int_at("plan.changes.{kind}.size"))
-}
-
 test "a night shift has its sign from the morning before it" {
   with_railway_at_noon((cal, eve) => {
-    cables = Terms { ..shift(5000, 6000, 60, at(22), at(5, day: 3)), job: "Cables" }
+    cables = Terms { ..shift(5000, 6000, 60, at(2, "22:00"), at(3, "05:00")), job: "Cables" }
     expect unwarned_on_approving(cal, eve, cables) == ""
-    tonight = issue(cal)
+    tonight = issue_night(cal)
     expect warnings_in(tonight, "plan.changes.install") == "3300>5000:60"
     expect tonight.json_at("plan.reasons")
       == [
@@ -68,22 +35,26 @@ test "a night shift has its sign from the morning before it" {
         `{"id":1,"job":"Cables","speed":60,`,
         `"from":"2027-03-02T22:00:00.000Z","until":"2027-03-03T05:00:00.000Z"}]}]`,
       ].join("")
-    expect warnings_in(moment(eve, at(21)), "signs") == ""
-    expect warnings_in(moment(eve, at(22)), "signs") == "3300>5000:60"
-    expect warnings_in(moment(eve, at(22)), "unwarned") == ""
-    next = next_night(eve)
+    expect warnings_in(get_signs(eve, at(2, "21:00")), "signs") == ""
+    expect warnings_in(get_signs(eve, at(2, "22:00")), "signs") == "3300>5000:60"
+    expect unwarned_at(eve, at(2, "22:00")) == ""
+    next = preview_night(eve, "2027-03-02")
     expect warnings_in(next, "plan.changes.remove") == "3300>5000:60"
-    expect holds(tonight).is_empty() and holds(next) == ["3300:60 03T05:00:00"]
+    expect holds_in(tonight).is_empty()
+      and holds_in(next) == ["3300>5000:60 until {at(3, "05:00")}"]
   })
 }
 
 test "a day has its own morning and its last second, but not the next morning" {
   with_railway_at_noon((cal, eve) => {
-    _ = impose(cal, eve, shift(3000, 4000, 60, now, at(6)))
-    _ = impose(cal, eve, shift(8000, 9000, 60, at(6, day: 3)))
+    _ = impose(cal, eve, shift(3000, 4000, 60, at(1, "12:00"), at(2, "06:00")))
+    _ = impose(cal, eve, shift(8000, 9000, 60, at(3, "06:00")))
     _ = impose(cal, eve, shift(13_000, 14_000, 60, "2027-03-03T05:59:59Z"))
-    _ = cal.post("/restrictions/{impose(cal, eve, shift(17_000, 18_000, 60, at(8)))}/lift", "")
-    tonight = issue(cal)
+    _ = cal.post(
+      "/restrictions/{impose(cal, eve, shift(17_000, 18_000, 60, at(2, "08:00")))}/lift",
+      "",
+    )
+    tonight = issue_night(cal)
     expect warnings_in(tonight, "plan.signs") == "11300>13000:60"
     expect reasons(tonight) == ["3 03T05:59:59..03T06:00:00"]
   })
@@ -91,22 +62,22 @@ test "a day has its own morning and its last second, but not the next morning" {
 
 test "a sign stands far enough out for when an outer restriction has ended" {
   with_railway_at_noon((cal, eve) => {
-    _ = impose(cal, eve, shift(3000, 7000, 60, now, at(12)))
-    _ = impose(cal, eve, shift(5000, 5500, 20, now))
-    expect warnings_in(moment(eve, at(6)), "signs") == "1300>3000:60 4500>5000:20"
-    expect warnings_in(issue(cal), "plan.signs") == "1300>3000:60 3200>5000:20"
-    next = next_night(eve)
-    expect work(next) == [0, 0, 1] and warnings_in(next, "plan.changes.remove") == "1300>3000:60"
-    expect holds(next) == ["1300:60 02T12:00:00"]
+    _ = impose(cal, eve, shift(3000, 7000, 60, at(1, "12:00"), at(2, "12:00")))
+    _ = impose(cal, eve, shift(5000, 5500, 20, at(1, "12:00")))
+    expect warnings_in(get_signs(eve, at(2, "06:00")), "signs") == "1300>3000:60 4500>5000:20"
+    expect warnings_in(issue_night(cal), "plan.signs") == "1300>3000:60 3200>5000:20"
+    next = preview_night(eve, "2027-03-02")
+    expect work_in(next) == "-1300>3000:60"
+    expect holds_in(next) == ["1300>3000:60 until {at(2, "12:00")}"]
   })
 }
 
 test "a sign takes its speed from one moment and its post from another" {
   with_railway_at_noon((cal, eve) => {
-    _ = impose(cal, eve, shift(3000, 7000, 60, at(8), at(12)))
-    _ = impose(cal, eve, shift(5000, 5500, 20, at(8), at(12)))
-    _ = impose(cal, eve, shift(5000, 6000, 100, at(14), at(16)))
-    tonight = issue(cal)
+    _ = impose(cal, eve, shift(3000, 7000, 60, at(2, "08:00"), at(2, "12:00")))
+    _ = impose(cal, eve, shift(5000, 5500, 20, at(2, "08:00"), at(2, "12:00")))
+    _ = impose(cal, eve, shift(5000, 6000, 100, at(2, "14:00"), at(2, "16:00")))
+    tonight = issue_night(cal)
     expect warnings_in(tonight, "plan.signs") == "1300>3000:60 4000>5000:20"
     expect reasons(tonight)
       == ["1 02T08:00:00..02T12:00:00", "2 02T08:00:00..02T12:00:00, 3 02T14:00:00..02T16:00:00"]
@@ -115,12 +86,12 @@ test "a sign takes its speed from one moment and its post from another" {
 
 test "a restriction that's hidden all day makes no drop" {
   with_railway_at_noon((cal, eve) => {
-    _ = impose(cal, eve, shift(3000, 7000, 20, now))
+    _ = impose(cal, eve, shift(3000, 7000, 20, at(1, "12:00")))
     for (from_m, to_m, speed) in [(5000, 6000, 60), (3000, 4000, 60), (3000, 3500, 20)] {
-      _ = impose(cal, eve, shift(from_m, to_m, speed, at(8), at(16)))
+      _ = impose(cal, eve, shift(from_m, to_m, speed, at(2, "08:00"), at(2, "16:00")))
     }
 
-    tonight = issue(cal)
+    tonight = issue_night(cal)
     expect warnings_in(tonight, "plan.signs") == "1200>3000:20"
     expect reasons(tonight) == ["1 02T06:00:00..03T06:00:00, 4 02T08:00:00..02T16:00:00"]
   })
@@ -128,43 +99,43 @@ test "a restriction that's hidden all day makes no drop" {
 
 test "a slower night shift has a sign changed back the night after" {
   with_railway_at_noon((cal, eve) => {
-    _ = impose(cal, eve, shift(5000, 6000, 60, now))
-    _ = impose(cal, eve, shift(5000, 5500, 20, at(22), at(5, day: 3)))
-    tonight = issue(cal)
+    _ = impose(cal, eve, shift(5000, 6000, 60, at(1, "12:00")))
+    _ = impose(cal, eve, shift(5000, 5500, 20, at(2, "22:00"), at(3, "05:00")))
+    tonight = issue_night(cal)
     expect warnings_in(tonight, "plan.changes.install") == "3200>5000:20"
     expect reasons(tonight) == ["1 02T06:00:00..03T06:00:00, 2 02T22:00:00..03T05:00:00"]
-    next = next_night(eve)
-    expect work(next) == [0, 1, 0] and next.int_at("plan.changes.change.0.from.at_m") == 3200
+    next = preview_night(eve, "2027-03-02")
+    expect work_in(next) == "3200>5000:20 to 3300>5000:60"
     expect warnings_in(next, "plan.signs") == "3300>5000:60"
-    expect holds(next) == ["3200:20 03T05:00:00"]
+    expect holds_in(next) == ["3200>5000:20 until {at(3, "05:00")}"]
   })
 }
 
 test "a slower day shift has a sign changed the night before" {
   with_railway_at_noon((cal, eve) => {
-    _ = impose(cal, eve, shift(5000, 6000, 60, now))
-    _ = impose(cal, eve, shift(5000, 5500, 20, at(8, day: 3), at(16, day: 3)))
-    expect warnings_in(issue(cal), "plan.signs") == "3300>5000:60"
-    next = next_night(eve)
-    expect work(next) == [0, 1, 0] and next.int_at("plan.changes.change.0.from.at_m") == 3300
-    expect warnings_in(next, "plan.signs") == "3200>5000:20" and holds(next).is_empty()
+    _ = impose(cal, eve, shift(5000, 6000, 60, at(1, "12:00")))
+    _ = impose(cal, eve, shift(5000, 5500, 20, at(3, "08:00"), at(3, "16:00")))
+    expect warnings_in(issue_night(cal), "plan.signs") == "3300>5000:60"
+    next = preview_night(eve, "2027-03-02")
+    expect work_in(next) == "3300>5000:60 to 3200>5000:20"
+    expect warnings_in(next, "plan.signs") == "3200>5000:20" and holds_in(next).is_empty()
   })
 }
 
 test "signs that are needed at different hours still crowd each other" {
   with_railway_at_noon((cal, eve) => {
     for terms in [
-      shift(14_000, 15_000, 100, at(8), at(10)),
-      shift(13_000, 14_900, 100, at(14), at(16)),
+      shift(14_000, 15_000, 100, at(2, "08:00"), at(2, "10:00")),
+      shift(13_000, 14_900, 100, at(2, "14:00"), at(2, "16:00")),
     ] {
       _ = impose(cal, eve, Terms { ..terms, direction: "decreasing" })
     }
 
-    tonight = issue(cal)
+    tonight = issue_night(cal)
     expect warnings_in(tonight, "plan.signs") == "15900>14900:100 16000>15000:100"
     expect tonight.json_at("plan.flags.crowded") == tonight.json_at("plan.signs")
-    for hour in [8, 14] {
-      reply = moment(eve, at(hour))
+    for clock in ["08:00", "14:00"] {
+      reply = get_signs(eve, at(2, clock))
       expect reply.int_at("signs.size") == 1
       expect reply.json_at("flags") == `{"crowded":[],"off_track":[],"out_of_order":[]}`
     }
@@ -173,13 +144,15 @@ test "signs that are needed at different hours still crowd each other" {
 
 test "a shift that's approved late is unwarned until the night is issued again" {
   with_railway_at_noon((cal, eve) => {
-    expect work(issue(cal)) == [0, 0, 0]
-    expect unwarned_on_approving(cal, eve, shift(5000, 6000, 60, at(8), at(16))) == "3300>5000:60"
-    expect warnings_in(issue(cal), "plan.changes.install") == "3300>5000:60"
-    expect warnings_in(moment(eve, at(8)), "unwarned") == ""
-    expect unwarned_on_approving(cal, eve, shift(5000, 6000, 60, at(18), at(20))) == ""
-    third = issue(cal)
-    expect work(third) == [0, 0, 0]
+    expect work_in(issue_night(cal)) == ""
+    expect unwarned_on_approving(cal, eve, shift(5000, 6000, 60, at(2, "08:00"), at(2, "16:00")))
+      == "3300>5000:60"
+    expect warnings_in(issue_night(cal), "plan.changes.install") == "3300>5000:60"
+    expect unwarned_at(eve, at(2, "08:00")) == ""
+    expect unwarned_on_approving(cal, eve, shift(5000, 6000, 60, at(2, "18:00"), at(2, "20:00")))
+      == ""
+    third = issue_night(cal)
+    expect work_in(third) == ""
     expect reasons(third) == ["1 02T08:00:00..02T16:00:00, 2 02T18:00:00..02T20:00:00"]
     expect reasons(eve.get("/tracks/1/lists/2")) == ["1 02T08:00:00..02T16:00:00"]
   })
@@ -187,108 +160,122 @@ test "a shift that's approved late is unwarned until the night is issued again" 
 
 test "holds keep the old signs' order, may have passed, and never go past the morning" {
   with_railway_at_noon((cal, eve) => {
-    _ = impose(cal, eve, Terms { ..shift(1000, 2000, 60, now, at(7)), direction: "decreasing" })
-    _ = impose(cal, eve, shift(9000, 9500, 60, now, at(6, day: 3)))
-    lifted = impose(cal, eve, shift(5000, 6000, 60, now))
-    cancelled = impose(cal, eve, shift(15_000, 16_000, 60, at(22)))
-    _ = issue(cal)
+    _ = impose(cal, eve, Terms {
+      ..shift(1000, 2000, 60, at(1, "12:00"), at(2, "07:00")),
+      direction: "decreasing",
+    })
+
+    _ = impose(cal, eve, shift(9000, 9500, 60, at(1, "12:00"), at(3, "06:00")))
+    lifted = impose(cal, eve, shift(5000, 6000, 60, at(1, "12:00")))
+    cancelled = impose(cal, eve, shift(15_000, 16_000, 60, at(2, "22:00")))
+    _ = issue_night(cal)
     move_clock(24h)
     when = json.decode<Moment>(cal.post("/restrictions/{lifted}/lift", "").json_at("closed_at"))
     _ = cal.post("/restrictions/{cancelled}/lift", "")
     move_clock(1h)
 
-    list = issue_next(cal)
-    expect work(list) == [0, 0, 4]
-    expect holds(list) == ["3300:60 {brief(when)}", "7300:60 03T06:00:00", "3700:60 02T07:00:00"]
-    expect holds(issue_next(cal)) == holds(list)
+    list = issue_night(cal, "2027-03-02")
+    expect work_in(list) == "-3300>5000:60, -7300>9000:60, -13300>15000:60, -3700>2000:60"
+    expect holds_in(list) == [
+      "3300>5000:60 until {when}",
+      "7300>9000:60 until {at(3, "06:00")}",
+      "3700>2000:60 until {at(2, "07:00")}",
+    ]
+    expect holds_in(issue_night(cal, "2027-03-02")) == holds_in(list)
   })
 }
 
-fn held_signs(reply: Reply) -> Text { holds(reply).map(hold => copy hold.cut(' ').0).join(" ") }
+fn held_signs(reply: Reply) -> Text { holds_in(reply).map(hold => copy hold.cut(' ').0).join(" ") }
 
 test "a list's own holds come first, and then each earlier list's removals and changes" {
   with_railway_at_noon((cal, eve) => {
     [_, _, _, second, third] = [
-      shift(9000, 9500, 60, now),
-      shift(9000, 9500, 20, now, at(23)),
-      shift(13_000, 13_500, 60, now, at(23)),
-      shift(5000, 5500, 60, now),
-      shift(17_000, 17_500, 60, now),
+      shift(9000, 9500, 60, at(1, "12:00")),
+      shift(9000, 9500, 20, at(1, "12:00"), at(2, "23:00")),
+      shift(13_000, 13_500, 60, at(1, "12:00"), at(2, "23:00")),
+      shift(5000, 5500, 60, at(1, "12:00")),
+      shift(17_000, 17_500, 60, at(1, "12:00")),
     ].map(terms => impose(cal, eve, terms)) else panic("there are five")
-    _ = issue(cal)
+    _ = issue_night(cal)
     move_clock(24h)
-    expect held_signs(issue_next(cal)) == "7200:20 11300:60"
+    expect held_signs(issue_night(cal, "2027-03-02")) == "7200>9000:20 11300>13000:60"
     _ = cal.post("/restrictions/{second}/lift", "")
-    expect held_signs(issue_next(cal)) == "3300:60 11300:60 7200:20"
+    expect held_signs(issue_night(cal, "2027-03-02")) == "3300>5000:60 11300>13000:60 7200>9000:20"
     _ = cal.post("/restrictions/{third}/lift", "")
-    expect held_signs(issue_next(cal)) == "15300:60 11300:60 7200:20 3300:60"
+    expect held_signs(issue_night(cal, "2027-03-02"))
+      == "15300>17000:60 11300>13000:60 7200>9000:20 3300>5000:60"
   })
 }
 
 test "each of a drop's old signs has its own hold, and one that came down twice has just one" {
   with_railway_at_noon((cal, eve) => {
-    _ = impose(cal, eve, shift(5000, 6000, 20, at(20), at(23)))
-    _ = impose(cal, eve, shift(5000, 6000, 60, at(14), at(16)))
-    tomorrow = impose(cal, eve, shift(5000, 6000, 60, at(8, day: 3)))
-    _ = issue(cal)
+    _ = impose(cal, eve, shift(5000, 6000, 20, at(2, "20:00"), at(2, "23:00")))
+    _ = impose(cal, eve, shift(5000, 6000, 60, at(2, "14:00"), at(2, "16:00")))
+    tomorrow = impose(cal, eve, shift(5000, 6000, 60, at(3, "08:00")))
+    _ = issue_night(cal)
     move_clock(24h)
-    (slower, faster) = ("3200:20 02T23:00:00", "3300:60 02T23:00:00")
-    expect holds(issue_next(cal)) == [slower]
+    (slower, faster) =
+      ("3200>5000:20 until {at(2, "23:00")}", "3300>5000:60 until {at(2, "23:00")}")
+    expect holds_in(issue_night(cal, "2027-03-02")) == [slower]
     _ = cal.post("/restrictions/{tomorrow}/lift", "")
-    expect holds(issue_next(cal)) == [faster, slower]
+    expect holds_in(issue_night(cal, "2027-03-02")) == [faster, slower]
 
-    again = impose(cal, eve, shift(5000, 6000, 20, at(8, day: 3)))
-    expect holds(issue_next(cal)).is_empty()
+    again = impose(cal, eve, shift(5000, 6000, 20, at(3, "08:00")))
+    expect holds_in(issue_night(cal, "2027-03-02")).is_empty()
     _ = cal.post("/restrictions/{again}/lift", "")
-    for _ in 0..2 { expect holds(issue_next(cal)) == [slower, faster] }
+    for _ in 0..2 {
+      expect holds_in(issue_night(cal, "2027-03-02")) == [slower, faster]
+    }
   })
 }
 
 test "a list doesn't renew the holds of another night or another track" {
   with_railway_at_noon((cal, eve) => {
-    cancelled = impose(cal, eve, shift(5000, 6000, 60, at(8)))
-    _ = issue(cal)
+    cancelled = impose(cal, eve, shift(5000, 6000, 60, at(2, "08:00")))
+    _ = issue_night(cal)
     _ = cal.post("/restrictions/{cancelled}/lift", "")
-    expect work(issue(cal)) == [0, 0, 1]
+    expect work_in(issue_night(cal)) == "-3300>5000:60"
 
     _ = new_track(cal, "Loop")
-    on_loop = send_proposal(eve, shift(5000, 6000, 60, now, at(5)), track: 2).int_at("id")
+    on_loop = send_proposal(eve, shift(5000, 6000, 60, at(1, "12:00"), at(2, "05:00")), track: 2)
+      .int_at("id")
     expect cal.post("/restrictions/{on_loop}/approve", "").status() == 200
-    expect holds(eve.get("/tracks/2/nights/2027-03-01")).is_empty()
+    expect holds_in(preview_night(eve, "2027-03-01", track: 2)).is_empty()
 
-    _ = impose(cal, eve, shift(5000, 6000, 60, at(8), at(23)))
+    _ = impose(cal, eve, shift(5000, 6000, 60, at(2, "08:00"), at(2, "23:00")))
     move_clock(24h)
-    expect holds(issue_next(cal)).is_empty()
+    expect holds_in(issue_night(cal, "2027-03-02")).is_empty()
   })
 }
 
 test "a sign is held for a warning that it's too weak to serve, and its caution may have begun" {
   with_railway_at_noon((cal, eve) => {
-    _ = impose(cal, eve, shift(5000, 6000, 60, at(8), at(10)))
-    _ = issue(cal)
-    _ = impose(cal, eve, shift(5000, 6000, 20, at(9), at(23)))
+    _ = impose(cal, eve, shift(5000, 6000, 60, at(2, "08:00"), at(2, "10:00")))
+    _ = issue_night(cal)
+    _ = impose(cal, eve, shift(5000, 6000, 20, at(2, "09:00"), at(2, "23:00")))
     move_clock(24h)
-    expect holds(next_night(eve)) == ["3300:60 02T23:00:00"]
-    expect next_night(eve).text_at("plan.holds.0.caution_from") == at(9)
+    expect holds_in(preview_night(eve, "2027-03-02")) == ["3300>5000:60 until {at(2, "23:00")}"]
+    expect preview_night(eve, "2027-03-02").text_at("plan.holds.0.caution_from") == at(2, "09:00")
   })
 }
 
 test "a sign that's too fast is held, unless its replacement is as slow and as far out" {
   with_railway_at_noon((cal, eve) => {
-    _ = impose(cal, eve, shift(5000, 6000, 60, at(8), at(16)))
-    _ = issue(cal)
-    _ = impose(cal, eve, shift(5000, 6000, 10, at(0, day: 3), at(5, day: 3)))
-    expect warnings_in(moment(eve, at(0, day: 3)), "signs") == "3000>5000:10"
+    _ = impose(cal, eve, shift(5000, 6000, 60, at(2, "08:00"), at(2, "16:00")))
+    _ = issue_night(cal)
+    _ = impose(cal, eve, shift(5000, 6000, 10, at(3, "00:00"), at(3, "05:00")))
+    expect warnings_in(get_signs(eve, at(3, "00:00")), "signs") == "3000>5000:10"
     move_clock(24h)
-    removing = next_night(eve)
+    removing = preview_night(eve, "2027-03-02")
     expect warnings_in(removing, "plan.changes.remove") == "3300>5000:60"
-    expect holds(removing) == ["3300:60 03T05:00:00"]
-    expect removing.text_at("plan.holds.0.caution_from") == at(0, day: 3)
+    expect holds_in(removing) == ["3300>5000:60 until {at(3, "05:00")}"]
+    expect removing.text_at("plan.holds.0.caution_from") == at(3, "00:00")
 
-    _ = impose(cal, eve, shift(5000, 6000, 20, at(8, day: 3)))
-    changing = next_night(eve)
-    expect work(changing) == [0, 1, 0] and warnings_in(changing, "plan.signs") == "3200>5000:20"
-    expect holds(changing).is_empty()
+    _ = impose(cal, eve, shift(5000, 6000, 20, at(3, "08:00")))
+    changing = preview_night(eve, "2027-03-02")
+    expect work_in(changing) == "3300>5000:60 to 3200>5000:20"
+    expect warnings_in(changing, "plan.signs") == "3200>5000:20"
+    expect holds_in(changing).is_empty()
   })
 }
 
@@ -303,7 +290,7 @@ test "a day is as long as the clocks make it" {
       ("10-29", "7300>9000:60"),
       ("10-30", ""),
     ] {
-      expect warnings_in(eve.get("/tracks/1/nights/2027-{night}"), "plan.signs") == signs
+      expect warnings_in(preview_night(eve, "2027-{night}"), "plan.signs") == signs
     }
   })
 }

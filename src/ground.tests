@@ -1,6 +1,9 @@
 import tasks
 import server/scenarios { TestClient, day, move_clock, start }
-import ./scenes { Terms, impose, new_track, send_proposal, warnings_in, with_railway_at_noon }
+import ./scenes {
+  Terms, impose, issue_night, new_track, send_proposal, unwarned_at, unwarned_on_approving,
+  warnings_in, with_railway_at_noon,
+}
 import ./units { Direction }
 
 with scenarios
@@ -27,19 +30,6 @@ test "a sign serves a warning if it's for the same drop, no faster and no closer
   expect unserved([needed], []) == [needed] and unserved([], [needed]).is_empty()
 }
 
-fn unwarned_at(client: TestClient, at: Str = "", track: Int = 1) -> Text {
-  warnings_in(client.get("/tracks/{track}/signs?at={at}"), "unwarned")
-}
-
-fn unwarned_on_approving(controller: TestClient, engineer: TestClient, terms: Terms) -> Text {
-  id = send_proposal(engineer, terms).int_at("id")
-  warnings_in(controller.post("/restrictions/{id}/approve", ""), "unwarned")
-}
-
-fn issue(client: TestClient, night: Str = "2027-03-01", track: Int = 1) {
-  expect client.post("/tracks/{track}/nights/{night}/issue", "").status() == 201
-}
-
 test "a shift that's approved after its day's morning is unwarned throughout" {
   with_railway_at_noon((cal, eve) => {
     terms = Terms { starts_at: "2027-03-01T22:00:00Z", ends_at: "2027-03-02T05:00:00Z" }
@@ -55,10 +45,10 @@ test "a morning that's still to come goes by its preview, until it has a list" {
     (morning, next_morning) = ("2027-03-02T06:00:00Z", "2027-03-03T06:00:00Z")
     _ = impose(cal, eve, Terms { starts_at: morning })
     expect unwarned_at(eve, morning) == ""
-    issue(cal)
+    _ = issue_night(cal)
     _ = impose(cal, eve, Terms { starts_at: morning, from_m: 9000, to_m: 9500 })
     expect unwarned_at(eve, morning) == "7300>9000:60" and unwarned_at(eve, next_morning) == ""
-    issue(cal)
+    _ = issue_night(cal)
     expect unwarned_at(eve, morning) == ""
   })
 }
@@ -67,11 +57,11 @@ test "a morning that has come goes by its own track's last list up to then, howe
   with_railway_at_noon((cal, eve) => {
     _ = new_track(cal, "Loop")
     _ = impose(cal, eve)
-    issue(cal, track: 2)
+    _ = issue_night(cal, track: 2)
     move_clock(day)
     expect unwarned_at(eve) == "3300>5000:60"
-    issue(cal, "2027-03-02")
-    issue(cal, "2027-03-02", track: 2)
+    _ = issue_night(cal, "2027-03-02")
+    _ = issue_night(cal, "2027-03-02", track: 2)
     _ = impose(cal, eve, Terms { from_m: 9000, to_m: 9500 })
     move_clock(day * 3)
     expect unwarned_at(eve) == "7300>9000:60"
@@ -97,11 +87,11 @@ test "the ground changes at the morning that the settings give, up to the first 
 test "a morning that has a list doesn't go by its preview when an earlier night is issued after it" {
   with_railway_at_noon((cal, eve) => {
     start(["MORNING=11:30"])
-    issue(cal)
+    _ = issue_night(cal)
     start(["MORNING=12:30"])
     terms = Terms { starts_at: "2027-03-03T02:00:00Z", ends_at: "2027-03-03T04:00:00Z" }
     expect unwarned_on_approving(cal, eve, terms) == "3300>5000:60"
-    issue(cal, "2027-02-28")
+    _ = issue_night(cal, "2027-02-28")
     expect unwarned_at(eve, terms.starts_at) == "3300>5000:60"
     expect unwarned_on_approving(cal, eve, Terms { ..terms, from_m: 9000, to_m: 9500 })
       == "3300>5000:60 7300>9000:60"
@@ -111,12 +101,12 @@ test "a morning that has a list doesn't go by its preview when an earlier night 
 test "a drop stays freed when MORNING brings an earlier night back, even if that's issued" {
   with_railway_at_noon((cal, eve) => {
     _ = impose(cal, eve, Terms { ends_at: "2027-03-02T12:00:00Z" })
-    issue(cal)
+    _ = issue_night(cal)
     move_clock(day)
-    issue(cal, "2027-03-02")
+    _ = issue_night(cal, "2027-03-02")
     start(["MORNING=13:00"])
     expect unwarned_on_approving(cal, eve, Terms {}) == "3300>5000:60"
-    issue(cal)
+    _ = issue_night(cal)
     expect warnings_in(eve.get("/tracks/1/lists/3"), "plan.changes.install") == "3300>5000:60"
     expect unwarned_at(eve, "2027-03-03T12:59:59.999Z") == "3300>5000:60"
     expect unwarned_at(eve, "2027-03-03T13:00:00Z") == ""
@@ -127,10 +117,10 @@ test "an approval from tomorrow's morning is only unwarned if tonight's list cam
   is_issued = each(false, true)
   with_railway_at_noon((cal, eve) => {
     morning = "2027-03-02T06:00:00Z"
-    if is_issued { issue(cal) }
+    if is_issued { _ = issue_night(cal) }
     expect unwarned_on_approving(cal, eve, Terms { starts_at: morning })
       == if is_issued { "3300>5000:60" } else { "" }
-    issue(cal)
+    _ = issue_night(cal)
     expect unwarned_at(eve, morning) == ""
   })
 }
@@ -139,11 +129,11 @@ test "lifting an outer restriction leaves an inner one unwarned until the mornin
   with_railway_at_noon((cal, eve) => {
     outer = impose(cal, eve, Terms { from_m: 3000, to_m: 7000 })
     _ = impose(cal, eve, Terms { to_m: 5500, speed: 20 })
-    issue(cal)
+    _ = issue_night(cal)
     move_clock(day)
     expect warnings_in(eve.get("/tracks/1/lists/1"), "plan.signs") == "1300>3000:60 4500>5000:20"
     expect warnings_in(cal.post("/restrictions/{outer}/lift", ""), "unwarned") == "3200>5000:20"
-    issue(cal, "2027-03-02")
+    _ = issue_night(cal, "2027-03-02")
     expect unwarned_at(eve, "2027-03-03T05:59:59Z") == "3200>5000:20"
     expect unwarned_at(eve, "2027-03-03T06:00:00Z") == ""
   })
@@ -153,7 +143,7 @@ test "a lifted restriction's slower and earlier sign serves the one that's left"
   with_railway_at_noon((cal, eve) => {
     _ = impose(cal, eve)
     slower = impose(cal, eve, Terms { to_m: 5500, speed: 20 })
-    issue(cal)
+    _ = issue_night(cal)
     move_clock(day)
     expect warnings_in(eve.get("/tracks/1/lists/1"), "plan.signs") == "3200>5000:20"
     expect warnings_in(cal.post("/restrictions/{slower}/lift", ""), "unwarned") == ""
@@ -163,11 +153,11 @@ test "a lifted restriction's slower and earlier sign serves the one that's left"
 
 test "a repeated approval names what the first did, though a list has come since" {
   with_railway_at_noon((cal, eve) => {
-    issue(cal)
+    _ = issue_night(cal)
     _ = send_proposal(eve, Terms { starts_at: "2027-03-02T06:00:00Z" })
     retrying = cal.with_header("idempotency-key", "k")
     first = retrying.post("/restrictions/1/approve", "")
-    issue(cal)
+    _ = issue_night(cal)
     expect warnings_in(first, "unwarned") == "3300>5000:60"
     expect retrying.post("/restrictions/1/approve", "").body == first.body
   })
@@ -192,7 +182,7 @@ test "when two outer twins are lifted at once, the later answer names the inner 
   with_railway_at_noon((cal, eve) => {
     twins = List.filled_by(2, _ => impose(cal, eve, Terms { from_m: 3000, to_m: 7000 }))
     _ = impose(cal, eve, Terms { to_m: 5500, speed: 20 })
-    issue(cal)
+    _ = issue_night(cal)
     move_clock(day)
     replies = simulate(
       only: [],

@@ -6,8 +6,8 @@ import server/access_test { Customer }
 import server/scenarios { TestClient, checkpoint, move_clock, start }
 import ./model { Job, Line, Marks, Night, Part, Sign, Table }
 import ./scenes {
-  Terms, Times, admin, new_account, new_track, put_table, send_proposal, send_repeat, with_railway,
-  with_server,
+  Terms, Times, admin, decide, impose, issue_night, new_account, new_track, now, preview_night,
+  put_table, send_issue, send_proposal, send_repeat, with_railway, with_server,
 }
 
 with scenarios
@@ -50,8 +50,6 @@ type Step =
 
 // The service's two clients, and what the model says that it holds.
 type Railway { cal: TestClient, eve: TestClient, lines: List<Line>, table: Table = [] }
-
-fn now() -> Moment { Moment.from_ms(checkpoint().at) }
 
 // The tracks share some of their posts, so that one's restrictions would show on the other.
 fn open_railway() -> Railway {
@@ -184,7 +182,7 @@ fn Railway.check_statuses(self) {
 fn Railway.issue(edit self, track: Which) {
   edit line = @lines[Int(track)]
   morning = line.last_morning(now()) + 24h
-  list = @cal.post("/tracks/{line.id}/nights/{time.date(morning - 24h)}/issue", "")
+  list = issue_night(@cal, "{time.date(morning - 24h)}", line.id)
   plan = json.decode<Night>(list.json_at("plan"))
   expect plan.sorted() == line.night(@table, morning, line.standing)
 
@@ -214,7 +212,7 @@ fn Railway.preview(self, track: Which, later: Int) {
     Line { ..line, lists: [] }.night(@table, morning, line.signs_for_day(@table, morning - 24h))
   }
 
-  reply = @eve.get("/tracks/{line.id}/nights/{time.date(morning - 24h)}")
+  reply = preview_night(@eve, "{time.date(morning - 24h)}", line.id)
   expect json.decode<Night>(reply.json_at("plan")).sorted() == expected
 }
 
@@ -429,8 +427,8 @@ fn set_up_staff(name: Str) -> Customer {
 
   original = send_proposal(eve, Terms { job: name }, track).int_at("id")
   _ = send_repeat(cal, original, [Times { starts_at: "2027-03-02T22:00:00Z" }])
-  _ = cal.post("/tracks/{track}/nights/2027-03-01/issue", "")
-  _ = cy.get("/tracks/{track}/nights/2027-03-02")
+  _ = send_issue(cal, "2027-03-01", track)
+  _ = preview_night(cy, "2027-03-02", track)
   Customer {
     people: [cal, eve, cy],
     staff: [admin()],

@@ -2,30 +2,14 @@ import tasks
 import server/scenarios { Reply, TestClient, becomes_true, day, kill, move_clock, start }
 import ./changes { Change }
 import ./scenes {
-  Terms, execute, impose, new_track, put_table, warnings_in, with_railway, with_railway_at_noon,
+  Terms, execute, impose, issue_night, new_track, now, preview_night, put_table, send_issue,
+  warnings_in, with_railway, with_railway_at_noon, work_in,
 }
 import ./warnings { Warning }
 
 with scenarios
 
-fn send_issue(client: TestClient, night: Str = "2027-03-01", track: Int = 1) -> Reply {
-  client.post("/tracks/{track}/nights/{night}/issue", "")
-}
-
 fn plan_in(reply: Reply) -> Plan { json.decode<Plan>(reply.json_at("plan")) }
-
-fn Warning.brief(self) -> Text { "{@at_m}:{@speed}" }
-
-// Returns the work as "+post:speed" to install, "old>new" to change and "-post:speed" to remove.
-fn Plan.work(self) -> Text {
-  installs = @changes.install.map(sign => "+{sign.brief()}")
-  changed = @changes.change.map(one => "{one.from.brief()}>{one.to.brief()}")
-  (installs + changed + @changes.remove.map(sign => "-{sign.brief()}")).join(" ")
-}
-
-fn issued_work(client: TestClient, night: Str = "2027-03-01", track: Int = 1) -> Text {
-  plan_in(send_issue(client, night, track)).work()
-}
 
 test "a sign is installed, changed and removed as the restrictions come and go" {
   with_railway((cal, eve) => {
@@ -35,8 +19,8 @@ test "a sign is installed, changed and removed as the restrictions come and go" 
       ends_at: "2027-03-05T00:00:00Z",
     })
 
-    for date, work in ["+3800:100", "", "3800:100>3300:60", "-3300:60", ""] {
-      expect issued_work(cal, "2027-03-0{date + 1}") == work
+    for date, work in ["+3800>5000:100", "", "3800>5000:100 to 3300>5000:60", "-3300>5000:60", ""] {
+      expect work_in(issue_night(cal, "2027-03-0{date + 1}")) == work
       move_clock(day)
     }
   })
@@ -59,16 +43,16 @@ test "only a controller issues a list, and only for the night that ends next" {
 test "a list makes up for missed nights, late decisions and a new table" {
   with_railway((cal, eve) => {
     first = impose(cal, eve)
-    expect issued_work(cal) == "+3300:60"
+    expect work_in(issue_night(cal)) == "+3300>5000:60"
     _ = impose(cal, eve, Terms { from_m: 9000, to_m: 9500, ends_at: "2027-03-03T00:00:00Z" })
-    expect issued_work(cal) == "+7300:60"
+    expect work_in(issue_night(cal)) == "+7300>9000:60"
     _ = put_table(cal, [(160, 0, 2500)])
     move_clock(day * 4)
-    expect issued_work(cal, "2027-03-05") == "3300:60>2500:60 -7300:60"
+    expect work_in(issue_night(cal, "2027-03-05")) == "3300>5000:60 to 2500>5000:60, -7300>9000:60"
     _ = cal.post("/restrictions/{first}/lift", "")
     _ = new_track(cal, "Loop")
-    expect issued_work(cal, "2027-03-05", track: 2) == ""
-    expect issued_work(cal, "2027-03-05") == "-2500:60"
+    expect work_in(issue_night(cal, "2027-03-05", track: 2)) == ""
+    expect work_in(issue_night(cal, "2027-03-05")) == "-2500>5000:60"
   })
 }
 
@@ -81,12 +65,12 @@ test "a list flags crowding, and names the restrictions that start or end during
     brief =
       impose(cal, eve, Terms { starts_at: "2027-03-02T10:00:00Z", ends_at: "2027-03-02T15:00:00Z" })
     _ = impose(cal, eve, Terms { from_m: 5400, speed: 40 })
-    plan = plan_in(send_issue(cal))
+    list = issue_night(cal)
+    plan = plan_in(list)
     expect plan.starting_that_day == [whole, brief] and plan.ending_that_day == [whole, brief]
-    expect plan.work() == "+3300:60 +5100:40" and plan.flags.crowded.is_empty()
+    expect work_in(list) == "+3300>5000:60, +5100>5400:40" and plan.flags.crowded.is_empty()
     _ = impose(cal, eve, Terms { from_m: 5500, speed: 20 })
-    expect plan_in(send_issue(cal)).flags.crowded.map(sign => sign.brief())
-      == ["5100:40", "5200:20"]
+    expect warnings_in(issue_night(cal), "plan.flags.crowded") == "5100>5400:40 5200>5500:20"
   })
 }
 
@@ -101,7 +85,7 @@ test "a start at the morning is in the day that it opens, and an end in the day 
     plan = plan_in(send_issue(cal))
     expect (plan.starting_that_day, plan.ending_that_day) == (both, both)
     for date in [2, 3] {
-      later = plan_in(eve.get("/tracks/1/nights/2027-03-0{date}"))
+      later = plan_in(preview_night(eve, "2027-03-0{date}"))
       expect later.starting_that_day.is_empty() and later.ending_that_day.is_empty()
     }
   })
@@ -121,7 +105,7 @@ test "warnings out of order are flagged in the signs, the preview and the list" 
     all = "4000>5000:100 3300>5100:20 16700>14900:20 16000>15000:100"
     for (reply, part) in [
       (eve.get("/tracks/1/signs"), ""),
-      (eve.get("/tracks/1/nights/2027-03-01"), "plan."),
+      (preview_night(eve, "2027-03-01"), "plan."),
       (send_issue(cal), "plan."),
       (eve.get("/tracks/1/lists/1"), "plan."),
     ] {
@@ -156,7 +140,7 @@ test "a list from before out_of_order, reasons and holds reads as it was issued,
 
     _ = impose(cal, eve, Terms { speed: 100 })
     next = send_issue(cal)
-    expect plan_in(next).work() == "-3300:20" and next.json_at("plan.flags.out_of_order") == "[]"
+    expect work_in(next) == "-3300>5100:20" and next.json_at("plan.flags.out_of_order") == "[]"
     expect next.int_at("plan.reasons.size") == 1 and next.json_at("plan.holds") == "[]"
   })
 }
@@ -187,8 +171,8 @@ test "when two lists are issued at once, the second starts from the first" {
   with_railway((cal, eve) => {
     _ = impose(cal, eve)
     replies = simulate(only: [], () => tasks.map_index(2, _ => send_issue(cal)))
-    lists = replies.map(reply => (reply.int_at("number"), plan_in(reply).work()))
-    expect lists.sorted() == [(1, "+3300:60"), (2, "")]
+    lists = replies.map(reply => (reply.int_at("number"), work_in(reply)))
+    expect lists.sorted() == [(1, "+3300>5000:60"), (2, "")]
   })
 }
 
@@ -245,7 +229,7 @@ test "the database refuses a list that doesn't lead from the last one's signs to
 test "the database refuses a list that drops a sign and has no changes" {
   with_railway((cal, eve) => {
     _ = impose(cal, eve)
-    expect issued_work(cal) == "+3300:60"
+    expect work_in(issue_night(cal)) == "+3300>5000:60"
     expect store_plan(1, 2, `{"signs":[]}`) fails _
   })
 }
@@ -307,15 +291,15 @@ test "the database refuses a list in the name of anyone but a controller" {
 test "a preview shows a night's work without issuing it" {
   with_railway((cal, eve) => {
     _ = impose(cal, eve, Terms { ends_at: "2027-03-04T00:00:00Z" })
-    for date, work in ["+3300:60", "", "-3300:60", ""] {
-      expect plan_in(eve.get("/tracks/1/nights/2027-03-0{date + 1}")).work() == work
+    for date, work in ["+3300>5000:60", "", "-3300>5000:60", ""] {
+      expect work_in(preview_night(eve, "2027-03-0{date + 1}")) == work
     }
 
-    expect plan_in(eve.get("/tracks/1/nights/2027-03-01")) == plan_in(send_issue(cal))
-    expect plan_in(eve.get("/tracks/1/nights/2027-03-01")).work() == ""
-    expect eve.get("/tracks/1/nights/2027-02-28").text_at("code") == "night_over"
-    expect eve.get("/tracks/1/nights/9999-12-29").status() == 200
-    expect eve.get("/tracks/1/nights/9999-12-30").status() == 400
+    expect plan_in(preview_night(eve, "2027-03-01")) == plan_in(send_issue(cal))
+    expect work_in(preview_night(eve, "2027-03-01")) == ""
+    expect preview_night(eve, "2027-02-28").text_at("code") == "night_over"
+    expect preview_night(eve, "9999-12-29").status() == 200
+    expect preview_night(eve, "9999-12-30").status() == 400
   })
 }
 
@@ -344,8 +328,8 @@ test "whatever fails while a list is issued, the lists hold each change once" {
     expect becomes_true(1m, () => send_issue(cal).end is :status(201))
     last = eve.get("/tracks/1/lists").int_at("items.0.number")
     for number in 1..=last {
-      expect plan_in(eve.get("/tracks/1/lists/{number}")).work()
-        == if number == 1 { "+3300:60" } else { "" }
+      expect work_in(eve.get("/tracks/1/lists/{number}"))
+        == if number == 1 { "+3300>5000:60" } else { "" }
     }
   })
 }

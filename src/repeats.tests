@@ -1,28 +1,17 @@
 import tasks
 import time
 import server/scenarios { Reply, TestClient, becomes_true, checkpoint, day, move_clock }
-import ./days { Hold }
 import ./scenes {
-  Terms, Times, admin, execute, impose, new_account, new_track, send_proposal, send_repeat,
-  warnings_in, with_railway_at_noon,
+  Terms, Times, admin, at, decide, execute, holds_in, hours, impose, issue_night, new_account,
+  new_track, night_shift, now, preview_night, refusal, send_proposal, send_repeat, unwarned_at,
+  unwarned_on_repeating, warnings_in, with_railway_on_the_7th, work_in,
 }
 
 with scenarios
 
-fn at(date: Int, clock: Str) -> Text { "2027-03-{date.zero_pad(2)}T{clock}:00.000Z" }
-
-fn hours(date: Int, from: Str, until: Str) -> Times {
-  Times { starts_at: at(date, from), ends_at: at(date, until) }
-}
-
-fn shift_of(date: Int) -> Times {
-  Times { starts_at: at(date, "22:00"), ends_at: at(date + 1, "05:00") }
-}
-
 // It's noon on the 7th, and the engineer has proposed restriction 1, for the shift of the 8th.
 fn with_original(scene: fn(TestClient, TestClient)) {
-  with_railway_at_noon((cal, eve) => {
-    move_clock(day * 6)
+  with_railway_on_the_7th((cal, eve) => {
     cables = Terms { starts_at: at(8, "22:00"), ends_at: at(9, "05:00"), job: "Cables" }
     expect send_proposal(eve, cables).int_at("id") == 1
     scene(cal, eve)
@@ -44,25 +33,9 @@ fn listed(client: TestClient) -> List<Restriction> {
   )
 }
 
-fn decide(client: TestClient, id: Int, verb: Str) {
-  expect client.post("/restrictions/{id}/{verb}", "").status() == 200
-}
-
-fn refusal(reply: Reply) -> Text { "{reply.status()} {reply.text_at("code")}" }
-
-fn now() -> Moment { Moment.from_ms(checkpoint().at) }
-
 fn speeds_at(client: TestClient, when: Str) -> List<Int> {
   reply = client.get("/tracks/1/profile?direction=increasing&at={when}")
   List.filled_by(reply.int_at("stretches.size"), n => reply.int_at("stretches.{n}.speed"))
-}
-
-const no_changes: Str = `{"install":[],"change":[],"remove":[]}`
-
-// Returns each of a plan's holds as "sign's post:speed until".
-fn holds(reply: Reply) -> List<Text> {
-  json.decode<List<Hold>>(reply.json_at("plan.holds"))
-    .map(hold => "{hold.sign.at_m}:{hold.sign.speed} {hold.until}")
 }
 
 // Adds proposals for the other direction, which `listed` leaves out.
@@ -76,14 +49,14 @@ fn take_places(count: Int) {
 test "an engineer repeats a proposal, and each copy is approved by itself" {
   with_original((cal, eve) => {
     original = stored(eve, 1)
-    reply = send_repeat(eve, 1, [shift_of(10), shift_of(9)])
+    reply = send_repeat(eve, 1, [night_shift(10), night_shift(9)])
     expect copies_in(reply).map(one => "{one.id} {one.status} {one.job} {one.starts_at}")
       == ["2 proposed Cables {at(10, "22:00")}", "3 proposed Cables {at(9, "22:00")}"]
     expect not reply.contains("unwarned") and listed(eve) == [original] + copies_in(reply)
 
     signs = "/tracks/1/signs?at={at(9, "23:00")}"
     expect warnings_in(eve.get(signs), "signs") == ""
-    decide(cal, 3, "approve")
+    _ = decide(cal, 3, "approve")
     expect warnings_in(eve.get(signs), "signs") == "3300>5000:60"
     expect stored(eve, 1) == original and stored(eve, 2) == copies_in(reply)[0]
   })
@@ -96,21 +69,21 @@ test "a controller's copy of a proposal has its terms, and is still its engineer
     original = stored(eve, send_proposal(eve, terms, track: 2).int_at("id"))
     (starts_at, ends_at) =
       (time.parse(at(9, "22:00")) else panic("it's a time"), time.parse(at(10, "05:00")))
-    copies = copies_in(send_repeat(cal, 2, List.filled(31, shift_of(9))))
+    copies = copies_in(send_repeat(cal, 2, List.filled(31, night_shift(9))))
     expect copies.map(one => one.id.value) == List.filled_by(31, n => n + 3)
     expect copies.all(one => one == Restriction { ..original, id: one.id, starts_at, ends_at })
-    decide(eve, 3, "withdraw")
+    _ = decide(eve, 3, "withdraw")
     expect stored(eve, 2) == original
   })
 }
 
 test "a controller's copies of an approved restriction are approved, and outlast it" {
   with_original((cal, eve) => {
-    decide(cal, 1, "approve")
+    _ = decide(cal, 1, "approve")
     (cat, original) = (new_account("cat", "controller"), stored(eve, 1))
     move_clock(1h)
     sent = now()
-    reply = send_repeat(cat, 1, [shift_of(9), shift_of(10)])
+    reply = send_repeat(cat, 1, [night_shift(9), night_shift(10)])
     for n, one in copies_in(reply) {
       expect one.status == :approved and one.approved_by == 4 and one.proposed_by == 3
       expect one.approved_at is some(approval) and sent <= approval <= now()
@@ -119,32 +92,33 @@ test "a controller's copies of an approved restriction are approved, and outlast
 
     expect listed(eve) == [original] + copies_in(reply)
     for night in ["08", "09"] {
-      expect eve.get("/tracks/1/nights/2027-03-{night}").json_at("plan.changes") == no_changes
+      expect preview_night(eve, "2027-03-{night}").json_at("plan.changes")
+        == `{"install":[],"change":[],"remove":[]}`
     }
 
-    last = eve.get("/tracks/1/nights/2027-03-10")
+    last = preview_night(eve, "2027-03-10")
     expect warnings_in(last, "plan.changes.remove") == "3300>5000:60"
-    expect holds(last) == ["3300:60 {at(11, "05:00")}"]
-    decide(cal, 1, "lift")
+    expect holds_in(last) == ["3300>5000:60 until {at(11, "05:00")}"]
+    _ = decide(cal, 1, "lift")
     expect listed(eve)[1..] == copies_in(reply)
   })
 }
 
 test "an engineer's copy of an approved restriction waits for a controller" {
   with_original((cal, eve) => {
-    decide(cal, 1, "approve")
-    reply = send_repeat(eve, 1, [shift_of(9)])
+    _ = decide(cal, 1, "approve")
+    reply = send_repeat(eve, 1, [night_shift(9)])
     expect copies_in(reply).map(one => one.status) == [:proposed]
     expect not reply.contains("approved") and not reply.contains("unwarned")
     expect speeds_at(eve, at(9, "23:00")) == [160]
-    decide(cal, 2, "approve")
+    _ = decide(cal, 2, "approve")
     expect speeds_at(eve, at(9, "23:00")) == [160, 60, 160]
   })
 }
 
 test "a copy that has already started is only in force from the repeat" {
   with_original((cal, eve) => {
-    decide(cal, 1, "approve")
+    _ = decide(cal, 1, "approve")
     reply = send_repeat(cal, 1, [hours(7, "08:00", "16:00")])
     expect warnings_in(reply, "restrictions.0.unwarned") == "3300>5000:60"
     expect speeds_at(eve, at(7, "11:00")) == [160]
@@ -154,24 +128,22 @@ test "a copy that has already started is only in force from the repeat" {
 
 test "each copy names what's unwarned when it comes into force" {
   with_original((cal, eve) => {
-    decide(cal, 1, "approve")
+    _ = decide(cal, 1, "approve")
     _ = impose(cal, eve, Terms { from_m: 9000, to_m: 9500, starts_at: at(7, "15:00") })
-    reply =
-      send_repeat(cal, 1, [hours(7, "15:00", "16:00"), shift_of(9), hours(7, "14:00", "16:00")])
-    expect List.filled_by(3, n => warnings_in(reply, "restrictions.{n}.unwarned"))
-      == ["3300>5000:60 7300>9000:60", "", "3300>5000:60"]
+    shifts: List<Times> = [hours(7, "15:00", "16:00"), night_shift(9), hours(7, "14:00", "16:00")]
+    expect unwarned_on_repeating(cal, shifts) == ["3300>5000:60 7300>9000:60", "", "3300>5000:60"]
   })
 }
 
 test "a restriction that's over can be repeated, and a copy with no end lasts until it's lifted" {
   with_original((cal, eve) => {
-    decide(cal, 1, "approve")
+    _ = decide(cal, 1, "approve")
     original = stored(eve, 1)
     move_clock(day * 3)
     copies = copies_in(send_repeat(cal, 1, [Times { starts_at: at(11, "22:00") }]))
     expect copies.map(one => one.status) == [:approved] and copies[0].ends_at is none
     expect speeds_at(eve, "9999-01-01T00:00:00Z") == [160, 60, 160]
-    decide(cal, 2, "lift")
+    _ = decide(cal, 2, "lift")
     expect speeds_at(eve, "9999-01-01T00:00:00Z") == [160] and stored(eve, 1) == original
   })
 }
@@ -179,24 +151,24 @@ test "a restriction that's over can be repeated, and a copy with no end lasts un
 test "a repeat that's refused adds nothing, and its first bad shift says why" {
   with_original((_, eve) => {
     (over, empty) = (hours(7, "08:00", "10:00"), hours(9, "08:00", "08:00"))
-    expect refusal(send_repeat(eve, 1, [shift_of(9), over])) == "400 already_over"
+    expect refusal(send_repeat(eve, 1, [night_shift(9), over])) == "400 already_over"
     expect refusal(send_repeat(eve, 1, [over, empty])) == "400 already_over"
     expect refusal(send_repeat(eve, 1, [empty, over])) == "400 no_duration"
     for count in [0, 32] {
-      expect send_repeat(eve, 1, List.filled(count, shift_of(9))).status() == 400
+      expect send_repeat(eve, 1, List.filled(count, night_shift(9))).status() == 400
     }
 
     for outside in [
       Times { starts_at: "0001-01-01T00:00:00+01:00" },
-      Times { ..shift_of(9), ends_at: "9999-12-31T23:59:59-05:00" },
+      Times { ..night_shift(9), ends_at: "9999-12-31T23:59:59-05:00" },
     ] {
-      expect send_repeat(eve, 1, [shift_of(9), outside]).status() == 400
+      expect send_repeat(eve, 1, [night_shift(9), outside]).status() == 400
     }
 
     take_places(1998)
-    expect refusal(send_repeat(eve, 1, [shift_of(9), shift_of(10)])) == "409 track_full"
+    expect refusal(send_repeat(eve, 1, [night_shift(9), night_shift(10)])) == "409 track_full"
     expect listed(eve).size == 1
-    expect send_repeat(eve, 1, [shift_of(9)]).status() == 201 and listed(eve).size == 2
+    expect send_repeat(eve, 1, [night_shift(9)]).status() == 201 and listed(eve).size == 2
   })
 }
 
@@ -204,16 +176,16 @@ test "only its engineer or a controller repeats a restriction, and not once it's
   with_original((cal, eve) => {
     others = [new_account("ed", "engineer"), new_account("cy", "crew"), admin()]
     for other in others {
-      expect send_repeat(other, 1, [shift_of(9)]).status() == 403
+      expect send_repeat(other, 1, [night_shift(9)]).status() == 403
       expect send_repeat(other, 1, []).status() == 403
     }
 
-    expect send_repeat(cal, 2, [shift_of(9)]).status() == 404
+    expect send_repeat(cal, 2, [night_shift(9)]).status() == 404
     for (client, verbs) in [(cal, "reject"), (eve, "withdraw"), (cal, "approve lift")] {
       id = send_proposal(eve).int_at("id")
-      for verb in verbs.words() { decide(client, id, verb) }
-      expect refusal(send_repeat(cal, id, [shift_of(9)])) == "409 wrong_status"
-      expect send_repeat(others[0], id, [shift_of(9)]).status() == 403
+      for verb in verbs.words() { _ = decide(client, id, verb) }
+      expect refusal(send_repeat(cal, id, [night_shift(9)])) == "409 wrong_status"
+      expect send_repeat(others[0], id, [night_shift(9)]).status() == 403
     }
 
     expect listed(eve).size == 4
@@ -223,7 +195,7 @@ test "only its engineer or a controller repeats a restriction, and not once it's
 test "when two repeats race for a track's last places, one gets all that it asked for" {
   with_original((cal, eve) => {
     take_places(1996)
-    (clients, shifts) = ([cal, eve], List.filled(2, shift_of(9)))
+    (clients, shifts) = ([cal, eve], List.filled(2, night_shift(9)))
     statuses =
       simulate(only: [], () => tasks.map_index(2, n => send_repeat(clients[n], 1, shifts).status()))
     expect statuses.sorted() == [201, 409] and listed(eve).size == 3
@@ -234,7 +206,7 @@ test "whatever fails during a repeat, it makes all of its copies or none, and a 
   set_time_limit(5m)
   with_original((_, eve) => {
     (original, retrying) = (stored(eve, 1), eve.with_header("idempotency-key", "k"))
-    shifts: List<Times> = [shift_of(9), shift_of(10), shift_of(11)]
+    shifts: List<Times> = [night_shift(9), night_shift(10), night_shift(11)]
     _ = simulate(() => send_repeat(retrying, 1, shifts))
     expect becomes_true(1m, () => eve.get("/restrictions/1").end is :status(200))
     expect listed(eve).size is 1 | 4
@@ -245,19 +217,15 @@ test "whatever fails during a repeat, it makes all of its copies or none, and a 
 
 // ## Overruns
 
-fn issue(controller: TestClient, night: Str = "2027-03-08") -> Reply {
-  controller.post("/tracks/1/nights/{night}/issue", "")
-}
-
 // It's noon on the 8th, and list 2 has told the crew to remove the original's sign.
 fn with_removal_issued(scene: fn(TestClient)) {
   with_original((cal, _) => {
-    decide(cal, 1, "approve")
-    expect issue(cal, "2027-03-07").status() == 201
+    _ = decide(cal, 1, "approve")
+    _ = issue_night(cal, "2027-03-07")
     move_clock(day)
-    first = issue(cal)
+    first = issue_night(cal, "2027-03-08")
     expect warnings_in(first, "plan.changes.remove") == "3300>5000:60"
-    expect holds(first) == ["3300:60 {at(9, "05:00")}"]
+    expect holds_in(first) == ["3300>5000:60 until {at(9, "05:00")}"]
     scene(cal)
     expect cal.get("/tracks/1/lists/2").body == first.body
   })
@@ -266,45 +234,46 @@ fn with_removal_issued(scene: fn(TestClient)) {
 test "issuing a night again holds a sign through an overrun, until that's lifted" {
   with_removal_issued(cal => {
     expect send_repeat(cal, 1, [hours(9, "05:00", "05:45")]).status() == 201
-    for reply in [cal.get("/tracks/1/nights/2027-03-08"), issue(cal)] {
-      expect reply.json_at("plan.changes") == no_changes
-      expect holds(reply) == ["3300:60 {at(9, "05:45")}"]
+    for reply in [preview_night(cal, "2027-03-08"), issue_night(cal, "2027-03-08")] {
+      expect work_in(reply) == ""
+      expect holds_in(reply) == ["3300>5000:60 until {at(9, "05:45")}"]
     }
 
-    decide(cal, 2, "lift")
-    expect holds(issue(cal)) == ["3300:60 {at(9, "05:00")}"]
+    _ = decide(cal, 2, "lift")
+    expect holds_in(issue_night(cal, "2027-03-08")) == ["3300>5000:60 until {at(9, "05:00")}"]
   })
 }
 
 test "an overrun past the morning has its sign installed again" {
   with_removal_issued(cal => {
     expect send_repeat(cal, 1, [hours(9, "05:00", "07:00")]).status() == 201
-    second = issue(cal)
+    second = issue_night(cal, "2027-03-08")
     expect warnings_in(second, "plan.changes.install") == "3300>5000:60"
-      and holds(second).is_empty()
+      and holds_in(second).is_empty()
   })
 }
 
 test "an inner restriction that outlasts the outer one keeps its sign, with a caution" {
-  with_railway_at_noon((cal, eve) => {
-    move_clock(day * 6)
+  with_railway_on_the_7th((cal, eve) => {
     night_job = Terms { starts_at: at(8, "22:00"), ends_at: at(9, "05:00") }
     _ = impose(cal, eve, Terms { ..night_job, from_m: 3000, to_m: 7000 })
     inner = impose(cal, eve, Terms { ..night_job, to_m: 5500, speed: 20 })
-    _ = issue(cal, "2027-03-07")
+    _ = issue_night(cal, "2027-03-07")
     move_clock(day)
-    first = issue(cal)
+    first = issue_night(cal, "2027-03-08")
     expect warnings_in(first, "plan.changes.remove") == "1300>3000:60 4500>5000:20"
-    expect holds(first) == ["1300:60 {at(9, "05:00")}", "4500:20 {at(9, "05:00")}"]
+    expect holds_in(first)
+      == ["1300>3000:60 until {at(9, "05:00")}", "4500>5000:20 until {at(9, "05:00")}"]
     expect not first.contains("caution_from")
 
     expect send_repeat(cal, inner, [hours(9, "04:55", "05:45")]).status() == 201
     for reply in [
-      cal.get("/tracks/1/nights/2027-03-08"),
-      issue(cal),
+      preview_night(cal, "2027-03-08"),
+      issue_night(cal, "2027-03-08"),
       cal.get("/tracks/1/lists/3"),
     ] {
-      expect holds(reply) == ["1300:60 {at(9, "05:00")}", "4500:20 {at(9, "05:45")}"]
+      expect holds_in(reply)
+        == ["1300>3000:60 until {at(9, "05:00")}", "4500>5000:20 until {at(9, "05:45")}"]
       expect not reply.json_at("plan.holds.0").contains("caution_from")
       expect reply.text_at("plan.holds.1.caution_from") == at(9, "05:00")
     }
@@ -318,42 +287,32 @@ test "an inner restriction that outlasts the outer one keeps its sign, with a ca
 
 // It's noon on the 8th. Restriction 1 runs from 08:00 until 16:00, and last night's list signed it.
 fn with_day_job(scene: fn(TestClient, TestClient)) {
-  with_railway_at_noon((cal, eve) => {
-    move_clock(day * 6)
+  with_railway_on_the_7th((cal, eve) => {
     _ = impose(cal, eve, Terms { starts_at: at(8, "08:00"), ends_at: at(8, "16:00") })
-    expect warnings_in(issue(cal, "2027-03-07"), "plan.signs") == "3300>5000:60"
+    expect warnings_in(issue_night(cal, "2027-03-07"), "plan.signs") == "3300>5000:60"
     move_clock(day)
     scene(cal, eve)
   })
-}
-
-fn unwarned_on_repeating(controller: TestClient, shifts: List<Times>) -> List<Text> {
-  reply = send_repeat(controller, 1, shifts)
-  List.filled_by(shifts.size, n => warnings_in(reply, "restrictions.{n}.unwarned"))
-}
-
-fn unwarned_at(client: TestClient, when: Str) -> Text {
-  warnings_in(client.get("/tracks/1/signs?at={when}"), "unwarned")
 }
 
 test "a sign that a list has let go isn't counted on again before the morning" {
   ends = each("05:00", "07:00")
   with_day_job((cal, eve) => {
     move_clock(5h)
-    first = issue(cal)
+    first = issue_night(cal, "2027-03-08")
     expect warnings_in(first, "plan.changes.remove") == "3300>5000:60"
-    expect holds(first) == ["3300:60 {at(8, "16:00")}"]
+    expect holds_in(first) == ["3300>5000:60 until {at(8, "16:00")}"]
 
     move_clock(6h)
     expect unwarned_on_repeating(cal, [hours(9, "00:00", ends)]) == ["3300>5000:60"]
     expect unwarned_at(eve, at(9, "01:00")) == "3300>5000:60"
 
-    second = issue(cal)
+    second = issue_night(cal, "2027-03-08")
     expect unwarned_at(eve, at(9, "01:00")) == "3300>5000:60"
     expect unwarned_at(eve, at(8, "10:00")) == ""
     if ends == "05:00" {
-      expect second.json_at("plan.changes") == no_changes
-      expect holds(second) == ["3300:60 {at(9, "05:00")}"]
+      expect work_in(second) == ""
+      expect holds_in(second) == ["3300>5000:60 until {at(9, "05:00")}"]
     } else {
       expect warnings_in(second, "plan.changes.install") == "3300>5000:60"
       expect unwarned_at(eve, at(9, "05:59")) == "3300>5000:60"
@@ -365,11 +324,11 @@ test "a sign that a list has let go isn't counted on again before the morning" {
 test "a second list only saves a sign if it comes before the first one's hold ends" {
   (delay, unwarned) = each((30m, ""), (61m, "3300>5000:60"))
   with_day_job((cal, eve) => {
-    expect holds(issue(cal)) == ["3300:60 {at(8, "16:00")}"]
+    expect holds_in(issue_night(cal, "2027-03-08")) == ["3300>5000:60 until {at(8, "16:00")}"]
     move_clock(3h)
     expect unwarned_on_repeating(cal, [hours(8, "16:00", "18:00")]) == ["3300>5000:60"]
     move_clock(delay)
-    expect holds(issue(cal)) == ["3300:60 {at(8, "18:00")}"]
+    expect holds_in(issue_night(cal, "2027-03-08")) == ["3300>5000:60 until {at(8, "18:00")}"]
     expect unwarned_at(eve, at(8, "17:00")) == unwarned
   })
 }
@@ -380,16 +339,17 @@ test "once a sign may have been changed, both the old one and the new have to se
     speed = if is_slower { 20 } else { 100 }
     _ = impose(cal, eve, Terms { speed, starts_at: at(9, "08:00") })
     move_clock(5h)
-    list = issue(cal)
+    list = issue_night(cal, "2027-03-08")
     expect list.int_at("plan.changes.change.0.from.at_m") == 3300
     move_clock(6h)
     unwarned = unwarned_on_repeating(cal, [hours(9, "00:00", "05:00")])
     if is_slower {
       expect warnings_in(list, "plan.signs") == "3200>5000:20"
-      expect holds(list).is_empty() and unwarned == [""]
+      expect holds_in(list).is_empty() and unwarned == [""]
     } else {
       expect warnings_in(list, "plan.signs") == "4000>5000:100"
-      expect holds(list) == ["3300:60 {at(8, "16:00")}"] and unwarned == ["3300>5000:60"]
+      expect holds_in(list) == ["3300>5000:60 until {at(8, "16:00")}"]
+        and unwarned == ["3300>5000:60"]
     }
   })
 }
@@ -400,17 +360,18 @@ test "when an overrun races the list that removes its sign, it's held or the cop
       only: [],
       () => tasks.all(
         () => unwarned_on_repeating(cal, [hours(8, "16:00", "18:00")]),
-        () => issue(cal),
+        () => issue_night(cal, "2027-03-08"),
       ),
     )
-    expect holds(list) == ["3300:60 {at(8, if unwarned == [""] { "18:00" } else { "16:00" })}"]
+    expect holds_in(list)
+      == ["3300>5000:60 until {at(8, if unwarned == [""] { "18:00" } else { "16:00" })}"]
   })
 }
 
 test "approvals, liftings and each copy of a repeat allow for a sign that may be down" {
   with_day_job((cal, eve) => {
-    _ = issue(cal)
-    shifts: List<Times> = [shift_of(11), hours(8, "16:00", "20:00"), hours(8, "15:59", "16:00")]
+    _ = issue_night(cal, "2027-03-08")
+    shifts: List<Times> = [night_shift(11), hours(8, "16:00", "20:00"), hours(8, "15:59", "16:00")]
     expect unwarned_on_repeating(cal, shifts) == ["", "3300>5000:60", ""]
 
     move_clock(5h)

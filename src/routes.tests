@@ -2,7 +2,9 @@ import json
 import url
 import server/scenarios { Reply, TestClient, move_clock }
 import server/test_db
-import ./scenes { Terms, admin, impose, send_proposal, with_railway_at_noon, with_token }
+import ./scenes {
+  Terms, admin, impose, issue_night, send_proposal, with_railway_at_noon, with_token,
+}
 
 with scenarios
 
@@ -80,7 +82,7 @@ fn Sample.send(self, client: TestClient, query: Str, body: Str) -> Reply {
 
 fn for_each_route(scene: fn(Sample)) {
   with_railway_at_noon((cal, eve) => {
-    expect cal.post("/tracks/1/nights/2027-03-01/issue", "").status() == 201
+    _ = issue_night(cal)
     spare = admin().post("/accounts", body_read("POST /accounts")).int_at("id")
     for (method, pattern) in scenarios.served_routes().filter(one => one.1 != "/healthz") {
       is_for_admin = pattern.starts_with("/accounts")

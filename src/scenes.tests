@@ -3,11 +3,15 @@
 import json
 import sql
 import server/db { Schema }
-import server/scenarios { Reply, TestClient, as_user, move_clock }
+import server/scenarios { Reply, TestClient, as_user, checkpoint, day, move_clock }
 import server/test_db
+import ./changes { Changes }
 import ./database
+import ./days { Hold }
 import ./main
 import ./warnings { Warning }
+
+// ## Scenes
 
 const admin_token: Str = "the admin's token for tests"
 
@@ -36,12 +40,39 @@ pub fn with_railway_at_noon(scene: fn(TestClient, TestClient)) {
   })
 }
 
+// Like `with_railway_at_noon`, but on the 7th.
+pub fn with_railway_on_the_7th(scene: fn(TestClient, TestClient)) {
+  with_railway_at_noon((controller, engineer) => {
+    move_clock(day * 6)
+    scene(controller, engineer)
+  })
+}
+
 // Runs a statement on the scene's database, as another program might.
 pub fn execute(statement: Sql) {
   with db.Pool = db.new_pool(), db.Db = test_db.of_scene() {
     db.transaction(tx => tx.execute(db.unchecked(statement)))
   }
 }
+
+// ## Times
+
+pub fn now() -> Moment { Moment.from_ms(checkpoint().at) }
+
+// Returns a time in March 2027, as a reply would write it. So `at(8, "22:00")` is late on the 8th.
+pub fn at(date: Int, clock: Str) -> Text { "2027-03-{date.zero_pad(2)}T{clock}:00.000Z" }
+
+pub data Times is json.Json { starts_at: Text, ends_at: Text? = none }
+
+pub fn hours(date: Int, from: Str, until: Str) -> Times {
+  Times { starts_at: at(date, from), ends_at: at(date, until) }
+}
+
+pub fn night_shift(date: Int) -> Times {
+  Times { starts_at: at(date, "22:00"), ends_at: at(date + 1, "05:00") }
+}
+
+// ## Requests
 
 pub fn with_token(name: Str, token: Str) -> TestClient {
   as_user(name).with_header("authorization", "Bearer {token}")
@@ -87,26 +118,89 @@ pub data Terms is json.Json {
   job: Text = "Renew cables",
 }
 
+pub fn shift(from_m: Int, to_m: Int, speed: Int, starts_at: Text, ends_at: Text? = none) -> Terms {
+  Terms { from_m, to_m, speed, starts_at, ends_at }
+}
+
 pub fn send_proposal(client: TestClient, terms: Terms = Terms {}, track: Int = 1) -> Reply {
   client.post("/tracks/{track}/restrictions", json.encode(terms))
+}
+
+pub fn decide(client: TestClient, id: Int, verb: Str) -> Reply {
+  reply = client.post("/restrictions/{id}/{verb}", "")
+  expect reply.status() == 200
+  reply
 }
 
 // Proposes a restriction on track 1, approves it and returns its id.
 pub fn impose(controller: TestClient, engineer: TestClient, terms: Terms = Terms {}) -> Int {
   id = send_proposal(engineer, terms).int_at("id")
-  expect controller.post("/restrictions/{id}/approve", "").status() == 200
+  _ = decide(controller, id, "approve")
   id
 }
-
-pub data Times is json.Json { starts_at: Text, ends_at: Text? = none }
 
 pub fn send_repeat(client: TestClient, id: Int, shifts: List<Times>) -> Reply {
   client.post("/restrictions/{id}/repeat", json.object().put("shifts", shifts).finish())
 }
 
-// Returns the warnings in a field of a reply, each as "sign's post>drop's post:speed".
+pub fn send_issue(client: TestClient, night: Str = "2027-03-01", track: Int = 1) -> Reply {
+  client.post("/tracks/{track}/nights/{night}/issue", "")
+}
+
+// Like `send_issue`, but it has to succeed.
+pub fn issue_night(controller: TestClient, night: Str = "2027-03-01", track: Int = 1) -> Reply {
+  reply = send_issue(controller, night, track)
+  expect reply.status() == 201
+  reply
+}
+
+pub fn preview_night(client: TestClient, night: Str, track: Int = 1) -> Reply {
+  client.get("/tracks/{track}/nights/{night}")
+}
+
+// With no time, it asks about now.
+pub fn get_signs(client: TestClient, when: Str = "") -> Reply {
+  client.get("/tracks/1/signs?at={when}")
+}
+
+// ## Replies as text
+
+pub fn refusal(reply: Reply) -> Text { "{reply.status()} {reply.text_at("code")}" }
+
+// Every test writes a sign in this form, as in "3300>5000:60".
+pub fn sign_text(sign: Warning) -> Text { "{sign.at_m}>{sign.drop_m}:{sign.speed}" }
+
 pub fn warnings_in(reply: Reply, field: Str) -> Text {
-  json.decode<List<Warning>>(reply.json_at(field))
-    .map(sign => "{sign.at_m}>{sign.drop_m}:{sign.speed}")
-    .join(" ")
+  json.decode<List<Warning>>(reply.json_at(field)).map(sign_text).join(" ")
+}
+
+// Returns a plan's work, as "+sign" to install, "old to new" to change and "-sign" to remove.
+pub fn work_in(reply: Reply) -> Text {
+  work = json.decode<Changes>(reply.json_at("plan.changes"))
+  installs = work.install.map(sign => "+{sign_text(sign)}")
+  changed = work.change.map(one => "{sign_text(one.from)} to {sign_text(one.to)}")
+  (installs + changed + work.remove.map(sign => "-{sign_text(sign)}")).join(", ")
+}
+
+// Returns each of a plan's holds, as "sign until time".
+pub fn holds_in(reply: Reply) -> List<Text> {
+  json.decode<List<Hold>>(reply.json_at("plan.holds"))
+    .map(hold => "{sign_text(hold.sign)} until {hold.until}")
+}
+
+// ## What's unwarned
+
+pub fn unwarned_at(client: TestClient, when: Str = "") -> Text {
+  warnings_in(get_signs(client, when), "unwarned")
+}
+
+pub fn unwarned_on_approving(controller: TestClient, engineer: TestClient, terms: Terms) -> Text {
+  id = send_proposal(engineer, terms).int_at("id")
+  warnings_in(decide(controller, id, "approve"), "unwarned")
+}
+
+// Repeats restriction 1, and returns what each copy names.
+pub fn unwarned_on_repeating(controller: TestClient, shifts: List<Times>) -> List<Text> {
+  reply = send_repeat(controller, 1, shifts)
+  List.filled_by(shifts.size, n => warnings_in(reply, "restrictions.{n}.unwarned"))
 }

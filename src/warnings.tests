@@ -1,5 +1,6 @@
 import server/row_ids { Id }
 import ./ground
+import ./scenes { sign_text }
 
 const main_line = Stretch { from_m: 0, to_m: 20_000, speed: 160 }
 
@@ -36,7 +37,6 @@ fn in_force(
   }
 }
 
-// Returns each warning as "sign's post>drop's post:speed".
 fn placed(limits: [(units.Post, units.Post, Speed)], direction: Direction = :increasing) -> Text {
   all = limits.map(((from_m, to_m, speed)) => in_force(direction, from_m, to_m, speed))
   warnings_at(
@@ -46,7 +46,7 @@ fn placed(limits: [(units.Post, units.Post, Speed)], direction: Direction = :inc
     direction,
     Moment.epoch(),
   )
-    .map(warning => "{warning.at_m}>{warning.drop_m}:{warning.speed}")
+    .map(sign_text)
     .join(" ")
 }
 
