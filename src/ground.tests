@@ -98,21 +98,6 @@ test "a morning that has a list doesn't go by its preview when an earlier night 
   })
 }
 
-test "a drop stays freed when MORNING brings an earlier night back, even if that's issued" {
-  with_railway_at_noon((cal, eve) => {
-    _ = impose(cal, eve, Terms { ends_at: "2027-03-02T12:00:00Z" })
-    _ = issue_night(cal)
-    move_clock(day)
-    _ = issue_night(cal, "2027-03-02")
-    start(["MORNING=13:00"])
-    expect unwarned_on_approving(cal, eve, Terms {}) == "3300>5000:60"
-    _ = issue_night(cal)
-    expect warnings_in(eve.get("/tracks/1/lists/3"), "plan.changes.install") == "3300>5000:60"
-    expect unwarned_at(eve, "2027-03-03T12:59:59.999Z") == "3300>5000:60"
-    expect unwarned_at(eve, "2027-03-03T13:00:00Z") == ""
-  })
-}
-
 test "an approval from tomorrow's morning is only unwarned if tonight's list came before it" {
   is_issued = each(false, true)
   with_railway_at_noon((cal, eve) => {

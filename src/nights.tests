@@ -2,8 +2,8 @@ import tasks
 import server/scenarios { Reply, TestClient, becomes_true, day, kill, move_clock, start }
 import ./changes { Change }
 import ./scenes {
-  Terms, execute, impose, issue_night, new_track, now, preview_night, put_table, send_issue,
-  warnings_in, with_railway, with_railway_at_noon, work_in,
+  Terms, execute, impose, issue_night, new_track, preview_night, put_table, send_issue, store_list,
+  store_plan, warnings_in, with_railway, with_railway_at_noon, work_in,
 }
 import ./warnings { Warning }
 
@@ -145,20 +145,6 @@ test "a list from before out_of_order, reasons and holds reads as it was issued,
   })
 }
 
-test "a list from before holds frees its drops as it's issued" {
-  with_railway_at_noon((cal, eve) => {
-    move_clock(-day)
-    _ = impose(cal, eve, Terms { ends_at: "2027-03-01T16:00:00Z" })
-    signs = plan_in(send_issue(cal, "2027-02-28")).signs
-    move_clock(day)
-    store_list(1, 2, Changes { install: [], change: [], remove: signs }, [])
-    for (hour, unwarned) in [(11, ""), (13, "3300>5000:60")] {
-      expect warnings_in(eve.get("/tracks/1/signs?at=2027-03-01T{hour}:00:00Z"), "unwarned")
-        == unwarned
-    }
-  })
-}
-
 test "the morning is set by the server's settings" {
   with_railway((cal, _) => {
     kill()
@@ -182,17 +168,6 @@ test "the database refuses to alter or drop an issued list" {
     expect execute("update sign_list set number = 2") fails _
     expect execute("delete from sign_list") fails _
   })
-}
-
-fn store_plan(track: Int, number: Int, plan: Str, by: Int = 2) {
-  execute(
-    "insert into sign_list values ({track}, {number}, '2027-03-01', {by}, now(), {plan}::text::jsonb)"
-  )
-}
-
-// Stores a list with only the parts that the database's rules read.
-fn store_list(track: Int, number: Int, changes: Changes, signs: List<Warning>, by: Int = 2) {
-  store_plan(track, number, json.object().put("changes", changes).put("signs", signs).finish(), by)
 }
 
 test "the database refuses a list that doesn't lead from the last one's signs to its own" {

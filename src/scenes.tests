@@ -163,6 +163,18 @@ pub fn get_signs(client: TestClient, when: Str = "") -> Reply {
   client.get("/tracks/1/signs?at={when}")
 }
 
+// Stores a list for the night of the 1st, as another build might.
+pub fn store_plan(track: Int, number: Int, plan: Str, by: Int = 2) {
+  execute(
+    "insert into sign_list values ({track}, {number}, '2027-03-01', {by}, now(), {plan}::text::jsonb)"
+  )
+}
+
+// Stores a list with only the parts that the database's rules read.
+pub fn store_list(track: Int, number: Int, changes: Changes, signs: List<Warning>, by: Int = 2) {
+  store_plan(track, number, json.object().put("changes", changes).put("signs", signs).finish(), by)
+}
+
 // ## Replies as text
 
 pub fn refusal(reply: Reply) -> Text { "{reply.status()} {reply.text_at("code")}" }
