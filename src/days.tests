@@ -296,7 +296,7 @@ test "a day is as long as the clocks make it" {
 }
 
 // ## Drawn days
-// These skip the server, so they can try far more days than the scenes in main.tests. Posts and
+// These skip the server, so they can try far more days than src/model_runs.tests does. Posts and
 // hours are drawn from so few that restrictions often touch or tie, at the mornings too.
 
 type Small = Int where 0 <= it <= 5

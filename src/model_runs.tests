@@ -1,19 +1,17 @@
-// Tests of the whole service.
+// Takes the whole service and the plain model in src/model.tests through the same steps, and
+// compares their answers. Posts, speeds and times are drawn from so few that restrictions often
+// overlap, touch or tie.
 import json { Json }
 import random { Rng }
 import time
-import server/access_test { Customer }
 import server/scenarios { TestClient, checkpoint, move_clock, start }
 import ./model { Job, Line, Marks, Night, Part, Sign, Table }
 import ./scenes {
-  Terms, Times, admin, decide, impose, issue_night, new_account, new_track, now, preview_night,
-  put_table, send_issue, send_proposal, send_repeat, with_railway, with_server,
+  Terms, Times, decide, impose, issue_night, new_account, now, preview_night, put_table,
+  send_proposal, send_repeat, with_server,
 }
 
 with scenarios
-
-// ## The service against a plain model
-// Posts, speeds and times are drawn from so few that restrictions often overlap, touch or tie.
 
 type Small = Int where 0 <= it <= 8
 type Which = main_line | branch
@@ -364,89 +362,4 @@ test "the service agrees with the model whatever order the nights are issued in"
   compare_with_model(List.filled_by(120, _ => {
     if rng.chance(0.25) { :move_mornings(rng.below(9)) } else { any_late_step(edit rng) }
   }))
-}
-
-// ## Given times
-
-type OffsetMinutes = Int where -1439 <= it <= 1439
-type Nudge = Int where -2 <= it <= 2
-
-// A time that's a few hours and milliseconds from the start of the year 1, or the end of 9999.
-data NearEdge { is_late: Bool, hours: Nudge, ms: Nudge, offset: OffsetMinutes }
-
-fn NearEdge.past_edge(self) -> Duration { 1h * @hours + 1ms * @ms }
-
-fn NearEdge.moment(self) -> Moment {
-  Moment.from_seconds(if @is_late { 253_402_300_800 } else { -62_135_596_800 }) + @past_edge()
-}
-
-// Returns the time as a clock at its offset shows it, with a + escaped if it's for a query.
-fn NearEdge.written(self, plus: Str = "+") -> Text {
-  local = "{@moment() + 1m * @offset}"
-  (hours, minutes) = (@offset.abs() / 60, @offset.abs() % 60)
-  sign = if @offset < 0 { "-" } else { plus }
-  "{local.trim_suffix("Z").replace("+", plus)}{sign}{hours.zero_pad(2)}:{minutes.zero_pad(2)}"
-}
-
-test "a given time is taken exactly when it's in the years 0001 to 9999, and then reads back" (
-  given: NearEdge,
-) {
-  set_time_limit(120s)
-  with_railway((_, eve) => {
-    is_in_range = given.is_late == (given.past_edge() < 0s)
-    (sent, asked) = (given.written(), given.written(plus: "%2B"))
-    for (reply, field, is_taken) in [
-      (send_proposal(eve, Terms { starts_at: sent }), "starts_at", is_in_range),
-      (send_proposal(eve, Terms { ends_at: sent }), "ends_at", is_in_range and given.is_late),
-      (eve.get("/tracks/1/profile?direction=increasing&at={asked}"), "at", is_in_range),
-      (eve.get("/tracks/1/signs?at={asked}"), "at", is_in_range),
-    ] {
-      if is_taken {
-        expect time.parse(reply.text_at(field)) == given.moment()
-      } else {
-        expect reply.status() == 400
-      }
-    }
-  })
-}
-
-// ## Roles
-
-fn set_up_staff(name: Str) -> Customer {
-  (cal, eve) =
-    (new_account("{name} controls", "controller"), new_account("{name} proposes", "engineer"))
-  cy = new_account("{name} installs", "crew")
-  _ = put_table(cal)
-  track = new_track(cal, name).int_at("id")
-  for verb in ["approve", "approve", "reject", "withdraw", "", ""] {
-    id = send_proposal(eve, Terms { job: name }, track).int_at("id")
-    if not verb.is_empty() {
-      _ = (if verb == "withdraw" { eve } else { cal }).post("/restrictions/{id}/{verb}", "")
-    }
-  }
-
-  original = send_proposal(eve, Terms { job: name }, track).int_at("id")
-  _ = send_repeat(cal, original, [Times { starts_at: "2027-03-02T22:00:00Z" }])
-  _ = send_issue(cal, "2027-03-01", track)
-  _ = preview_night(cy, "2027-03-02", track)
-  Customer {
-    people: [cal, eve, cy],
-    staff: [admin()],
-    staff_only: ["/accounts", "/accounts/*"],
-    refused: [
-      (cy, "POST PUT PATCH DELETE /*"),
-      (admin(), "POST PUT PATCH DELETE /* except /accounts /accounts/*"),
-      (cal, "POST /tracks/:id/restrictions /restrictions/:id/withdraw"),
-      (
-        eve,
-        "POST PUT PATCH DELETE /* except /tracks/:id/restrictions /restrictions/:id/withdraw /restrictions/:id/repeat",
-      ),
-    ],
-  }
-}
-
-// This finds each route by itself, including any that's added later.
-test "no route lets a stranger in, or a role write what it shouldn't" {
-  set_time_limit(5m)
-  access_test.run(with_server, set_up_staff, [:shared("/*")])
 }
