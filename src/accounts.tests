@@ -18,6 +18,15 @@ test "only an admin hands out tokens, and a new token ends the last one" {
   })
 }
 
+test "asking for a token twice with one key gives two, and only the second works" {
+  with_server(() => {
+    _ = new_account("cy", "crew")
+    retrying = admin().with_header("idempotency-key", "k")
+    tokens = List.filled_by(2, _ => retrying.post("/accounts/2/token", "").text_at("token"))
+    expect tokens.map(token => with_token("cy", token).get("/tracks").status()) == [401, 200]
+  })
+}
+
 test "only an admin lists the accounts, in pages and with nothing of their tokens" {
   with_server(() => {
     others = [new_account("Cal", "controller"), new_account("Eve", "engineer")]

@@ -4,7 +4,8 @@ import server/scenarios { Reply, TestClient, move_clock, start }
 import ./model
 import ./scenes {
   Terms, at, get_signs, holds_in, impose, issue_night, new_track, preview_night, send_proposal,
-  shift, unwarned_at, unwarned_on_approving, warnings_in, with_railway_at_noon, work_in,
+  shift, unwarned_at, unwarned_on_approving, warnings_in, with_railway_at_noon,
+  with_railway_on_the_7th, work_in,
 }
 
 with scenarios
@@ -276,6 +277,35 @@ test "a sign that's too fast is held, unless its replacement is as slow and as f
     expect work_in(changing) == "3300>5000:60 to 3200>5000:20"
     expect warnings_in(changing, "plan.signs") == "3200>5000:20"
     expect holds_in(changing).is_empty()
+  })
+}
+
+test "a sign that faces the decreasing direction is held, with no caution, while it's still enough" {
+  with_railway_on_the_7th((cal, eve) => {
+    for terms in [
+      shift(5000, 6000, 60, at(8, "08:00"), at(8, "16:00")),
+      shift(5000, 6000, 20, at(9, "00:00"), at(9, "05:00")),
+      shift(5000, 6000, 100, at(9, "08:00")),
+    ] {
+      _ = impose(cal, eve, Terms { ..terms, direction: "decreasing" })
+    }
+
+    expect work_in(issue_night(cal, "2027-03-07")) == "+7800>6000:20"
+    next = preview_night(eve, "2027-03-08")
+    expect work_in(next) == "7800>6000:20 to 7000>6000:100"
+    expect holds_in(next) == ["7800>6000:20 until {at(9, "05:00")}"]
+    expect not next.contains("caution_from")
+  })
+}
+
+test "a held sign can crowd a new one with no flag" {
+  with_railway_on_the_7th((cal, eve) => {
+    _ = impose(cal, eve, shift(5000, 6000, 60, at(8, "22:00"), at(9, "05:00")))
+    _ = impose(cal, eve, shift(5050, 6000, 60, at(9, "08:00"), at(9, "12:00")))
+    next = preview_night(eve, "2027-03-08")
+    expect work_in(next) == "+3350>5050:60, -3300>5000:60"
+    expect holds_in(next) == ["3300>5000:60 until {at(9, "05:00")}"]
+    expect warnings_in(next, "plan.flags.crowded") == ""
   })
 }
 

@@ -1,6 +1,9 @@
 import tasks
 import server/scenarios { move_clock }
-import ./scenes { Terms, execute, impose, new_account, send_proposal, with_railway }
+import ./scenes {
+  Terms, at, decide, execute, impose, new_account, now, refusal, send_proposal, with_railway,
+  with_railway_on_the_7th,
+}
 
 with scenarios
 
@@ -63,6 +66,23 @@ test "a restriction whose dates have passed can't be approved or lifted" {
     move_clock(1h)
     expect cal.post("/restrictions/{imposed}/lift", "").text_at("code") == "already_over"
     expect cal.post("/restrictions/{waiting}/approve", "").text_at("code") == "already_over"
+  })
+}
+
+test "a proposal whose dates have passed can still be rejected or withdrawn" {
+  with_railway_on_the_7th((cal, eve) => {
+    for _ in 0..2 { _ = send_proposal(eve, Terms { ends_at: at(7, "13:00") }) }
+    move_clock(2h)
+    expect decide(cal, 1, "reject").text_at("status") == "rejected"
+    expect decide(eve, 2, "withdraw").text_at("status") == "withdrawn"
+  })
+}
+
+test "a withdrawal is refused for its status before its engineer" {
+  with_railway_on_the_7th((cal, eve) => {
+    _ = decide(cal, send_proposal(eve).int_at("id"), "reject")
+    expect refusal(new_account("ed", "engineer").post("/restrictions/1/withdraw", ""))
+      == "409 wrong_status"
   })
 }
 

@@ -1,8 +1,8 @@
 import tasks
 import server/scenarios { TestClient, day, move_clock, start }
 import ./scenes {
-  Terms, impose, issue_night, new_track, send_proposal, unwarned_at, unwarned_on_approving,
-  warnings_in, with_railway_at_noon,
+  Terms, at, decide, holds_in, impose, issue_night, new_track, send_proposal, shift, unwarned_at,
+  unwarned_on_approving, warnings_in, with_railway_at_noon, with_railway_on_the_7th, work_in,
 }
 import ./units { Direction }
 
@@ -121,6 +121,27 @@ test "lifting an outer restriction leaves an inner one unwarned until the mornin
     _ = issue_night(cal, "2027-03-02")
     expect unwarned_at(eve, "2027-03-03T05:59:59Z") == "3200>5000:20"
     expect unwarned_at(eve, "2027-03-03T06:00:00Z") == ""
+  })
+}
+
+test "canceling an outer shift leaves an inner one unwarned until the night is issued again" {
+  with_railway_on_the_7th((cal, eve) => {
+    (from, until) = (at(8, "08:00"), at(8, "16:00"))
+    outer = impose(cal, eve, shift(3000, 7000, 60, from, until))
+    inner = impose(cal, eve, shift(5000, 5500, 20, from, until))
+    expect send_proposal(eve, shift(9000, 9500, 60, from, until)).status() == 201
+    _ = issue_night(cal, "2027-03-07")
+    expect warnings_in(decide(cal, outer, "lift"), "unwarned") == ""
+    expect unwarned_at(eve, at(8, "09:00")) == "3200>5000:20"
+
+    second = issue_night(cal, "2027-03-07")
+    expect work_in(second) == "4500>5000:20 to 3200>5000:20, -1300>3000:60"
+    expect holds_in(second).is_empty() and unwarned_at(eve, at(8, "09:00")) == ""
+
+    // Neither the canceled shift nor the proposal starts or ends.
+    for field in ["starting_that_day", "ending_that_day"] {
+      expect second.json_at("plan.{field}") == "[{inner}]"
+    }
   })
 }
 

@@ -3,7 +3,7 @@ import server/scenarios { Reply, TestClient, becomes_true, day, kill, move_clock
 import ./changes { Change }
 import ./scenes {
   Terms, execute, impose, issue_night, new_track, preview_night, put_table, send_issue, store_list,
-  store_plan, warnings_in, with_railway, with_railway_at_noon, work_in,
+  store_plan, warnings_in, with_railway, with_railway_at_noon, with_railway_on_the_7th, work_in,
 }
 import ./warnings { Warning }
 
@@ -150,6 +150,15 @@ test "the morning is set by the server's settings" {
     kill()
     start(["TIME_ZONE=Asia/Tokyo", "MORNING=04:30"])
     expect send_issue(cal).text_at("plan.morning") == "2027-03-01T19:30:00.000Z"
+  })
+}
+
+test "a list that's sent twice with one key is issued once" {
+  with_railway_on_the_7th((cal, eve) => {
+    retrying = cal.with_header("idempotency-key", "k")
+    first = issue_night(retrying, "2027-03-07")
+    expect issue_night(retrying, "2027-03-07").body == first.body
+    expect eve.get("/tracks/1/lists").int_at("items.size") == 1
   })
 }
 

@@ -192,6 +192,17 @@ test "only its engineer or a controller repeats a restriction, and not once it's
   })
 }
 
+test "a repeat is refused for its query, its id, its body, its status and its times, in that order" {
+  with_original((cal, _) => {
+    _ = decide(cal, 1, "reject")
+    unread = cal.post("/restrictions/99/repeat?x=1", `{"shifts":[]}`)
+    expect unread.status() == 400 and unread.text_at("field") == "x"
+    expect send_repeat(cal, 99, []).status() == 404
+    expect send_repeat(cal, 1, []).status() == 400
+    expect refusal(send_repeat(cal, 1, [hours(7, "08:00", "10:00")])) == "409 wrong_status"
+  })
+}
+
 test "when two repeats race for a track's last places, one gets all that it asked for" {
   with_original((cal, eve) => {
     take_places(1996)

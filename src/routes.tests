@@ -1,6 +1,6 @@
 import json
 import url
-import server/scenarios { Reply, TestClient, move_clock }
+import server/scenarios { Reply, TestClient, anonymous, move_clock }
 import server/test_db
 import ./scenes {
   Terms, admin, impose, issue_night, send_proposal, with_railway_at_noon, with_token,
@@ -39,6 +39,14 @@ test "a request isn't carried out as if part of it hadn't been sent" {
     expect eve.post("/restrictions/1/lift?at=2027-04-01T00:00:00Z", "").status() == 403
     expect cal.post("/restrictions/1/lift", `{}`).status() == 200
     expect cal.post("/restrictions/2/approve", "").status() == 200
+  })
+}
+
+test "the health check takes any query, and a GET's body is ignored" {
+  with_railway_at_noon((_, eve) => {
+    expect anonymous().get("/healthz?x=1").status() == 200
+    reply = eve.call("GET", "/tracks/1", `{"x": 1}`)
+    expect reply.status() == 200 and reply.body == eve.get("/tracks/1").body
   })
 }
 

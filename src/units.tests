@@ -1,6 +1,6 @@
 import time
 import server/scenarios
-import ./scenes { Terms, send_proposal, with_railway }
+import ./scenes { Terms, new_track, put_table, send_proposal, with_railway }
 
 with scenarios
 
@@ -42,6 +42,18 @@ test "a given time is taken exactly when it's in the years 0001 to 9999, and the
       } else {
         expect reply.status() == 400
       }
+    }
+  })
+}
+
+test "a speed, a distance, a post and a job are each taken up to their limit, and no further" {
+  with_railway((cal, eve) => {
+    for row in [(601, 0, 50_000), (600, 0, 50_001)] { expect put_table(cal, [row]).status() == 400 }
+    expect put_table(cal, [(600, 0, 50_000)]).status() == 200
+    expect new_track(cal, "Long", to_m: 20_000_001, speed: 600).status() == 400
+    expect new_track(cal, "Long", to_m: 20_000_000, speed: 600).status() == 201
+    for (length, status) in [(0, 400), (501, 400), (500, 201)] {
+      expect send_proposal(eve, Terms { job: "é".repeat(length) }).status() == status
     }
   })
 }
