@@ -1,24 +1,11 @@
 // Works out what a crew has to do to turn one set of signs into another.
 import json { Json }
-import ./units { Direction }
-import ./warnings { Warning }
-
-// A sign is known by the drop that it warns of, since two signs can stand at one post.
-pub fn is_same_drop(sign: Warning, other: Warning) -> Bool {
-  sign.drop_m == other.drop_m and sign.direction == other.direction
-}
-
-pub type Signs = List<Warning>
-  where every i in 0..it.size {
-    every j in 0..i { not is_same_drop(it[i], it[j]) }
-  }
+import ./signs { Drop, Signs, Warning, drop_of, is_same_drop }
 
 // The sign for a drop has to show another speed, or stand at another post, or both.
 pub data Change is Json { from: Warning, to: Warning }
 
 pub data Changes is Json { install: List<Warning>, change: List<Change>, remove: List<Warning> }
-
-pub spec fn drop_of(sign: Warning) -> (Direction, Int) { (sign.direction, sign.drop_m) }
 
 spec fn Changes.puts_up(self, sign: Warning) -> Bool {
   @install.has(sign) or any change in @change { change.to == sign }
@@ -56,10 +43,10 @@ spec fn Changes.are_all_needed(self, previous: [Warning], required: [Warning]) -
 // that could be changed is never removed and installed.
 spec fn Changes.have_one_item_per_drop(self) -> Bool {
   (every change in @change { drop_of(change.from) == drop_of(change.to) })
-    and every drop: (Direction, Int) { @items_for(drop) <= 1 }
+    and every drop: Drop { @items_for(drop) <= 1 }
 }
 
-spec fn Changes.items_for(self, drop: (Direction, Int)) -> Int {
+spec fn Changes.items_for(self, drop: Drop) -> Int {
   @install.count(sign => drop_of(sign) == drop)
     + @change.count(change => drop_of(change.from) == drop)
     + @remove.count(sign => drop_of(sign) == drop)
@@ -85,7 +72,7 @@ pub fn between(previous: Signs, required: Signs) -> Changes {
     }
 
     invariant changes.install.is_empty() and changes.have_one_item_per_drop()
-    invariant every drop: (Direction, Int) {
+    invariant every drop: Drop {
       if changes.items_for(drop) > 0 { previous[..done].any(other => drop_of(other) == drop) }
     }
 

@@ -4,13 +4,13 @@ import server/row_ids { Id }
 import ./access { Restrictions }
 import ./brakes { Brakes }
 import ./braking { Braking }
-import ./changes { Changes, Signs, drop_of, is_same_drop, may_stand }
-import ./ground { is_served, serves }
+import ./changes { Changes, may_stand }
 import ./restriction { Restriction }
+import ./signs { Signs, Warning, are_unserved, drop_of, is_same_drop, is_served, serves }
 import ./speeds { Stretch }
 import ./spells { Spells }
 import ./units { Speed }
-import ./warnings { Warning }
+import ./warnings
 
 // A track's restrictions and the braking table, from one moment until just before another.
 pub data Day {
@@ -291,7 +291,7 @@ pub proof fn no_moment_is_unwarned(
 ) {
   require day.requires(signs) and day.from <= at < day.until
   require warnings.are_required(needed, day.line, day.restrictions, day.table, at)
-  require ground.are_unserved(unwarned, needed, signs)
+  require are_unserved(unwarned, needed, signs)
   claim unwarned.is_empty()
 
   prove every warning in needed { day.needs(warning, at) }

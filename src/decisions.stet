@@ -15,9 +15,9 @@ import ./freed { OpenList }
 import ./ground
 import ./moments
 import ./restriction { Restriction, Status }
-import ./tracks
-import ./warnings { Warning }
 import ./routes { NoBody }
+import ./signs { Warning }
+import ./tracks
 
 pub fn add_routes(edit router: http.Router<Text>) {
   routes.change(edit router, "POST /restrictions/:id/approve", approve)

@@ -1,9 +1,9 @@
 // Picks out the warnings that a controller should look at. None is ever moved or left out to make
 // room, since that would take braking distance from a train.
 import json { Json }
+import ./signs { Warning }
 import ./speeds { Stretch }
 import ./units { Direction, Distance }
-import ./warnings { Warning }
 
 pub data Flags is Json {
   crowded: List<Warning>,

@@ -7,10 +7,9 @@ import time { Date }
 import server/db { Tx }
 import ./access
 import ./calendar { Calendar }
-import ./changes { Changes, drop_of }
+import ./changes { Changes }
 import ./days { Hold }
-import ./ground { is_served }
-import ./warnings { Drop, Warning }
+import ./signs { Drop, Warning, drop_of, is_served, unserved }
 
 // What a plan tells a crew. One from before there were holds kept no sign up.
 pub data Orders is Json { changes: Changes, signs: List<Warning>, holds: List<Hold> = [] }
@@ -140,5 +139,5 @@ fn exposed_by(
   held = Set.of(orders.holds.filter(hold => latest < hold.until).map(hold => hold.sign.drop()))
   prove every drop: Drop { held.has(drop) != may_work(lists, index, drop, latest) }
   freed = needed.filter(one => work.has((list.night, one.drop())) and not held.has(one.drop()))
-  ground.unserved(freed, orders.signs)
+  unserved(freed, orders.signs)
 }

@@ -9,48 +9,8 @@ import ./access
 import ./calendar { Calendar }
 import ./database
 import ./freed { OpenList }
+import ./signs { Warning, is_served, unserved }
 import ./tracks { Track }
-import ./warnings { Warning }
-
-pub spec fn is_served(needed: Warning, standing: [Warning]) -> Bool {
-  any sign in standing {
-    sign.direction == needed.direction
-      and sign.drop_m == needed.drop_m
-      and sign.speed <= needed.speed
-      and sign.lead() >= needed.lead()
-  }
-}
-
-// Each warning that's needed is either served or named, and never both. They keep their order.
-pub spec fn are_unserved(named: [Warning], needed: [Warning], standing: [Warning]) -> Bool {
-  named == needed.filter(warning => not is_served(warning, standing))
-}
-
-// Returns the needed warnings for which no standing sign will do.
-pub fn unserved(needed: [Warning], standing: [Warning]) -> List<Warning> {
-  claim are_unserved(result, needed, standing)
-
-  by_drop = standing.group_by(sign => sign.drop())
-  prove every _, there in by_drop {
-    every sign in there { standing.has(sign) }
-  }
-
-  needed.filter(warning => {
-    there = by_drop.get(warning.drop()) else return true
-    not there.any(sign => serves(sign, warning))
-  })
-}
-
-// A slower or an earlier sign for the same drop still has a train braking in time.
-pub fn serves(sign: Warning, needed: Warning) -> Bool {
-  sign.drop_m == needed.drop_m
-    and sign.direction == needed.direction
-    and sign.speed <= needed.speed
-    and match needed.direction {
-      :increasing => sign.at_m <= needed.at_m
-      :decreasing => sign.at_m >= needed.at_m
-    }
-}
 
 // A warning is named exactly when the signs that stood at the end of the last night don't serve it,
 // or a crew may have left it unserved since. They keep their order.

@@ -4,18 +4,18 @@ import server/db { Tx }
 import server/http { SignedIn }
 import ./access
 import ./braking
-import ./changes { Signs }
 import ./database
 import ./days { Day, Needs }
 import ./flags { Flags }
 import ./freed
 import ./ground
 import ./restriction { Restriction }
+import ./routes
+import ./signs { Signs, Warning }
 import ./speeds { Stretch }
 import ./tracks { Track }
 import ./units { Direction, GivenTime }
-import ./warnings { Warning }
-import ./routes
+import ./warnings
 
 pub fn add_routes(edit router: http.Router<Text>) {
   routes.query(edit router, "GET /tracks/:id/profile", show_profile)

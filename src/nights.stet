@@ -13,14 +13,14 @@ import server/http { Created, SignedIn }
 import server/owned
 import ./access { Controller, Lists }
 import ./calendar { Calendar }
-import ./changes { Changes, Signs }
+import ./changes { Changes }
 import ./database
 import ./days { Day, Hold, Needs, Reason }
 import ./flags { Flags }
 import ./moments
-import ./tracks { Track }
-import ./warnings { Warning }
 import ./routes { NoBody }
+import ./signs { Signs, Warning }
+import ./tracks { Track }
 
 pub fn add_routes(edit router: http.Router<Text>) {
   routes.query(edit router, "GET /tracks/:id/nights/:night", preview)

@@ -5,7 +5,7 @@ import ./scenes {
   Terms, execute, impose, issue_night, new_track, preview_night, put_table, send_issue, store_list,
   store_plan, warnings_in, with_railway, with_railway_at_noon, with_railway_on_the_7th, work_in,
 }
-import ./warnings { Warning }
+import ./signs { Warning }
 
 with scenarios
 

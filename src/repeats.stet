@@ -12,9 +12,9 @@ import ./decisions
 import ./freed { OpenList }
 import ./proposals
 import ./restriction { Restriction }
-import ./units { GivenTime }
-import ./warnings { Warning }
 import ./routes
+import ./signs { Warning }
+import ./units { GivenTime }
 
 pub fn add_routes(edit router: http.Router<Text>) {
   routes.change(edit router, "POST /restrictions/:id/repeat", repeat)

@@ -9,7 +9,7 @@ import ./changes { Changes }
 import ./database
 import ./days { Hold }
 import ./main
-import ./warnings { Warning }
+import ./signs { Warning }
 
 // ## Scenes
 

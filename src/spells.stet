@@ -1,13 +1,10 @@
 // Keeps warnings by their drop, with the times at which each is needed.
-import ./changes { Signs, drop_of }
-import ./ground { is_served }
-import ./units { Direction }
-import ./warnings { Warning }
+import ./signs { Drop, Signs, Warning, drop_of, is_served }
 
 // A warning that's needed from one moment until just before another.
 pub data Spell { warning: Warning, from: Moment, until: Moment } where from < until
 
-pub type Spells { by_drop: Map<(Direction, Int), List<Spell>> }
+pub type Spells { by_drop: Map<Drop, List<Spell>> }
   claim every drop, spells in @by_drop {
     spells.size > 0 and every spell in spells { drop_of(spell.warning) == drop }
   }
@@ -42,7 +39,7 @@ fn Spells.add(edit self, new: Spell) {
       == ((old self).has(warning, at) or (warning == new.warning and new.from <= at < new.until))
   }
 
-  join(edit @by_drop.get_or_insert((new.warning.direction, new.warning.drop_m), []), new)
+  join(edit @by_drop.get_or_insert(new.warning.drop(), []), new)
 }
 
 // Most warnings go on from one turn of the day to the next, so this keeps the lists short.
@@ -76,7 +73,7 @@ pub fn Spells.at_drop(self, sign: Warning) -> [Spell] {
     }
   }
 
-  @by_drop.get((sign.direction, sign.drop_m)) else []
+  @by_drop.get(sign.drop()) else []
 }
 
 spec fn Spells.account_for(self, sign: Warning) -> Bool {

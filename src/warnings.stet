@@ -1,19 +1,10 @@
 // Places a warning ahead of every drop in speed.
-import json { Json }
 import ./brakes { Brakes }
 import ./braking { Braking }
-import ./changes { Signs }
 import ./restriction { Restriction, lowest }
+import ./signs { Signs, Warning }
 import ./speeds { Stretch }
 import ./units { Direction, Distance, Speed, longest_distance }
-
-// A sign at `at_m`, which tells trains running in `direction` to be down to `speed` by `drop_m`.
-pub data Warning is Json { direction: Direction, at_m: Int, drop_m: Int, speed: Speed }
-
-// A drop is known by its direction and its post.
-pub type Drop = (Direction, Int)
-
-pub fn Warning.drop(self) -> Drop { (@direction, @drop_m) }
 
 // What one direction of a track allows at one moment. Past the track's ends, that's its line speed.
 spec data Road { line_speed: Int, all: [Restriction], direction: Direction, at: Moment }
@@ -47,10 +38,6 @@ spec fn Road.can_brake_by(self, row: Braking, post: Int) -> Bool {
     and every meter in post - row.distance_m..post + row.distance_m {
       if is_on_approach(@direction, post, row.distance_m, meter) { @limit(meter) <= row.from_speed }
     }
-}
-
-pub spec fn Warning.lead(self) -> Int {
-  if @direction == :increasing { @drop_m - @at_m } else { @at_m - @drop_m }
 }
 
 // It's the shortest distance in the table that's enough for the drop at a post.

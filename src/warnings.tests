@@ -1,6 +1,6 @@
 import server/row_ids { Id }
-import ./ground
 import ./scenes { sign_text }
+import ./signs { unserved }
 
 const main_line = Stretch { from_m: 0, to_m: 20_000, speed: 160 }
 
@@ -152,6 +152,6 @@ test "a driver who has old signs, and is cautioned for what's unwarned, never br
   direction: Direction,
 ) {
   standing = warnings_for(lifted + kept, direction)
-  cautions = ground.unserved(warnings_for(kept + approved, direction), standing)
+  cautions = unserved(warnings_for(kept + approved, direction), standing)
   drive(kept + approved, direction, standing + cautions)
 }
