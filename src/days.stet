@@ -2,9 +2,9 @@
 import json { Json }
 import server/row_ids { Id }
 import ./access { Restrictions }
-import ./brakes { Brakes }
-import ./braking { Braking }
+import ./braking_table { Braking }
 import ./changes { Changes, may_stand }
+import ./distance_lookup { DistanceLookup }
 import ./restriction { Restriction }
 import ./signs { Signs, Warning, are_unserved, drop_of, is_same_drop, is_served, serves }
 import ./speeds { Stretch }
@@ -85,7 +85,12 @@ fn Day.turns(self) -> List<Moment> {
   turns
 }
 
-fn Day.warnings_throughout(self, table: Brakes, from: Moment, until: Moment) -> List<Warning> {
+fn Day.warnings_throughout(
+  self,
+  table: DistanceLookup,
+  from: Moment,
+  until: Moment,
+) -> List<Warning> {
   proved require @is_steady(from, until) and table.rows == @table
   claim every warning: Warning, at: Moment {
     if from <= at < until { result.has(warning) == @needs(warning, at) }
@@ -108,7 +113,7 @@ pub type Needs { pub readonly day: Day, spells: Spells }
 pub fn Needs.new(take day: Day) -> Needs {
   claim result.day == old day
 
-  table = Brakes(day.table, day.line.speed, day.restrictions.map(one => one.speed))
+  table = DistanceLookup(day.table, day.line.speed, day.restrictions.map(one => one.speed))
   turns = day.turns()
   var found = Spells()
   for next in 1..turns.size {

@@ -11,7 +11,7 @@ import server/db { Db, Tx }
 import server/http
 import ./access { Role }
 import ./accounts
-import ./braking
+import ./braking_table
 import ./calendar
 import ./database
 import ./decisions
@@ -35,7 +35,7 @@ claim never uses access.lists_to_issue except [nights.issue]
 
 fn add_routes(edit router: http.Router<Text>) {
   accounts.add_routes(edit router)
-  braking.add_routes(edit router)
+  braking_table.add_routes(edit router)
   tracks.add_routes(edit router)
   proposals.add_routes(edit router)
 

@@ -3,7 +3,7 @@ import json { Json }
 import server/db { Tx }
 import server/http { SignedIn }
 import ./access
-import ./braking
+import ./braking_table
 import ./database
 import ./days { Day, Needs }
 import ./flags { Flags }
@@ -41,7 +41,7 @@ pub fn restrictions_during(
 // and the restrictions that were loaded for that track and that moment.
 pub spec fn are_signs_of(signs: [Warning], track: Track, at: Moment) -> Bool {
   any restrictions_during(_, of_track, first, last) returned all {
-    of_track == track and first <= at <= last and any braking.load(_) returned table {
+    of_track == track and first <= at <= last and any braking_table.load(_) returned table {
       warnings.are_required(signs, track.line(), all, table, at)
     }
   }
@@ -113,7 +113,7 @@ fn show_signs(_: SignedIn<Text>, edit tx: Tx, id: Int, when: When) -> SignsAt {
 pub fn required_signs(edit tx: Tx, track: Track, at: Moment) -> Signs {
   claim if succeeds { are_signs_of(result, track, at) }
 
-  (restrictions, table) = (restrictions_during(edit tx, track, at, at), braking.load(edit tx))
+  (restrictions, table) = (restrictions_during(edit tx, track, at, at), braking_table.load(edit tx))
   warnings.signs_at(track.line(), restrictions, table, at)
 }
 
@@ -121,7 +121,7 @@ pub fn required_signs(edit tx: Tx, track: Track, at: Moment) -> Signs {
 // track and all of its moments.
 pub spec fn is_day_of(day: Day, track: Track) -> Bool {
   day.line == track.line()
-    and (any braking.load(_) returned table { table == day.table })
+    and (any braking_table.load(_) returned table { table == day.table })
     and any restrictions_during(_, of_track, first, last) returned all {
       of_track == track and first <= day.from and day.until <= last and all == day.restrictions
     }
@@ -133,7 +133,8 @@ pub fn needs_during(edit tx: Tx, track: Track, from: Moment, until: Moment) -> N
     is_day_of(result.day, track) and result.day.from == from and result.day.until == until
   }
 
-  (restrictions, table) = (restrictions_during(edit tx, track, from, until), braking.load(edit tx))
+  (restrictions, table) =
+    (restrictions_during(edit tx, track, from, until), braking_table.load(edit tx))
   database.allow_long_pauses(edit tx)  // Restrictions that are heaped together can take seconds.
   Needs(Day { line: track.line(), restrictions, table, from, until })
 }

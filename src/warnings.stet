@@ -1,6 +1,6 @@
 // Places a warning ahead of every drop in speed.
-import ./brakes { Brakes }
-import ./braking { Braking }
+import ./braking_table { Braking }
+import ./distance_lookup { DistanceLookup }
 import ./restriction { Restriction, lowest }
 import ./signs { Signs, Warning }
 import ./speeds { Stretch }
@@ -99,7 +99,7 @@ pub spec fn are_required(
 pub fn signs_at(line: Stretch, all: [Restriction], table: [Braking], at: Moment) -> Signs {
   claim are_required(result, line, all, table, at)
 
-  arranged = Brakes(table, line.speed, all.map(one => one.speed))
+  arranged = DistanceLookup(table, line.speed, all.map(one => one.speed))
   signs = warnings_at(line, all, arranged, :increasing, at)
     + warnings_at(line, all, arranged, :decreasing, at)
 
@@ -117,7 +117,7 @@ pub fn signs_at(line: Stretch, all: [Restriction], table: [Braking], at: Moment)
 pub fn warnings_at(
   line: Stretch,
   all: [Restriction],
-  table: Brakes,
+  table: DistanceLookup,
   direction: Direction,
   at: Moment,
 ) -> List<Warning> {
@@ -191,7 +191,7 @@ pub fn warnings_at(
 // brake.
 fn lead_for(
   profile: [Stretch],
-  table: Brakes,
+  table: DistanceLookup,
   direction: Direction,
   before: Size,
   speed: Speed,
@@ -219,7 +219,7 @@ fn lead_for(
         profile[back].to_m - post
       }
 
-    invariant brakes.is_shortest(lead, table.rows, fastest, speed)
+    invariant distance_lookup.is_shortest(lead, table.rows, fastest, speed)
     invariant every meter in post - run..post + run {
       if is_on_approach(direction, post, run, meter) { road.limit(meter) <= fastest }
     }

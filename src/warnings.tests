@@ -42,7 +42,7 @@ fn placed(limits: [(units.Post, units.Post, Speed)], direction: Direction = :inc
   warnings_at(
     main_line,
     all,
-    Brakes(usual_table, 160, all.map(one => one.speed)),
+    DistanceLookup(usual_table, 160, all.map(one => one.speed)),
     direction,
     Moment.epoch(),
   )
@@ -106,7 +106,7 @@ fn warnings_for(drawn: Drawn, direction: Direction) -> List<Warning> {
   warnings_at(
     line,
     restrictions_of(drawn, direction),
-    Brakes(table, 10, drawn.map(one => one.2)),
+    DistanceLookup(table, 10, drawn.map(one => one.2)),
     direction,
     Moment.epoch(),
   )

@@ -8,7 +8,7 @@ test "a distance is the shortest of the rows that will do, in a table of any sha
   })
 
   rows.push(Braking { from_speed: 13, to_speed: 0, distance_m: longest_distance })
-  table = Brakes(rows, 12, List.filled_by(11, below => below + 1))
+  table = DistanceLookup(rows, 12, List.filled_by(11, below => below + 1))
   for from in 1..=12 {
     for to in 1..from {
       enough = rows.filter(row => row.from_speed >= from and row.to_speed <= to)

@@ -1,5 +1,5 @@
 // Arranges the braking table so that a distance is looked up, and not searched for.
-import ./braking { Braking }
+import ./braking_table { Braking }
 import ./units { Distance, Speed, longest_distance, top_speed }
 
 pub spec fn slows(row: Braking, from: Int, to: Int) -> Bool {
@@ -13,7 +13,7 @@ pub spec fn is_shortest(distance: Int, rows: [Braking], from: Int, to: Int) -> B
   }
 }
 
-pub type Brakes {
+pub type DistanceLookup {
   pub readonly rows: List<Braking>,
   pub readonly line_speed: Speed,
   distances: List<List<Distance>>,  // By the speed to slow to, and then the speed to slow from.
@@ -28,7 +28,7 @@ spec fn are_shortest(by_from: [Distance], rows: [Braking], line_speed: Int, to: 
 }
 
 // To save work, it only has the distances to the speeds in `wanted`.
-pub fn Brakes.new(rows: [Braking], line_speed: Speed, wanted: [Speed]) -> Brakes {
+pub fn DistanceLookup.new(rows: [Braking], line_speed: Speed, wanted: [Speed]) -> DistanceLookup {
   // So no drop is too hard to place.
   require rows.any(row => row.to_speed == 0 and row.from_speed >= line_speed)
   claim result.rows == rows and result.line_speed == line_speed
@@ -38,10 +38,10 @@ pub fn Brakes.new(rows: [Braking], line_speed: Speed, wanted: [Speed]) -> Brakes
     if distances[to].is_empty() { distances[to] = distances_to(to, rows, line_speed) }
   }
 
-  Brakes { rows, line_speed, distances }
+  DistanceLookup { rows, line_speed, distances }
 }
 
-pub fn Brakes.distance(self, from: Speed, to: Speed) -> Distance {
+pub fn DistanceLookup.distance(self, from: Speed, to: Speed) -> Distance {
   claim is_shortest(result, @rows, from, to)
 
   @distances[to][from]
