@@ -8,7 +8,7 @@ import server/db { Tx }
 import ./access
 import ./calendar { Calendar }
 import ./changes { Changes }
-import ./days { Hold }
+import ./holds { Hold }
 import ./signs { Drop, Warning, drop_of, is_served, unserved }
 
 // What a plan tells a crew. One from before there were holds kept no sign up.

@@ -15,9 +15,11 @@ import ./access { Controller, Lists }
 import ./calendar { Calendar }
 import ./changes { Changes }
 import ./database
-import ./days { Day, Hold, Needs, Reason }
+import ./days { Day, Needs }
 import ./flags { Flags }
+import ./holds { Hold, are_holds, holds_for }
 import ./moments
+import ./reasons { Reason, are_reasons, reasons_for }
 import ./routes { NoBody }
 import ./signs { Signs, Warning }
 import ./tracks { Track }
@@ -61,8 +63,8 @@ spec fn Plan.fits(
     and day.has_starts_and_ends(@starting_that_day, @ending_that_day)
     and @changes.are_between(previous, @signs)
     and @flags.are_for(@signs, track.line(), track.sign_spacing_m)
-    and (@reasons is some(reasons) and day.explains(@signs, reasons))
-    and (@holds is some(holds) and day_before.are_holds(holds, previous, earlier, @signs))
+    and (@reasons is some(reasons) and are_reasons(day, @signs, reasons))
+    and (@holds is some(holds) and are_holds(day_before, holds, previous, earlier, @signs))
 }
 
 // It goes by the two days on either side of its night's end, as they were loaded for the track.
@@ -269,8 +271,8 @@ fn plan_night(
     ending_that_day: that_day
       .filter(one => one.ends_at is some(end) and morning < end <= next_morning)
       .map(one => one.id.value),
-    reasons: needs.reasons(signs),
-    holds: day_before.holds(previous, earlier, signs),
+    reasons: reasons_for(needs, signs),
+    holds: holds_for(day_before, previous, earlier, signs),
   }
 }
 

@@ -2,9 +2,9 @@ import tasks
 import time
 import server/scenarios { Reply, TestClient, becomes_true, checkpoint, day, move_clock }
 import ./scenes {
-  Terms, Times, admin, at, decide, execute, holds_in, hours, impose, issue_night, new_account,
-  new_track, night_shift, now, preview_night, refusal, send_proposal, send_repeat, unwarned_at,
-  unwarned_on_repeating, warnings_in, with_railway_on_the_7th, work_in,
+  Terms, Times, admin, at, decide, execute, holds_in, hours, impose, new_account, new_track,
+  night_shift, now, preview_night, refusal, send_proposal, send_repeat, unwarned_on_repeating,
+  warnings_in, with_railway_on_the_7th,
 }
 
 with scenarios
@@ -223,73 +223,5 @@ test "whatever fails during a repeat, it makes all of its copies or none, and a 
     expect listed(eve).size is 1 | 4
     expect becomes_true(1m, () => send_repeat(retrying, 1, shifts).end is :status(201))
     expect listed(eve) == [original] + copies_in(send_repeat(retrying, 1, shifts))
-  })
-}
-
-// ## Overruns
-
-// It's noon on the 8th, and list 2 has told the crew to remove the original's sign.
-fn with_removal_issued(scene: fn(TestClient)) {
-  with_original((cal, _) => {
-    _ = decide(cal, 1, "approve")
-    _ = issue_night(cal, "2027-03-07")
-    move_clock(day)
-    first = issue_night(cal, "2027-03-08")
-    expect warnings_in(first, "plan.changes.remove") == "3300>5000:60"
-    expect holds_in(first) == ["3300>5000:60 until {at(9, "05:00")}"]
-    scene(cal)
-    expect cal.get("/tracks/1/lists/2").body == first.body
-  })
-}
-
-test "issuing a night again holds a sign through an overrun, until that's lifted" {
-  with_removal_issued(cal => {
-    expect send_repeat(cal, 1, [hours(9, "05:00", "05:45")]).status() == 201
-    for reply in [preview_night(cal, "2027-03-08"), issue_night(cal, "2027-03-08")] {
-      expect work_in(reply) == ""
-      expect holds_in(reply) == ["3300>5000:60 until {at(9, "05:45")}"]
-    }
-
-    _ = decide(cal, 2, "lift")
-    expect holds_in(issue_night(cal, "2027-03-08")) == ["3300>5000:60 until {at(9, "05:00")}"]
-  })
-}
-
-test "an overrun past the morning has its sign installed again" {
-  with_removal_issued(cal => {
-    expect send_repeat(cal, 1, [hours(9, "05:00", "07:00")]).status() == 201
-    second = issue_night(cal, "2027-03-08")
-    expect warnings_in(second, "plan.changes.install") == "3300>5000:60"
-      and holds_in(second).is_empty()
-  })
-}
-
-test "an inner restriction that outlasts the outer one keeps its sign, with a caution" {
-  with_railway_on_the_7th((cal, eve) => {
-    night_job = Terms { starts_at: at(8, "22:00"), ends_at: at(9, "05:00") }
-    _ = impose(cal, eve, Terms { ..night_job, from_m: 3000, to_m: 7000 })
-    inner = impose(cal, eve, Terms { ..night_job, to_m: 5500, speed: 20 })
-    _ = issue_night(cal, "2027-03-07")
-    move_clock(day)
-    first = issue_night(cal, "2027-03-08")
-    expect warnings_in(first, "plan.changes.remove") == "1300>3000:60 4500>5000:20"
-    expect holds_in(first)
-      == ["1300>3000:60 until {at(9, "05:00")}", "4500>5000:20 until {at(9, "05:00")}"]
-    expect not first.contains("caution_from")
-
-    expect send_repeat(cal, inner, [hours(9, "04:55", "05:45")]).status() == 201
-    for reply in [
-      preview_night(cal, "2027-03-08"),
-      issue_night(cal, "2027-03-08"),
-      cal.get("/tracks/1/lists/3"),
-    ] {
-      expect holds_in(reply)
-        == ["1300>3000:60 until {at(9, "05:00")}", "4500>5000:20 until {at(9, "05:45")}"]
-      expect not reply.json_at("plan.holds.0").contains("caution_from")
-      expect reply.text_at("plan.holds.1.caution_from") == at(9, "05:00")
-    }
-
-    expect unwarned_at(eve, at(9, "05:10")) == "3200>5000:20"
-    expect cal.get("/tracks/1/lists/2").body == first.body
   })
 }

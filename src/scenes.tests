@@ -7,7 +7,7 @@ import server/scenarios { Reply, TestClient, as_user, checkpoint, day, move_cloc
 import server/test_db
 import ./changes { Changes }
 import ./database
-import ./days { Hold }
+import ./holds { Hold }
 import ./main
 import ./signs { Warning }
 
