@@ -13,7 +13,7 @@ import ./access { Controller, Engineer, Restrictions }
 import ./database
 import ./freed { OpenList }
 import ./ground
-import ./moments
+import ./loading
 import ./restriction { Restriction, Status }
 import ./routes { NoBody }
 import ./signs { Warning }
@@ -38,8 +38,8 @@ spec fn Decided.is_as_of(self, at: Moment) -> Bool {
 
 spec fn Decided.goes_by(self, open: [OpenList], at: Moment) -> Bool {
   any tracks.find(_, sought) returned track {
-    sought == @restriction.value.track_id and any moments.required_signs(_, _, _) returned needed {
-      moments.are_signs_of(needed, track, at)
+    sought == @restriction.value.track_id and any loading.required_signs(_, _, _) returned needed {
+      loading.are_signs_of(needed, track, at)
         and ground.are_unwarned(@unwarned, needed, track, open, at)
     }
   }
@@ -57,7 +57,7 @@ pub fn with_unwarned(
   }
 
   track = tracks.find(edit tx, restriction.track_id)
-  needed = moments.required_signs(edit tx, track, at)
+  needed = loading.required_signs(edit tx, track, at)
   Decided {
     restriction: Flat(restriction),
     unwarned: ground.unwarned(edit tx, needed, track, open, at),
@@ -73,7 +73,7 @@ fn approve(controller: Controller, edit tx: Tx, id: Int, _: NoBody) -> Decided {
   claim never uses Db.write except [Tx.save]
 
   // What's unwarned is looked up after the save, for when the restriction comes into force.
-  claim before moments.restrictions_during { Tx.save returned _ }
+  claim before loading.restrictions_during { Tx.save returned _ }
   claim if succeeds {
     any Tx.save<Restrictions, Everyone, Restriction>(_, _, _, saved) returned _ {
       saved == result.restriction.value
@@ -151,7 +151,7 @@ fn lift(controller: Controller, edit tx: Tx, id: Int, _: NoBody) -> Decided {
   claim never uses Db.write except [Tx.save]
 
   // What's unwarned is looked up after the save, for the moment of the lifting.
-  claim before moments.restrictions_during { Tx.save returned _ }
+  claim before loading.restrictions_during { Tx.save returned _ }
   claim if succeeds {
     any Tx.save<Restrictions, Everyone, Restriction>(_, _, _, saved) returned _ {
       saved == result.restriction.value and saved.closed_at is some(when) and result.is_as_of(when)

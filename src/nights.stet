@@ -18,7 +18,7 @@ import ./database
 import ./days { Day, Needs }
 import ./flags { Flags }
 import ./holds { Hold, are_holds, holds_for }
-import ./moments
+import ./loading
 import ./reasons { Reason, are_reasons, reasons_for }
 import ./routes { NoBody }
 import ./signs { Signs, Warning }
@@ -279,12 +279,12 @@ fn plan_night(
 // Returns what the track needs on the day after the night that's `later` nights after this one.
 fn needs_after(edit tx: Tx, track: Track, night: Date, later: Int = 0) -> Needs {
   claim if succeeds {
-    moments.is_day_of(result.day, track)
+    loading.is_day_of(result.day, track)
       and ends_night(result.day.from, night, later)
       and ends_night(result.day.until, night, later + 1)
   }
 
-  moments.needs_during(edit tx, track, morning_after(night, later), morning_after(night, later + 1))
+  loading.needs_during(edit tx, track, morning_after(night, later), morning_after(night, later + 1))
 }
 
 fn tonight(now: Moment) -> Date { settings.Given<Calendar>.get().tonight(now) }

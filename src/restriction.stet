@@ -146,7 +146,7 @@ pub fn profile_at(
 }
 
 // The restrictions that are loaded for a span of time. This is the condition in the SQL of
-// `moments.restrictions_during`, and a test compares the two.
+// `loading.restrictions_during`, and a test compares the two.
 pub fn Restriction.is_loaded_for(self, first: Moment, last: Moment) -> Bool {
   @approved_at is some(approval)
     and approval <= last
