@@ -40,7 +40,16 @@ test "a morning that the clocks skip or repeat still comes once" {
   expect london.night_at("2027-10-31T01:15:00Z") == "2027-10-31"
 }
 
-// Among these are a jump of half an hour, one at midnight, and the day that Samoa left out.
+test "clocks that jump over midnight can make tonight neither yesterday's night nor today's" {
+  // It's 00:15 on the 28th there.
+  expect calendar("America/Nuuk", "23:30").night_at("2027-03-28T01:15:00Z") == "2027-03-26"
+
+  // It's 23:15 on the 6th there, for the second time.
+  expect calendar("America/St_Johns", "00:00").night_at("2010-11-07T02:45:00Z") == "2010-11-07"
+}
+
+// Among these are a jump of half an hour, one at midnight, one back over midnight, and the day that
+// Samoa left out.
 test "at each hour around a change of the clocks, tonight is the first night that's still to end" {
   (zone_name, date) = each(
     ("Europe/London", "2027-03-28"),
@@ -48,6 +57,7 @@ test "at each hour around a change of the clocks, tonight is the first night tha
     ("Australia/Lord_Howe", "2027-10-03"),
     ("America/Santiago", "2027-04-04"),
     ("America/Nuuk", "2027-03-28"),
+    ("America/St_Johns", "2010-11-07"),
     ("Pacific/Apia", "2011-12-30"),
   )
 
@@ -55,7 +65,7 @@ test "at each hour around a change of the clocks, tonight is the first night tha
   for hours in -72..72 {
     now = time.parse("{date}T00:00:00Z").map(start => start + 1h * hours) else panic("not a date")
     night = local.tonight(now)
-    expect local.morning_after(night, -1) is some(last_morning) and last_morning <= now
+    expect local.morning_before(night) <= now
     expect local.morning_after(night) is some(morning) and now < morning
     expect local.last_night(now) is some((ended, at))
       and ended.plus_days(1) == night

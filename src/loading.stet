@@ -1,8 +1,12 @@
 // Loads a track's restrictions and the braking table, for one moment or for whole days, and hands
 // them to the calculations.
+import error
+import settings
+import time { Date }
 import server/db { Tx }
 import ./access
 import ./braking_table
+import ./calendar { Calendar }
 import ./database
 import ./days { Day, Needs }
 import ./restriction { Restriction }
@@ -48,8 +52,8 @@ pub fn required_signs(edit tx: Tx, track: Track, at: Moment) -> Signs {
 
 // The day has the braking table that was loaded, and the restrictions that were loaded for that
 // track and all of its moments.
-pub spec fn is_day_of(day: Day, track: Track) -> Bool {
-  day.line == track.line()
+spec fn is_day_of(day: Day, track: Track, from: Moment, until: Moment) -> Bool {
+  (day.line == track.line() and day.from == from and day.until == until)
     and (any braking_table.load(_) returned table { table == day.table })
     and any restrictions_during(_, of_track, first, last) returned all {
       of_track == track and first <= day.from and day.until <= last and all == day.restrictions
@@ -57,13 +61,34 @@ pub spec fn is_day_of(day: Day, track: Track) -> Bool {
 }
 
 // Returns the warnings that a track needs from one moment until just before another.
-pub fn needs_during(edit tx: Tx, track: Track, from: Moment, until: Moment) -> Needs {
-  claim if succeeds {
-    is_day_of(result.day, track) and result.day.from == from and result.day.until == until
-  }
+fn needs_during(edit tx: Tx, track: Track, from: Moment, until: Moment) -> Needs {
+  claim if succeeds { is_day_of(result.day, track, from, until) }
 
   (restrictions, table) =
     (restrictions_during(edit tx, track, from, until), braking_table.load(edit tx))
   database.allow_long_pauses(edit tx)  // Restrictions that are heaped together can take seconds.
   Needs(Day { line: track.line(), restrictions, table, from, until })
+}
+
+// What a track needs in the day that ends at a night's morning, and in the day that begins then.
+pub data DaysAround { ending: Needs, coming: Needs }
+
+pub spec fn DaysAround.are_of(self, track: Track, night: Date) -> Bool {
+  any Calendar.mornings_around(_, of_night) returned found {
+    of_night == night
+      and found is some(mornings)
+      and is_day_of(@ending.day, track, mornings.previous, mornings.own)
+      and is_day_of(@coming.day, track, mornings.own, mornings.next)
+  }
+}
+
+pub fn days_around(edit tx: Tx, track: Track, night: Date) -> DaysAround {
+  claim if succeeds { result.are_of(track, night) }
+
+  mornings = settings.Given<Calendar>.get().mornings_around(night)
+    else fail error.bad_request("that night is too far ahead")
+  DaysAround {
+    ending: needs_during(edit tx, track, mornings.previous, mornings.own),
+    coming: needs_during(edit tx, track, mornings.own, mornings.next),
+  }
 }

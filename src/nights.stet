@@ -75,12 +75,8 @@ spec fn Plan.is_for(
   previous: [Warning],
   earlier: [Changes],
 ) -> Bool {
-  any needs_after(_, of_track, of_night, later) returned before {
-    (of_track == track and of_night == night and later == -1)
-      and any needs_after(_, same_track, same_night, zero) returned after {
-        (same_track == track and same_night == night and zero == 0)
-          and @fits(track, previous, earlier, before.day, after.day)
-      }
+  any loading.days_around(_, _, _) returned days {
+    days.are_of(track, night) and @fits(track, previous, earlier, days.ending.day, days.coming.day)
   }
 }
 
@@ -88,12 +84,6 @@ spec fn Plan.is_for(
 spec fn Plan.follows(self, track: Track, night: Date, previous: [Warning]) -> Bool {
   any work_issued(_, of_track, of_night) returned earlier {
     of_track == track and of_night == night and @is_for(track, night, previous, earlier)
-  }
-}
-
-spec fn ends_night(morning: Moment, night: Date, later: Int) -> Bool {
-  any Calendar.morning_after(_, date, nights_on) returned found {
-    date == night and nights_on == later and found == morning
   }
 }
 
@@ -132,11 +122,10 @@ spec fn Plan.is_tonights(self, track: Track, night: Date) -> Bool {
 
 spec fn Plan.is_later(self, track: Track, night: Date) -> Bool {
   (any Calendar.tonight(_, _) returned coming { coming != night })
-    and any needs_after(_, of_track, of_night, later) returned before {
-      (of_track == track and of_night == night and later == -1)
-        and any plan_night(_, previous, _, _, _) returned _ {
-          before.day.requires(previous) and @is_for(track, night, previous, [])
-        }
+    and any loading.days_around(_, _, _) returned days {
+      days.are_of(track, night) and any plan_night(_, previous, _, _, _) returned _ {
+        days.ending.day.requires(previous) and @is_for(track, night, previous, [])
+      }
     }
 }
 
@@ -155,10 +144,15 @@ fn preview(_: SignedIn<Text>, edit tx: Tx, id: Int, night: Date) -> Preview {
     fail error.conflict("that night is over, so see its issued lists", code: "night_over")
   }
 
-  day_before = needs_after(edit tx, track, night, later: -1)
-  previous: Signs = if night == coming { last_issued(edit tx, track).1 } else { day_before.signs() }
+  days = loading.days_around(edit tx, track, night)
+  previous: Signs = if night == coming {
+    last_issued(edit tx, track).1
+  } else {
+    days.ending.signs()
+  }
+
   earlier: List<Changes> = if night == coming { work_issued(edit tx, track, night) } else { [] }
-  plan = plan_night(track, previous, earlier, day_before, needs_after(edit tx, track, night))
+  plan = plan_night(track, previous, earlier, days.ending, days.coming)
   Preview { track_id: id, night, plan }
 }
 
@@ -184,8 +178,8 @@ fn issue(controller: Controller, edit tx: Tx, id: Int, night: Date, _: NoBody) -
 
   (last_number, standing) = last_issued(edit tx, track)
   earlier = work_issued(edit tx, track, night)
-  day_before = needs_after(edit tx, track, night, later: -1)
-  plan = plan_night(track, standing, earlier, day_before, needs_after(edit tx, track, night))
+  days = loading.days_around(edit tx, track, night)
+  plan = plan_night(track, standing, earlier, days.ending, days.coming)
   issued = Issued {
     track_id: id,
     number: last_number + 1,
@@ -276,20 +270,4 @@ fn plan_night(
   }
 }
 
-// Returns what the track needs on the day after the night that's `later` nights after this one.
-fn needs_after(edit tx: Tx, track: Track, night: Date, later: Int = 0) -> Needs {
-  claim if succeeds {
-    loading.is_day_of(result.day, track)
-      and ends_night(result.day.from, night, later)
-      and ends_night(result.day.until, night, later + 1)
-  }
-
-  loading.needs_during(edit tx, track, morning_after(night, later), morning_after(night, later + 1))
-}
-
 fn tonight(now: Moment) -> Date { settings.Given<Calendar>.get().tonight(now) }
-
-fn morning_after(night: Date, later: Int) -> Moment {
-  settings.Given<Calendar>.get().morning_after(night, later)
-    else fail error.bad_request("that night is too far ahead")
-}
