@@ -38,16 +38,6 @@ pub spec fn Day.requires(self, signs: [Warning]) -> Bool {
     }
 }
 
-// A restriction starts in the day that has its first moment, and ends in the one that has its last.
-// Every moment is in just one day, so none is missed or named twice.
-pub spec fn Day.has_starts_and_ends(self, starting: [Int], ending: [Int]) -> Bool {
-  starts = @restrictions.filter(one => @from <= one.starts_at < @until)
-  ends = @restrictions.filter(
-    one => one.ends_at is some(end) and @from.micros() <= end.micros() - 1 < @until.micros()
-  )
-  starting == starts.map(one => one.id.value) and ending == ends.map(one => one.id.value)
-}
-
 // No restriction comes or goes from one moment of the day until just before a later one.
 spec fn Day.is_steady(self, from: Moment, until: Moment) -> Bool {
   @from <= from < until <= @until and every one in @restrictions {

@@ -15,11 +15,8 @@ import ./access { Controller, Lists }
 import ./calendar { Calendar }
 import ./changes { Changes }
 import ./database
-import ./days { Day, Needs }
-import ./flags { Flags }
-import ./holds { Hold, are_holds, holds_for }
 import ./loading
-import ./reasons { Reason, are_reasons, reasons_for }
+import ./plans { Plan, plan_night }
 import ./routes { NoBody }
 import ./signs { Signs, Warning }
 import ./tracks { Track }
@@ -31,66 +28,74 @@ pub fn add_routes(edit router: http.Router<Text>) {
   routes.query(edit router, "GET /tracks/:id/lists/:number", show_issued)
 }
 
-data Plan is Json {
-  morning: Moment,
-  changes: Changes,
-  signs: Signs,  // What stands once the changes are made.
-  flags: Flags,
+fn tonight(now: Moment) -> Date { settings.Given<Calendar>.get().tonight(now) }
 
-  // The ids of restrictions that start or end in the day. A start at a morning is in the day that
-  // it opens, and an end in the day that it closes.
-  starting_that_day: List<Int>,
-  ending_that_day: List<Int>,
-
-  // These are only none in a list that was issued before there were such things.
-  reasons: List<Reason>? = none,
-  holds: List<Hold>? = none,
+spec fn is_tonight(night: Date) -> Bool {
+  any database.now(_) returned now {
+    any Calendar.tonight(_, at) returned coming { at == now and coming == night }
+  }
 }
 
-// A plan's signs are those that its day requires, its changes lead to them from the previous signs,
-// and its flags and reasons are theirs. Its holds go by the day before.
-spec fn Plan.fits(
-  self,
-  track: Track,
-  previous: [Warning],
-  earlier: [Changes],
-  day_before: Day,
-  day: Day,
-) -> Bool {
-  opaque
-  @morning == day.from
-    and day.requires(@signs)
-    and day.has_starts_and_ends(@starting_that_day, @ending_that_day)
-    and @changes.are_between(previous, @signs)
-    and @flags.are_for(@signs, track.line(), track.sign_spacing_m)
-    and (@reasons is some(reasons) and are_reasons(day, @signs, reasons))
-    and (@holds is some(holds) and are_holds(day_before, holds, previous, earlier, @signs))
+spec fn is_later(night: Date) -> Bool {
+  any Calendar.tonight(_, _) returned coming { coming != night }
 }
 
-// It goes by the two days on either side of its night's end, as they were loaded for the track.
-spec fn Plan.is_for(
-  self,
+// The plan goes by the two days around its night's morning, as they were loaded for the track.
+spec fn is_plan_for(
+  plan: Plan,
   track: Track,
   night: Date,
   previous: [Warning],
   earlier: [Changes],
 ) -> Bool {
   any loading.days_around(_, _, _) returned days {
-    days.are_of(track, night) and @fits(track, previous, earlier, days.ending.day, days.coming.day)
+    days.are_of(track, night)
+      and plan.fits(track, previous, earlier, days.ending.day, days.coming.day)
   }
 }
 
-// It also renews the holds of the lists that were loaded for its track and night.
-spec fn Plan.follows(self, track: Track, night: Date, previous: [Warning]) -> Bool {
-  any work_issued(_, of_track, of_night) returned earlier {
-    of_track == track and of_night == night and @is_for(track, night, previous, earlier)
+// It comes just after the track's last list and starts from that one's signs. It also renews the
+// holds of the lists that were loaded for its track and night.
+spec fn is_next_list(number: Int, plan: Plan, track: Track, night: Date) -> Bool {
+  any last_issued(_, of_track) returned latest {
+    (of_track == track and number == latest.number + 1)
+      and any work_issued(_, same_track, of_night) returned earlier {
+        same_track == track
+          and of_night == night
+          and is_plan_for(plan, track, night, latest.signs, earlier)
+      }
   }
 }
 
-spec fn is_tonight(night: Date) -> Bool {
-  any database.now(_) returned now {
-    any Calendar.tonight(_, at) returned coming { at == now and coming == night }
+data NextList { number: Int, plan: Plan }
+
+fn plan_tonight(edit tx: Tx, track: Track, night: Date) -> NextList {
+  claim if succeeds { is_next_list(result.number, result.plan, track, night) }
+
+  last = last_issued(edit tx, track)
+  earlier = work_issued(edit tx, track, night)
+  days = loading.days_around(edit tx, track, night)
+  NextList {
+    number: last.number + 1,
+    plan: plan_night(track, last.signs, earlier, days.ending, days.coming),
   }
+}
+
+// It starts from the signs that the whole day before its morning requires.
+spec fn is_later_plan(plan: Plan, track: Track, night: Date) -> Bool {
+  any loading.days_around(_, _, _) returned days {
+    days.are_of(track, night) and any plan_night(_, previous, _, _, _) returned _ {
+      days.ending.day.requires(previous) and is_plan_for(plan, track, night, previous, [])
+    }
+  }
+}
+
+// This supposes that the night before will have been issued.
+fn plan_later_night(edit tx: Tx, track: Track, night: Date) -> Plan {
+  claim if succeeds { is_later_plan(result, track, night) }
+
+  days = loading.days_around(edit tx, track, night)
+  plan_night(track, days.ending.signs(), [], days.ending, days.coming)
 }
 
 // A track's lists are numbered from 1, and each starts from the one before it.
@@ -103,38 +108,19 @@ data Issued is Json, Row {
   plan: AsText<Plan>,
 }
 
-// The list is the next one of the track that was asked for, and starts from that track's last.
-spec fn Issued.follows_last_list(self) -> Bool {
-  any tracks.find(_, sought) returned track {
-    sought == @track_id and any last_issued(_, of_track) returned latest {
-      of_track == track and @number == latest.0 + 1 and @plan.value.follows(track, @night, latest.1)
-    }
-  }
-}
-
 data Preview is Json { track_id: Int, night: Date, plan: Plan }
 
-spec fn Plan.is_tonights(self, track: Track, night: Date) -> Bool {
-  is_tonight(night) and any last_issued(_, of_track) returned latest {
-    of_track == track and @follows(track, night, latest.1)
-  }
+// For tonight, it's what `issue` would give.
+spec fn is_preview(plan: Plan, track: Track, night: Date) -> Bool {
+  (is_tonight(night)
+      and any plan_tonight(_, _, _) returned next { is_next_list(next.number, plan, track, night) })
+    or (is_later(night) and is_later_plan(plan, track, night))
 }
 
-spec fn Plan.is_later(self, track: Track, night: Date) -> Bool {
-  (any Calendar.tonight(_, _) returned coming { coming != night })
-    and any loading.days_around(_, _, _) returned days {
-      days.are_of(track, night) and any plan_night(_, previous, _, _, _) returned _ {
-        days.ending.day.requires(previous) and @is_for(track, night, previous, [])
-      }
-    }
-}
-
-// For tonight, this is what `issue` would give. For a later night, it supposes that the night
-// before will have been issued.
 fn preview(_: SignedIn<Text>, edit tx: Tx, id: Int, night: Date) -> Preview {
   claim if succeeds {
     any tracks.find(_, sought) returned track {
-      sought == id and (result.plan.is_tonights(track, night) or result.plan.is_later(track, night))
+      sought == id and is_preview(result.plan, track, night)
     }
   }
 
@@ -144,22 +130,22 @@ fn preview(_: SignedIn<Text>, edit tx: Tx, id: Int, night: Date) -> Preview {
     fail error.conflict("that night is over, so see its issued lists", code: "night_over")
   }
 
-  days = loading.days_around(edit tx, track, night)
-  previous: Signs = if night == coming {
-    last_issued(edit tx, track).1
+  plan = if night == coming {
+    plan_tonight(edit tx, track, night).plan
   } else {
-    days.ending.signs()
+    plan_later_night(edit tx, track, night)
   }
 
-  earlier: List<Changes> = if night == coming { work_issued(edit tx, track, night) } else { [] }
-  plan = plan_night(track, previous, earlier, days.ending, days.coming)
   Preview { track_id: id, night, plan }
 }
 
 // A night may be issued again, as after a late approval. The new list only has what's still to do.
 fn issue(controller: Controller, edit tx: Tx, id: Int, night: Date, _: NoBody) -> Created<Issued> {
   claim before Tx.insert<Lists, sql.Everyone, Issued>(_, _, list) {
-    list.track_id == id and list.night == night and is_tonight(night) and list.follows_last_list()
+    (list.track_id == id and list.night == night and is_tonight(night))
+      and any tracks.find(_, sought) returned track {
+        sought == id and is_next_list(list.number, list.plan.value, track, night)
+      }
   }
 
   // The crew is given the list that's kept, and nothing else is written.
@@ -176,13 +162,10 @@ fn issue(controller: Controller, edit tx: Tx, id: Int, night: Date, _: NoBody) -
     fail error.conflict("only the night that ends next can be issued", code: "not_tonight")
   }
 
-  (last_number, standing) = last_issued(edit tx, track)
-  earlier = work_issued(edit tx, track, night)
-  days = loading.days_around(edit tx, track, night)
-  plan = plan_night(track, standing, earlier, days.ending, days.coming)
+  NextList { number, plan } = plan_tonight(edit tx, track, night)
   issued = Issued {
     track_id: id,
-    number: last_number + 1,
+    number,
     night,
     issued_by: controller.id,
     issued_at: now,
@@ -217,21 +200,24 @@ fn show_issued(_: SignedIn<Text>, edit tx: Tx, id: Int, number: Int) -> Issued {
   )
 }
 
-// Returns the number of the track's last list and the signs that it leaves. A track starts bare.
-fn last_issued(edit tx: Tx, track: Track) -> (Int, Signs) {
+// A list's number, and the signs that it leaves.
+data LastList { number: Int, signs: Signs }
+
+// A track starts bare, as if it had a list 0 with no signs.
+fn last_issued(edit tx: Tx, track: Track) -> LastList {
   claim if succeeds {
     any Tx.one<Issued> returned row {
       match row {
-        some(list) => result.0 == list.number and result.1 == list.plan.value.signs
-        none => result.0 == 0 and result.1.is_empty()
+        some(list) => result.number == list.number and result.signs == list.plan.value.signs
+        none => result.number == 0 and result.signs.is_empty()
       }
     }
   }
 
   last = tx.one<Issued>(
     "select * from {access.lists()} where track_id = {track.id} order by number desc limit 1"
-  ) else return (0, [])
-  (last.number, last.plan.value.signs)
+  ) else return LastList { number: 0, signs: [] }
+  LastList { number: last.number, signs: last.plan.value.signs }
 }
 
 // Returns the changes of the lists that the track already has for a night, oldest first.
@@ -242,32 +228,3 @@ fn work_issued(edit tx: Tx, track: Track, night: Date) -> List<Changes> {
     """)
   lists.map(list => list.value)
 }
-
-fn plan_night(
-  track: Track,
-  previous: Signs,
-  earlier: [Changes],
-  day_before: Needs,
-  needs: Needs,
-) -> Plan {
-  claim result.fits(track, previous, earlier, day_before.day, needs.day)
-
-  (morning, next_morning, that_day) = (needs.day.from, needs.day.until, needs.day.restrictions)
-  signs = needs.signs()
-  Plan {
-    morning,
-    changes: changes.between(previous, signs),
-    signs,
-    flags: flags.flag(signs, track.line(), track.sign_spacing_m),
-    starting_that_day: that_day
-      .filter(one => morning <= one.starts_at < next_morning)
-      .map(one => one.id.value),
-    ending_that_day: that_day
-      .filter(one => one.ends_at is some(end) and morning < end <= next_morning)
-      .map(one => one.id.value),
-    reasons: reasons_for(needs, signs),
-    holds: holds_for(day_before, previous, earlier, signs),
-  }
-}
-
-fn tonight(now: Moment) -> Date { settings.Given<Calendar>.get().tonight(now) }
