@@ -13,6 +13,7 @@ import ./access { Controller, Engineer, Restrictions }
 import ./database
 import ./freed { OpenList }
 import ./ground
+import ./lists
 import ./loading
 import ./restriction { Restriction, Status }
 import ./routes { NoBody }
@@ -31,8 +32,8 @@ pub data Decided is Json { restriction: Flat<Restriction>, unwarned: List<Warnin
 
 // It names what the signs route would, for its restriction's track and this moment.
 spec fn Decided.is_as_of(self, at: Moment) -> Bool {
-  any freed.open_lists(_, _, _) returned open {
-    freed.were_loaded(open, @restriction.value.track_id, at) and @goes_by(open, at)
+  any lists.open_lists(_, _, _) returned open {
+    lists.were_loaded(open, @restriction.value.track_id, at) and @goes_by(open, at)
   }
 }
 
@@ -94,7 +95,7 @@ fn approve(controller: Controller, edit tx: Tx, id: Int, _: NoBody) -> Decided {
 
   tx.save(access.restrictions_to_decide(controller), found, approved)
   at = max(approved.starts_at, now)
-  open = freed.open_lists(edit tx, approved.track_id, [at])
+  open = lists.open_lists(edit tx, approved.track_id, [at])
   with_unwarned(edit tx, approved, open, at)
 }
 
@@ -163,7 +164,7 @@ fn lift(controller: Controller, edit tx: Tx, id: Int, _: NoBody) -> Decided {
   refuse_if_ended(found, now)
   lifted = found.lifted(controller.id, now)
   tx.save(access.restrictions_to_decide(controller), found, lifted)
-  open = freed.open_lists(edit tx, lifted.track_id, [now])
+  open = lists.open_lists(edit tx, lifted.track_id, [now])
   with_unwarned(edit tx, lifted, open, now)
 }
 

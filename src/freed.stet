@@ -1,12 +1,8 @@
 // The drops that a night's lists have freed. A crew may remove or change their signs at any time
 // before the morning, and nobody tells us when it has.
 import json { AsText, Json }
-import settings
 import sql { Row }
 import time { Date }
-import server/db { Tx }
-import ./access
-import ./calendar { Calendar }
 import ./changes { Changes }
 import ./holds { Hold }
 import ./signs { Drop, Warning, drop_of, is_served, unserved }
@@ -16,28 +12,6 @@ pub data Orders is Json { changes: Changes, signs: List<Warning>, holds: List<Ho
 
 // An issued list whose work may or may not have been done.
 pub data OpenList is Row { night: Date, issued_at: Moment, orders: AsText<Orders> }
-
-// Returns the track's lists that are issued by the last of some moments and not yet due at the
-// first, oldest first. They can be for several nights even at one moment, if MORNING has been made
-// later.
-pub fn open_lists(edit tx: Tx, track_id: Int, moments: [Moment]) -> List<OpenList> {
-  (first, last) = (moments.min() else return [], moments.max() else never)
-  (ended, _) = settings.Given<Calendar>.get().last_night(first) else return []
-
-  // That night may be in the year 0, which Postgres can't be sent as a date.
-  tx.all<OpenList>("""
-    select night, issued_at, plan - array['reasons', 'flags'] as orders from {access.lists()}
-    where track_id = {track_id} and issued_at <= {last}
-      and night > date '1970-01-01' + {ended.day_number()}::int
-    order by number
-    """)
-}
-
-pub spec fn were_loaded(lists: [OpenList], track_id: Int, at: Moment) -> Bool {
-  any open_lists(_, of_track, moments) returned loaded {
-    of_track == track_id and moments.has(at) and loaded == lists
-  }
-}
 
 // The list is for that night, and removes or changes a sign at the drop.
 spec fn OpenList.has_work(self, night: Date, drop: Drop) -> Bool {

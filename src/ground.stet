@@ -1,14 +1,12 @@
 // The signs that stand on a track at a moment, and the warnings that they leave a driver without.
 // Crews only work at night, so these can differ from the signs that the moment needs.
-import json { AsText }
 import settings
-import sql { Row }
 import time { Date }
 import server/db { Tx }
-import ./access
 import ./calendar { Calendar }
 import ./database
 import ./freed { OpenList }
+import ./lists
 import ./signs { Warning, is_served, unserved }
 import ./tracks { Track }
 
@@ -42,26 +40,6 @@ fn in_doubt(
   needed.filter(warning => unsigned.has(warning) or at_risk.has(warning))
 }
 
-data Listed is Row { night: Date, signs: AsText<List<Warning>> }
-
-// Returns what the track's last list for this night or an earlier one leaves standing. Days are
-// compared by number, since the night may be in the year 0, which Postgres doesn't have.
-fn last_list_by(edit tx: Tx, track: Track, night: Date) -> Listed? {
-  tx.one<Listed>("""
-    select night, plan -> 'signs' as signs from {access.lists()}
-    where track_id = {track.id} and night - date '1970-01-01' <= {night.day_number()}
-    order by number desc limit 1
-    """)
-}
-
-// A night's list needn't be that last one, since a change of MORNING can bring an earlier night
-// back.
-fn has_list(edit tx: Tx, track: Track, night: Date) -> Bool {
-  tx.one<Int>(
-    "select number from {access.lists()} where track_id = {track.id} and night = {night} limit 1"
-  ) is not none
-}
-
 // What's named goes by the latest morning at or before the moment, the list that was loaded for it,
 // and the open lists.
 pub spec fn are_unwarned(
@@ -92,7 +70,7 @@ spec fn are_unwarned_after(
     if now < morning and has_no_list(track, night) {
       are_in_doubt(named, needed, needed, open, night, at)
     } else {
-      any last_list_by(_, of_track, by_night) returned last {
+      any lists.last_list_by(_, of_track, by_night) returned last {
         of_track == track and by_night == night and match last {
           some(list) => are_in_doubt(named, needed, list.signs.value, open, night, at)
           none => named == needed
@@ -103,7 +81,7 @@ spec fn are_unwarned_after(
 }
 
 spec fn has_no_list(track: Track, night: Date) -> Bool {
-  any has_list(_, of_track, of_night) returned found {
+  any lists.has_list(_, of_track, of_night) returned found {
     of_track == track and of_night == night and not found
   }
 }
@@ -123,10 +101,10 @@ pub fn unwarned(
 
   // A preview's signs serve every moment of its day (`days.no_moment_is_unwarned`), so the moment's
   // own warnings can stand in for them.
-  if database.now(edit tx) < morning and not has_list(edit tx, track, night) {
+  if database.now(edit tx) < morning and not lists.has_list(edit tx, track, night) {
     return in_doubt(needed, needed, open, night, at)
   }
 
-  list = last_list_by(edit tx, track, night) else return needed
+  list = lists.last_list_by(edit tx, track, night) else return needed
   in_doubt(needed, list.signs.value, open, night, at)
 }

@@ -15,6 +15,7 @@ import ./braking_table
 import ./calendar
 import ./database
 import ./decisions
+import ./lists
 import ./moments
 import ./nights
 import ./proposals
@@ -48,7 +49,10 @@ fn add_routes(edit router: http.Router<Text>) {
 
   // A plan goes through two whole days, which takes seconds if a full track's restrictions are
   // heaped.
-  router.with(http.Options { cpu: 30s }, group => nights.add_routes(edit group))
+  router.with(http.Options { cpu: 30s }, group => {
+    nights.add_routes(edit group)
+    lists.add_routes(edit group)
+  })
 
   router.health("/healthz", () => true)
 }

@@ -1,4 +1,4 @@
-// Each night's list of signs to install, change or remove.
+// The routes that preview and issue a night's list of signs to install, change or remove.
 //
 // A list starts from the signs that the last issued list left standing, and not from those that
 // yesterday should have had. So a missed night, a late approval or a new braking table is made up
@@ -6,26 +6,24 @@
 import error
 import json { AsText, Json }
 import settings
-import sql { Row }
+import sql
 import time { Date }
-import server/db { Db, Page, Tx }
+import server/db { Db, Tx }
 import server/http { Created, SignedIn }
-import server/owned
 import ./access { Controller, Lists }
 import ./calendar { Calendar }
 import ./changes { Changes }
 import ./database
+import ./lists { Issued }
 import ./loading
 import ./plans { Plan, plan_night }
 import ./routes { NoBody }
-import ./signs { Signs, Warning }
+import ./signs { Warning }
 import ./tracks { Track }
 
 pub fn add_routes(edit router: http.Router<Text>) {
   routes.query(edit router, "GET /tracks/:id/nights/:night", preview)
   routes.change(edit router, "POST /tracks/:id/nights/:night/issue", issue)
-  routes.query(edit router, "GET /tracks/:id/lists", list_issued)
-  routes.query(edit router, "GET /tracks/:id/lists/:number", show_issued)
 }
 
 fn tonight(now: Moment) -> Date { settings.Given<Calendar>.get().tonight(now) }
@@ -57,9 +55,9 @@ spec fn is_plan_for(
 // It comes just after the track's last list and starts from that one's signs. It also renews the
 // holds of the lists that were loaded for its track and night.
 spec fn is_next_list(number: Int, plan: Plan, track: Track, night: Date) -> Bool {
-  any last_issued(_, of_track) returned latest {
+  any lists.last_issued(_, of_track) returned latest {
     (of_track == track and number == latest.number + 1)
-      and any work_issued(_, same_track, of_night) returned earlier {
+      and any lists.work_issued(_, same_track, of_night) returned earlier {
         same_track == track
           and of_night == night
           and is_plan_for(plan, track, night, latest.signs, earlier)
@@ -72,8 +70,8 @@ data NextList { number: Int, plan: Plan }
 fn plan_tonight(edit tx: Tx, track: Track, night: Date) -> NextList {
   claim if succeeds { is_next_list(result.number, result.plan, track, night) }
 
-  last = last_issued(edit tx, track)
-  earlier = work_issued(edit tx, track, night)
+  last = lists.last_issued(edit tx, track)
+  earlier = lists.work_issued(edit tx, track, night)
   days = loading.days_around(edit tx, track, night)
   NextList {
     number: last.number + 1,
@@ -96,16 +94,6 @@ fn plan_later_night(edit tx: Tx, track: Track, night: Date) -> Plan {
 
   days = loading.days_around(edit tx, track, night)
   plan_night(track, days.ending.signs(), [], days.ending, days.coming)
-}
-
-// A track's lists are numbered from 1, and each starts from the one before it.
-data Issued is Json, Row {
-  track_id: Int,
-  number: Int,
-  night: Date,
-  issued_by: Int,
-  issued_at: Moment,
-  plan: AsText<Plan>,
 }
 
 data Preview is Json { track_id: Int, night: Date, plan: Plan }
@@ -174,57 +162,4 @@ fn issue(controller: Controller, edit tx: Tx, id: Int, night: Date, _: NoBody) -
 
   tx.insert(access.lists_to_issue(controller), issued)
   Created(issued)
-}
-
-data Heading is Json, Row { number: Int, night: Date, issued_by: Int, issued_at: Moment }
-data Filter is http.Query { night: Date? = none }
-
-fn list_issued(
-  _: SignedIn<Text>,
-  edit tx: Tx,
-  id: Int,
-  filter: Filter,
-  paging: owned.Wanted<100>,
-) -> Page<Heading> {
-  track = tracks.find(edit tx, id)
-  var rows: sql.Rows<Heading> = """
-    select number, night, issued_by, issued_at from {access.lists()} where track_id = {track.id}
-    """
-  if filter.night is some(night) { rows = rows.where("night = {night}") }
-  tx.page<Heading>(rows, "number desc", paging.page())
-}
-
-fn show_issued(_: SignedIn<Text>, edit tx: Tx, id: Int, number: Int) -> Issued {
-  error.found(
-    tx.one<Issued>("select * from {access.lists()} where track_id = {id} and number = {number}")
-  )
-}
-
-// A list's number, and the signs that it leaves.
-data LastList { number: Int, signs: Signs }
-
-// A track starts bare, as if it had a list 0 with no signs.
-fn last_issued(edit tx: Tx, track: Track) -> LastList {
-  claim if succeeds {
-    any Tx.one<Issued> returned row {
-      match row {
-        some(list) => result.number == list.number and result.signs == list.plan.value.signs
-        none => result.number == 0 and result.signs.is_empty()
-      }
-    }
-  }
-
-  last = tx.one<Issued>(
-    "select * from {access.lists()} where track_id = {track.id} order by number desc limit 1"
-  ) else return LastList { number: 0, signs: [] }
-  LastList { number: last.number, signs: last.plan.value.signs }
-}
-
-// Returns the changes of the lists that the track already has for a night, oldest first.
-fn work_issued(edit tx: Tx, track: Track, night: Date) -> List<Changes> {
-  lists = tx.all<AsText<Changes>>("""
-    select plan -> 'changes' from {access.lists()}
-    where track_id = {track.id} and night = {night} order by number
-    """)
-  lists.map(list => list.value)
 }

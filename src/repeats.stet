@@ -10,6 +10,7 @@ import ./access { EngineerOrController }
 import ./database
 import ./decisions
 import ./freed { OpenList }
+import ./lists
 import ./proposals
 import ./restriction { Restriction }
 import ./routes
@@ -63,10 +64,10 @@ fn repeat(
   claim before add_copy { describe never called }
 
   // It goes by lists that were loaded for the original's track, and for each copy's moment.
-  claim before describe(_, added, lists) {
+  claim before describe(_, added, loaded) {
     if added.approved_at is some(when) {
       any proposals.check_room(_, track_id, _, _) returned _ {
-        freed.were_loaded(lists, track_id, max(added.starts_at, when))
+        lists.were_loaded(loaded, track_id, max(added.starts_at, when))
       }
     }
   }
@@ -89,7 +90,7 @@ fn repeat(
 
   // A full track's lists are large, so they're read once for all of the copies.
   starts = copies.filter_map(added => added.approved_at.map(when => max(added.starts_at, when)))
-  open = freed.open_lists(edit tx, original.track_id, starts)
+  open = lists.open_lists(edit tx, original.track_id, starts)
   Created(Copies { restrictions: copies.map(added => describe(edit tx, added, open)) })
 }
 
