@@ -11,7 +11,7 @@ import server/db { Db, Tx }
 import server/http
 import ./access { Controller, Engineer, Restrictions }
 import ./database
-import ./freed { OpenList }
+import ./freed { PendingList }
 import ./ground
 import ./lists
 import ./loading
@@ -32,16 +32,16 @@ pub data Decided is Json { restriction: Flat<Restriction>, unwarned: List<Warnin
 
 // It names what the signs route would, for its restriction's track and this moment.
 spec fn Decided.is_as_of(self, at: Moment) -> Bool {
-  any lists.open_lists(_, _, _) returned open {
-    lists.were_loaded(open, @restriction.value.track_id, at) and @goes_by(open, at)
+  any lists.pending(_, _, _) returned pending {
+    lists.were_loaded(pending, @restriction.value.track_id, at) and @goes_by(pending, at)
   }
 }
 
-spec fn Decided.goes_by(self, open: [OpenList], at: Moment) -> Bool {
+spec fn Decided.goes_by(self, pending: [PendingList], at: Moment) -> Bool {
   any tracks.find(_, sought) returned track {
     sought == @restriction.value.track_id and any loading.required_signs(_, _, _) returned needed {
       loading.are_signs_of(needed, track, at)
-        and ground.are_unwarned(@unwarned, needed, track, open, at)
+        and ground.are_unwarned(@unwarned, needed, track, pending, at)
     }
   }
 }
@@ -50,18 +50,18 @@ spec fn Decided.goes_by(self, open: [OpenList], at: Moment) -> Bool {
 pub fn with_unwarned(
   edit tx: Tx,
   restriction: Restriction,
-  open: [OpenList],
+  pending: [PendingList],
   at: Moment,
 ) -> Decided {
   claim if succeeds {
-    result.restriction.value == restriction and result.goes_by(open, at)
+    result.restriction.value == restriction and result.goes_by(pending, at)
   }
 
   track = tracks.find(edit tx, restriction.track_id)
   needed = loading.required_signs(edit tx, track, at)
   Decided {
     restriction: Flat(restriction),
-    unwarned: ground.unwarned(edit tx, needed, track, open, at),
+    unwarned: ground.unwarned(edit tx, needed, track, pending, at),
   }
 }
 
@@ -95,8 +95,8 @@ fn approve(controller: Controller, edit tx: Tx, id: Int, _: NoBody) -> Decided {
 
   tx.save(access.restrictions_to_decide(controller), found, approved)
   at = max(approved.starts_at, now)
-  open = lists.open_lists(edit tx, approved.track_id, [at])
-  with_unwarned(edit tx, approved, open, at)
+  pending = lists.pending(edit tx, approved.track_id, [at])
+  with_unwarned(edit tx, approved, pending, at)
 }
 
 fn reject(controller: Controller, edit tx: Tx, id: Int, _: NoBody) -> Restriction {
@@ -164,8 +164,8 @@ fn lift(controller: Controller, edit tx: Tx, id: Int, _: NoBody) -> Decided {
   refuse_if_ended(found, now)
   lifted = found.lifted(controller.id, now)
   tx.save(access.restrictions_to_decide(controller), found, lifted)
-  open = lists.open_lists(edit tx, lifted.track_id, [now])
-  with_unwarned(edit tx, lifted, open, now)
+  pending = lists.pending(edit tx, lifted.track_id, [now])
+  with_unwarned(edit tx, lifted, pending, now)
 }
 
 fn find_with_status(edit tx: Tx, id: Int, needed: Status) -> Restriction {

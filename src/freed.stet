@@ -10,22 +10,22 @@ import ./signs { Drop, Warning, drop_of, is_served, unserved }
 // What a plan tells a crew. One from before there were holds kept no sign up.
 pub data Orders is Json { changes: Changes, signs: List<Warning>, holds: List<Hold> = [] }
 
-// An issued list whose work may or may not have been done.
-pub data OpenList is Row { night: Date, issued_at: Moment, orders: AsText<Orders> }
+// A list that's issued but not yet due, so its work may or may not have been done.
+pub data PendingList is Row { night: Date, issued_at: Moment, orders: AsText<Orders> }
 
 // The list is for that night, and removes or changes a sign at the drop.
-spec fn OpenList.has_work(self, night: Date, drop: Drop) -> Bool {
+spec fn PendingList.has_work(self, night: Date, drop: Drop) -> Bool {
   opaque
   @night == night and any sign: Warning {
     @orders.value.changes.takes_down(sign) and drop_of(sign) == drop
   }
 }
 
-spec fn has_work(lists: [OpenList], night: Date, drop: Drop) -> Bool {
+spec fn has_work(lists: [PendingList], night: Date, drop: Drop) -> Bool {
   any list in lists { list.has_work(night, drop) }
 }
 
-fn OpenList.work(self) -> List<(Date, Drop)> {
+fn PendingList.work(self) -> List<(Date, Drop)> {
   claim every night: Date, drop: Drop { result.has((night, drop)) == @has_work(night, drop) }
 
   @orders.value.changes.taken_down().map(sign => (@night, sign.drop()))
@@ -33,7 +33,7 @@ fn OpenList.work(self) -> List<(Date, Drop)> {
 
 // A crew may do a list's work on a drop at this time. The list is its night's newest, and its holds
 // there have ended.
-spec fn may_work(lists: [OpenList], index: Int, drop: Drop, when: Moment) -> Bool {
+spec fn may_work(lists: [PendingList], index: Int, drop: Drop, when: Moment) -> Bool {
   list = lists.get(index) else return false
   next = lists[index + 1..].first_where(later => later.night == list.night)
   list.issued_at <= when
@@ -44,7 +44,7 @@ spec fn may_work(lists: [OpenList], index: Int, drop: Drop, when: Moment) -> Boo
 }
 
 // By this moment, the list has freed the warning's drop, and its signs don't serve the warning.
-spec fn exposes(lists: [OpenList], index: Int, needed: Warning, at: Moment) -> Bool {
+spec fn may_leave_unserved(lists: [PendingList], index: Int, needed: Warning, at: Moment) -> Bool {
   list = lists.get(index) else return false
   has_work(lists[..index + 1], list.night, drop_of(needed))
     and (any when: Moment { when <= at and may_work(lists, index, drop_of(needed), when) })
@@ -52,17 +52,27 @@ spec fn exposes(lists: [OpenList], index: Int, needed: Warning, at: Moment) -> B
 }
 
 // `ended` is the last night to have ended by the moment.
-pub spec fn may_be_down(needed: Warning, lists: [OpenList], ended: Date, at: Moment) -> Bool {
+pub spec fn may_be_left_unserved(
+  needed: Warning,
+  lists: [PendingList],
+  ended: Date,
+  at: Moment,
+) -> Bool {
   opaque
   any index, list in lists {
-    ended.is_before(list.night) and exposes(lists, index, needed, at)
+    ended.is_before(list.night) and may_leave_unserved(lists, index, needed, at)
   }
 }
 
 // Returns those of a moment's warnings that a crew may have left with no sign that serves them.
-pub fn at_risk(needed: [Warning], lists: [OpenList], ended: Date, at: Moment) -> Set<Warning> {
+pub fn left_unserved(
+  needed: [Warning],
+  lists: [PendingList],
+  ended: Date,
+  at: Moment,
+) -> Set<Warning> {
   claim every warning in needed {
-    result.has(warning) == may_be_down(warning, lists, ended, at)
+    result.has(warning) == may_be_left_unserved(warning, lists, ended, at)
   }
 
   var found = Set<Warning>(), work = Set<(Date, Drop)>()
@@ -75,22 +85,22 @@ pub fn at_risk(needed: [Warning], lists: [OpenList], ended: Date, at: Moment) ->
 
     invariant every warning in needed {
       found.has(warning) == any done in 0..index {
-        ended.is_before(lists[done].night) and exposes(lists, done, warning, at)
+        ended.is_before(lists[done].night) and may_leave_unserved(lists, done, warning, at)
       }
     }
 
     if not ended.is_before(list.night) { continue }
 
     work.extend(list.work())
-    found.extend(exposed_by(lists, index, needed, work, at))
+    found.extend(left_unserved_by(lists, index, needed, work, at))
   }
 
   found
 }
 
 // `work` has each night's drops where a sign is removed or changed, up to and including this list.
-fn exposed_by(
-  lists: [OpenList],
+fn left_unserved_by(
+  lists: [PendingList],
   index: Size,
   needed: [Warning],
   work: Set<(Date, Drop)>,
@@ -100,7 +110,9 @@ fn exposed_by(
     work.has((lists[index].night, drop)) == has_work(lists[..index + 1], lists[index].night, drop)
   }
 
-  claim every warning in needed { result.has(warning) == exposes(lists, index, warning, at) }
+  claim every warning in needed {
+    result.has(warning) == may_leave_unserved(lists, index, warning, at)
+  }
 
   list = lists[index]
   orders = list.orders.value

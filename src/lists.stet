@@ -11,7 +11,7 @@ import server/owned
 import ./access
 import ./calendar { Calendar }
 import ./changes { Changes }
-import ./freed { OpenList }
+import ./freed { PendingList }
 import ./plans { Plan }
 import ./routes
 import ./signs { Signs, Warning }
@@ -112,12 +112,12 @@ pub fn has_list(edit tx: Tx, track: Track, night: Date) -> Bool {
 // Returns the track's lists that are issued by the last of some moments and not yet due at the
 // first, oldest first. They can be for several nights even at one moment, if MORNING has been made
 // later.
-pub fn open_lists(edit tx: Tx, track_id: Int, moments: [Moment]) -> List<OpenList> {
+pub fn pending(edit tx: Tx, track_id: Int, moments: [Moment]) -> List<PendingList> {
   (first, last) = (moments.min() else return [], moments.max() else never)
   (ended, _) = settings.Given<Calendar>.get().last_night(first) else return []
 
   // That night may be in the year 0, which Postgres can't be sent as a date.
-  tx.all<OpenList>("""
+  tx.all<PendingList>("""
     select night, issued_at, plan - array['reasons', 'flags'] as orders from {access.lists()}
     where track_id = {track_id} and issued_at <= {last}
       and night > date '1970-01-01' + {ended.day_number()}::int
@@ -125,8 +125,8 @@ pub fn open_lists(edit tx: Tx, track_id: Int, moments: [Moment]) -> List<OpenLis
     """)
 }
 
-pub spec fn were_loaded(lists: [OpenList], track_id: Int, at: Moment) -> Bool {
-  any open_lists(_, of_track, moments) returned loaded {
+pub spec fn were_loaded(lists: [PendingList], track_id: Int, at: Moment) -> Bool {
+  any pending(_, of_track, moments) returned loaded {
     of_track == track_id and moments.has(at) and loaded == lists
   }
 }

@@ -66,9 +66,9 @@ fn show_signs(_: SignedIn<Text>, edit tx: Tx, id: Int, when: When) -> SignsAt {
       sought == id
         and loading.are_signs_of(result.signs, track, result.at)
         and result.flags.are_for(result.signs, track.line(), track.sign_spacing_m)
-        and any lists.open_lists(_, _, _) returned open {
-          lists.were_loaded(open, id, result.at)
-            and ground.are_unwarned(result.unwarned, result.signs, track, open, result.at)
+        and any lists.pending(_, _, _) returned pending {
+          lists.were_loaded(pending, id, result.at)
+            and ground.are_unwarned(result.unwarned, result.signs, track, pending, result.at)
         }
     }
   }
@@ -76,7 +76,7 @@ fn show_signs(_: SignedIn<Text>, edit tx: Tx, id: Int, when: When) -> SignsAt {
   track = tracks.find(edit tx, id)
   at = when.at else database.now(edit tx)
   signs = loading.required_signs(edit tx, track, at)
-  open = lists.open_lists(edit tx, id, [at])
-  unwarned = ground.unwarned(edit tx, signs, track, open, at)
+  pending = lists.pending(edit tx, id, [at])
+  unwarned = ground.unwarned(edit tx, signs, track, pending, at)
   SignsAt { at, signs, flags: flags.flag(signs, track.line(), track.sign_spacing_m), unwarned }
 }

@@ -9,7 +9,7 @@ import server/row
 import ./access { EngineerOrController }
 import ./database
 import ./decisions
-import ./freed { OpenList }
+import ./freed { PendingList }
 import ./lists
 import ./proposals
 import ./restriction { Restriction }
@@ -90,8 +90,8 @@ fn repeat(
 
   // A full track's lists are large, so they're read once for all of the copies.
   starts = copies.filter_map(added => added.approved_at.map(when => max(added.starts_at, when)))
-  open = lists.open_lists(edit tx, original.track_id, starts)
-  Created(Copies { restrictions: copies.map(added => describe(edit tx, added, open)) })
+  pending = lists.pending(edit tx, original.track_id, starts)
+  Created(Copies { restrictions: copies.map(added => describe(edit tx, added, pending)) })
 }
 
 fn add_copy(
@@ -160,12 +160,12 @@ fn copy_of(
 }
 
 // Call this once all of the copies are stored, so that they all count.
-fn describe(edit tx: Tx, added: Restriction, open: [OpenList]) -> Copied {
+fn describe(edit tx: Tx, added: Restriction, pending: [PendingList]) -> Copied {
   claim if succeeds {
     result.restriction.value == added and match added.approved_at {
       some(when) => any decisions.with_unwarned(_, one, lists, at) returned named {
         one == added
-          and lists == open
+          and lists == pending
           and at == max(added.starts_at, when)
           and result.unwarned == named.unwarned
       }
@@ -174,6 +174,6 @@ fn describe(edit tx: Tx, added: Restriction, open: [OpenList]) -> Copied {
   }
 
   approval = added.approved_at else return Copied { restriction: Flat(added), unwarned: none }
-  decided = decisions.with_unwarned(edit tx, added, open, max(added.starts_at, approval))
+  decided = decisions.with_unwarned(edit tx, added, pending, max(added.starts_at, approval))
   Copied { restriction: decided.restriction, unwarned: decided.unwarned }
 }
