@@ -11,9 +11,7 @@ import server/db { Db, Tx }
 import server/http
 import ./access { Controller, Engineer, Restrictions }
 import ./database
-import ./freed { PendingList }
 import ./ground
-import ./lists
 import ./loading
 import ./restriction { Restriction, Status }
 import ./routes { NoBody }
@@ -27,42 +25,27 @@ pub fn add_routes(edit router: http.Router<Text>) {
   routes.change(edit router, "POST /restrictions/:id/lift", lift)
 }
 
-// The restriction's own fields, and beside them what's unwarned on its track at one moment.
-pub data Decided is Json { restriction: Flat<Restriction>, unwarned: List<Warning> }
+// The restriction's own fields, and beside them what's unwarned on its track at one moment. That's
+// only left out for a copy that's still a proposal.
+pub data Decided is Json { restriction: Flat<Restriction>, unwarned: List<Warning>? }
 
 // It names what the signs route would, for its restriction's track and this moment.
 spec fn Decided.is_as_of(self, at: Moment) -> Bool {
-  any lists.pending(_, _, _) returned pending {
-    lists.were_loaded(pending, @restriction.value.track_id, at) and @goes_by(pending, at)
-  }
-}
-
-spec fn Decided.goes_by(self, pending: [PendingList], at: Moment) -> Bool {
   any tracks.find(_, sought) returned track {
-    sought == @restriction.value.track_id and any loading.required_signs(_, _, _) returned needed {
-      loading.are_signs_of(needed, track, at)
-        and ground.are_unwarned(@unwarned, needed, track, pending, at)
+    sought == @restriction.value.track_id and any ground.survey(_, _, _) returned found {
+      found.is_of(track, at) and @unwarned == found.unwarned
     }
   }
 }
 
 // Call this once the decision is saved, so that it counts.
-pub fn with_unwarned(
-  edit tx: Tx,
-  restriction: Restriction,
-  pending: [PendingList],
-  at: Moment,
-) -> Decided {
+fn with_unwarned(edit tx: Tx, restriction: Restriction, at: Moment) -> Decided {
   claim if succeeds {
-    result.restriction.value == restriction and result.goes_by(pending, at)
+    result.restriction.value == restriction and result.is_as_of(at)
   }
 
   track = tracks.find(edit tx, restriction.track_id)
-  needed = loading.required_signs(edit tx, track, at)
-  Decided {
-    restriction: Flat(restriction),
-    unwarned: ground.unwarned(edit tx, needed, track, pending, at),
-  }
+  Decided { restriction: Flat(restriction), unwarned: ground.survey(edit tx, track, at).unwarned }
 }
 
 fn approve(controller: Controller, edit tx: Tx, id: Int, _: NoBody) -> Decided {
@@ -94,9 +77,7 @@ fn approve(controller: Controller, edit tx: Tx, id: Int, _: NoBody) -> Decided {
   }
 
   tx.save(access.restrictions_to_decide(controller), found, approved)
-  at = max(approved.starts_at, now)
-  pending = lists.pending(edit tx, approved.track_id, [at])
-  with_unwarned(edit tx, approved, pending, at)
+  with_unwarned(edit tx, approved, approved.in_force_from() else never)
 }
 
 fn reject(controller: Controller, edit tx: Tx, id: Int, _: NoBody) -> Restriction {
@@ -164,8 +145,7 @@ fn lift(controller: Controller, edit tx: Tx, id: Int, _: NoBody) -> Decided {
   refuse_if_ended(found, now)
   lifted = found.lifted(controller.id, now)
   tx.save(access.restrictions_to_decide(controller), found, lifted)
-  pending = lists.pending(edit tx, lifted.track_id, [now])
-  with_unwarned(edit tx, lifted, pending, now)
+  with_unwarned(edit tx, lifted, now)
 }
 
 fn find_with_status(edit tx: Tx, id: Int, needed: Status) -> Restriction {

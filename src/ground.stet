@@ -10,8 +10,44 @@ import ./calendar { Calendar }
 import ./database
 import ./freed { PendingList }
 import ./lists
-import ./signs { Warning, is_served, unserved }
+import ./loading
+import ./signs { Signs, Warning, is_served, unserved }
 import ./tracks { Track }
+
+// The warnings that a track needs at a moment, and those of them that are unwarned.
+pub data Survey { needed: Signs, unwarned: List<Warning> }
+
+// It goes by the restrictions and the lists that were loaded for that track and moment.
+pub spec fn Survey.is_of(self, track: Track, at: Moment) -> Bool {
+  loading.are_signs_of(@needed, track, at)
+    and any lists.pending(_, of_track, moments) returned pending {
+      of_track == track and moments.has(at) and are_unwarned(@unwarned, @needed, track, pending, at)
+    }
+}
+
+pub fn survey(edit tx: Tx, track: Track, at: Moment) -> Survey {
+  claim if succeeds { result.is_of(track, at) }
+
+  survey_each(edit tx, track, [at])[at]
+}
+
+// A full track's lists are large, so this reads them once for all of the moments.
+pub fn survey_each(edit tx: Tx, track: Track, moments: [Moment]) -> Map<Moment, Survey> {
+  claim if succeeds {
+    every at, found in result { found.is_of(track, at) }
+  }
+
+  pending = lists.pending(edit tx, track, moments)
+  var surveys = Map<Moment, Survey>()
+  for at in moments {
+    invariant every done, found in surveys { found.is_of(track, done) }
+
+    needed = loading.required_signs(edit tx, track, at)
+    surveys[at] = Survey { unwarned: unwarned(edit tx, needed, track, pending, at), needed }
+  }
+
+  surveys
+}
 
 // A warning is named exactly when the signs that stood at the end of the last night don't serve it,
 // or a crew may have left it unserved since. They keep their order.
@@ -50,7 +86,7 @@ fn unwarned_given(
 
 // What's named goes by the latest morning at or before the moment, the list that was loaded for it,
 // and the pending lists.
-pub spec fn are_unwarned(
+spec fn are_unwarned(
   named: [Warning],
   needed: [Warning],
   track: Track,
@@ -97,7 +133,7 @@ spec fn has_no_list(track: Track, night: Date) -> Bool {
 
 // Returns those of a moment's warnings that no sign on the ground is sure to serve. `pending` has
 // the lists that were loaded for that track and moment.
-pub fn unwarned(
+fn unwarned(
   edit tx: Tx,
   needed: [Warning],
   track: Track,

@@ -112,21 +112,15 @@ pub fn has_list(edit tx: Tx, track: Track, night: Date) -> Bool {
 // Returns the track's lists that are issued by the last of some moments and not yet due at the
 // first, oldest first. They can be for several nights even at one moment, if MORNING has been made
 // later.
-pub fn pending(edit tx: Tx, track_id: Int, moments: [Moment]) -> List<PendingList> {
+pub fn pending(edit tx: Tx, track: Track, moments: [Moment]) -> List<PendingList> {
   (first, last) = (moments.min() else return [], moments.max() else never)
   (ended, _) = settings.Given<Calendar>.get().last_night(first) else return []
 
   // That night may be in the year 0, which Postgres can't be sent as a date.
   tx.all<PendingList>("""
     select night, issued_at, plan - array['reasons', 'flags'] as orders from {access.lists()}
-    where track_id = {track_id} and issued_at <= {last}
+    where track_id = {track.id} and issued_at <= {last}
       and night > date '1970-01-01' + {ended.day_number()}::int
     order by number
     """)
-}
-
-pub spec fn were_loaded(lists: [PendingList], track_id: Int, at: Moment) -> Bool {
-  any pending(_, of_track, moments) returned loaded {
-    of_track == track_id and moments.has(at) and loaded == lists
-  }
 }

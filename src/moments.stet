@@ -4,8 +4,7 @@ import server/db { Tx }
 import server/http { SignedIn }
 import ./database
 import ./flags { Flags }
-import ./ground
-import ./lists
+import ./ground { Survey }
 import ./loading
 import ./restriction
 import ./routes
@@ -64,19 +63,18 @@ fn show_signs(_: SignedIn<Text>, edit tx: Tx, id: Int, when: When) -> SignsAt {
   claim if succeeds {
     any tracks.find(_, sought) returned track {
       sought == id
-        and loading.are_signs_of(result.signs, track, result.at)
         and result.flags.are_for(result.signs, track.line(), track.sign_spacing_m)
-        and any lists.pending(_, _, _) returned pending {
-          lists.were_loaded(pending, id, result.at)
-            and ground.are_unwarned(result.unwarned, result.signs, track, pending, result.at)
+        and any ground.survey(_, _, _) returned found {
+          found.is_of(track, result.at)
+            and result.signs == found.needed
+            and result.unwarned == found.unwarned
         }
     }
   }
 
   track = tracks.find(edit tx, id)
   at = when.at else database.now(edit tx)
-  signs = loading.required_signs(edit tx, track, at)
-  pending = lists.pending(edit tx, id, [at])
-  unwarned = ground.unwarned(edit tx, signs, track, pending, at)
-  SignsAt { at, signs, flags: flags.flag(signs, track.line(), track.sign_spacing_m), unwarned }
+  Survey { needed, unwarned } = ground.survey(edit tx, track, at)
+  flagged = flags.flag(needed, track.line(), track.sign_spacing_m)
+  SignsAt { at, signs: needed, flags: flagged, unwarned }
 }

@@ -8,13 +8,12 @@ import server/http { Created }
 import server/row
 import ./access { EngineerOrController }
 import ./database
-import ./decisions
-import ./freed { PendingList }
-import ./lists
+import ./decisions { Decided }
+import ./ground
 import ./proposals
 import ./restriction { Restriction }
 import ./routes
-import ./signs { Warning }
+import ./tracks
 import ./units { GivenTime }
 
 pub fn add_routes(edit router: http.Router<Text>) {
@@ -25,9 +24,7 @@ data Shift is Json { starts_at: GivenTime, ends_at: GivenTime? = none }
 type Shifts = List<Shift> where 1 <= it.size <= 31, "must have 1 to 31 shifts"
 data Repeat is Json { shifts: Shifts }
 
-// A copy that's only proposed has no `unwarned`.
-data Copied is Json { restriction: Flat<Restriction>, unwarned: List<Warning>? }
-data Copies is Json { restrictions: List<Copied> }
+data Copies is Json { restrictions: List<Decided> }
 
 spec fn may_repeat(caller: EngineerOrController, original: Restriction) -> Bool {
   original.status is :proposed | :approved and match caller {
@@ -63,13 +60,9 @@ fn repeat(
   // What's unwarned is only looked up once the last copy is stored.
   claim before add_copy { describe never called }
 
-  // It goes by lists that were loaded for the original's track, and for each copy's moment.
-  claim before describe(_, added, loaded) {
-    if added.approved_at is some(when) {
-      any proposals.check_room(_, track_id, _, _) returned _ {
-        lists.were_loaded(loaded, track_id, max(added.starts_at, when))
-      }
-    }
+  // It's looked up on the original's track.
+  claim before describe(_, of_track, _) {
+    any proposals.check_room(_, track_id, _, _) returned _ { track_id == of_track }
   }
 
   original = error.found(tx.find<Restriction>(access.restrictions(), id))
@@ -87,11 +80,7 @@ fn repeat(
   proposals.check_room(edit tx, original.track_id, now, adding: shifts.size)
 
   copies = shifts.map(shift => add_copy(edit tx, caller, original, shift, now))
-
-  // A full track's lists are large, so they're read once for all of the copies.
-  starts = copies.filter_map(added => added.approved_at.map(when => max(added.starts_at, when)))
-  pending = lists.pending(edit tx, original.track_id, starts)
-  Created(Copies { restrictions: copies.map(added => describe(edit tx, added, pending)) })
+  Created(Copies { restrictions: describe(edit tx, original.track_id, copies) })
 }
 
 fn add_copy(
@@ -159,21 +148,38 @@ fn copy_of(
   }
 }
 
-// Call this once all of the copies are stored, so that they all count.
-fn describe(edit tx: Tx, added: Restriction, pending: [PendingList]) -> Copied {
-  claim if succeeds {
-    result.restriction.value == added and match added.approved_at {
-      some(when) => any decisions.with_unwarned(_, one, lists, at) returned named {
-        one == added
-          and lists == pending
-          and at == max(added.starts_at, when)
-          and result.unwarned == named.unwarned
-      }
-      none => result.unwarned is none
+// An approved copy names what's unwarned at the moment that its approval would look at.
+spec fn describes(reply: Decided, added: Restriction, track_id: Int) -> Bool {
+  reply.restriction.value == added and match added.approved_at {
+    some(when) => names_unwarned(reply, track_id, max(added.starts_at, when))
+    none => reply.unwarned is none
+  }
+}
+
+spec fn names_unwarned(reply: Decided, track_id: Int, at: Moment) -> Bool {
+  any tracks.find(_, sought) returned track {
+    sought == track_id and any ground.survey_each(_, _, _) returned surveys {
+      surveys.get(at) is some(found) and found.is_of(track, at) and reply.unwarned == found.unwarned
     }
   }
+}
 
-  approval = added.approved_at else return Copied { restriction: Flat(added), unwarned: none }
-  decided = decisions.with_unwarned(edit tx, added, pending, max(added.starts_at, approval))
-  Copied { restriction: decided.restriction, unwarned: decided.unwarned }
+// Call this once all of the copies are stored, so that they all count.
+fn describe(edit tx: Tx, track_id: Int, copies: [Restriction]) -> List<Decided> {
+  claim if succeeds {
+    result.size == copies.size
+      and every i, reply in result { describes(reply, copies[i], track_id) }
+  }
+
+  starts = copies.filter_map(added => added.in_force_from())
+  if starts.is_empty() {
+    return copies.map(added => Decided { restriction: Flat(added), unwarned: none })
+  }
+
+  track = tracks.find(edit tx, track_id)
+  surveys = ground.survey_each(edit tx, track, starts)
+  copies.map(added => Decided {
+    restriction: Flat(added),
+    unwarned: added.in_force_from().map(at => surveys[at].unwarned),
+  })
 }

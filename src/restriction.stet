@@ -28,6 +28,10 @@ pub data Restriction is Json, Row {
   closed_at: Moment?,
 } where from_m < to_m
 
+// Returns when it comes into force, or none if it hasn't been approved. It may be canceled before
+// then.
+pub fn Restriction.in_force_from(self) -> Moment? { max(@starts_at, try @approved_at) }
+
 // An approval or a lifting only counts from when it's made, so neither changes an earlier moment.
 pub fn Restriction.is_in_force(self, at: Moment) -> Bool {
   claim result
@@ -37,7 +41,7 @@ pub fn Restriction.is_in_force(self, at: Moment) -> Bool {
       and not (@ends_at is some(end) and end <= at)
       and not (@closed_at is some(lifting) and lifting <= at))
 
-  since = max(@starts_at, @approved_at else return false)
+  since = @in_force_from() else return false
   since <= at and [@ends_at, @closed_at].all(stop => stop is not some(until) or at < until)
 }
 
@@ -47,11 +51,8 @@ pub fn Restriction.in_force_within(self, from: Moment, until: Moment) -> (Moment
     (result.0 <= at < result.1) == (from <= at < until and @is_in_force(at))
   }
 
-  approval = @approved_at else return (from, from)
-  (
-    max(from, max(@starts_at, approval)),
-    min(until, min(@ends_at else until, @closed_at else until)),
-  )
+  since = @in_force_from() else return (from, from)
+  (max(from, since), min(until, min(@ends_at else until, @closed_at else until)))
 }
 
 // The post at which a train enters it.
