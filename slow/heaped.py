@@ -7,13 +7,14 @@ import pathlib
 import sys
 
 sys.path.insert(0, str(pathlib.Path(__file__).resolve().parents[1] / "test"))
-import shifts
+from full_day import check_day_of_shifts
+from harness import COUNT, proposal, running_railway
 
-
-def heaped(n):
-    """They stand end to end in falling steps, and all lie within one braking distance."""
-    return {**shifts.proposal(n), "from_m": n * 10, "to_m": n * 10 + 10, "speed": 599 - n % 599}
-
+# They stand end to end in falling steps, and all lie within one braking distance.
+heaped = [{**proposal(n), "from_m": n * 10, "to_m": n * 10 + 10, "speed": 599 - n % 599} for n in range(COUNT)]
 
 # One that follows a slower one is never a drop, since that one outlasts it.
-shifts.with_servers(lambda morning: shifts.run(morning, heaped, lambda n: n == 0 or n % 599))
+drops = [heaped[n]["from_m"] for n in range(COUNT) if n == 0 or n % 599]
+
+with running_railway() as railway:
+    check_day_of_shifts(railway, heaped, drops)
