@@ -19,34 +19,60 @@ pub data Survey { needed: Signs, unwarned: List<Warning> }
 
 // It goes by the restrictions and the lists that were loaded for that track and moment.
 pub spec fn Survey.is_of(self, track: Track, at: Moment) -> Bool {
-  loading.are_signs_of(@needed, track, at)
-    and any lists.pending(_, of_track, moments) returned pending {
-      of_track == track and moments.has(at) and are_unwarned(@unwarned, @needed, track, pending, at)
-    }
+  any lists.pending(_, of_track, moments) returned pending {
+    of_track == track and moments.has(at) and @goes_by(track, pending, at)
+  }
+}
+
+spec fn Survey.goes_by(self, track: Track, pending: [PendingList], at: Moment) -> Bool {
+  loading.are_signs_of(@needed, track, at) and are_unwarned(@unwarned, @needed, track, pending, at)
 }
 
 pub fn survey(edit tx: Tx, track: Track, at: Moment) -> Survey {
   claim if succeeds { result.is_of(track, at) }
 
-  survey_each(edit tx, track, [at])[at]
+  pending = lists.pending(edit tx, track, [at])
+  survey_with(edit tx, track, pending, at)
+}
+
+// It's what `survey_with` gave, so that function's claim holds of it.
+spec fn Survey.was_made_with(self, track: Track, pending: [PendingList], at: Moment) -> Bool {
+  any survey_with(_, of_track, by_lists, when) returned made {
+    of_track == track and by_lists == pending and when == at and made == self
+  }
+}
+
+// This says what `is_of` does, in a form that a proof can carry through a loop.
+pub spec fn Survey.was_made_for(self, track: Track, at: Moment) -> Bool {
+  any lists.pending(_, of_track, moments) returned pending {
+    of_track == track and moments.has(at) and @was_made_with(track, pending, at)
+  }
 }
 
 // A full track's lists are large, so this reads them once for all of the moments.
 pub fn survey_each(edit tx: Tx, track: Track, moments: [Moment]) -> Map<Moment, Survey> {
   claim if succeeds {
-    every at, found in result { found.is_of(track, at) }
+    every at, found in result { found.was_made_for(track, at) }
   }
 
   pending = lists.pending(edit tx, track, moments)
   var surveys = Map<Moment, Survey>()
   for at in moments {
-    invariant every done, found in surveys { found.is_of(track, done) }
+    invariant every done, found in surveys {
+      moments.has(done) and found.was_made_with(track, pending, done)
+    }
 
-    needed = loading.required_signs(edit tx, track, at)
-    surveys[at] = Survey { unwarned: unwarned(edit tx, needed, track, pending, at), needed }
+    surveys[at] = survey_with(edit tx, track, pending, at)
   }
 
   surveys
+}
+
+fn survey_with(edit tx: Tx, track: Track, pending: [PendingList], at: Moment) -> Survey {
+  claim if succeeds { result.goes_by(track, pending, at) }
+
+  needed = loading.required_signs(edit tx, track, at)
+  Survey { unwarned: unwarned(edit tx, needed, track, pending, at), needed }
 }
 
 // A warning is named exactly when the signs that stood at the end of the last night don't serve it,

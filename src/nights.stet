@@ -52,16 +52,17 @@ spec fn is_plan_for(
   }
 }
 
-// It comes just after the track's last list and starts from that one's signs. It also renews the
-// holds of the lists that were loaded for its track and night.
+// It also renews the holds of the lists that were loaded for its track and night.
+spec fn follows(plan: Plan, track: Track, night: Date, previous: [Warning]) -> Bool {
+  any lists.work_issued(_, of_track, of_night) returned earlier {
+    of_track == track and of_night == night and is_plan_for(plan, track, night, previous, earlier)
+  }
+}
+
+// It comes just after the track's last list, and starts from that one's signs.
 spec fn is_next_list(number: Int, plan: Plan, track: Track, night: Date) -> Bool {
-  any lists.last_issued(_, of_track) returned latest {
-    (of_track == track and number == latest.number + 1)
-      and any lists.work_issued(_, same_track, of_night) returned earlier {
-        same_track == track
-          and of_night == night
-          and is_plan_for(plan, track, night, latest.signs, earlier)
-      }
+  any lists.last_issued(_, of_track) returned last {
+    of_track == track and number == last.number + 1 and follows(plan, track, night, last.signs)
   }
 }
 
@@ -100,9 +101,9 @@ data Preview is Json { track_id: Int, night: Date, plan: Plan }
 
 // For tonight, it's what `issue` would give.
 spec fn is_preview(plan: Plan, track: Track, night: Date) -> Bool {
-  (is_tonight(night)
-      and any plan_tonight(_, _, _) returned next { is_next_list(next.number, plan, track, night) })
-    or (is_later(night) and is_later_plan(plan, track, night))
+  (is_tonight(night) and any lists.last_issued(_, of_track) returned last {
+    of_track == track and follows(plan, track, night, last.signs)
+  }) or (is_later(night) and is_later_plan(plan, track, night))
 }
 
 fn preview(_: SignedIn<Text>, edit tx: Tx, id: Int, night: Date) -> Preview {

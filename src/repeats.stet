@@ -159,7 +159,9 @@ spec fn describes(reply: Decided, added: Restriction, track_id: Int) -> Bool {
 spec fn names_unwarned(reply: Decided, track_id: Int, at: Moment) -> Bool {
   any tracks.find(_, sought) returned track {
     sought == track_id and any ground.survey_each(_, _, _) returned surveys {
-      surveys.get(at) is some(found) and found.is_of(track, at) and reply.unwarned == found.unwarned
+      surveys.get(at) is some(found)
+        and found.was_made_for(track, at)
+        and reply.unwarned == found.unwarned
     }
   }
 }

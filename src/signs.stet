@@ -29,14 +29,18 @@ pub spec fn Warning.lead(self) -> Int {
   if @direction == :increasing { @drop_m - @at_m } else { @at_m - @drop_m }
 }
 
+spec fn is_enough(sign: Warning, needed: Warning) -> Bool {
+  drop_of(sign) == drop_of(needed) and sign.speed <= needed.speed and sign.lead() >= needed.lead()
+}
+
 pub spec fn is_served(needed: Warning, standing: [Warning]) -> Bool {
-  any sign in standing {
-    drop_of(sign) == drop_of(needed) and sign.speed <= needed.speed and sign.lead() >= needed.lead()
-  }
+  any sign in standing { is_enough(sign, needed) }
 }
 
 // A slower or an earlier sign for the same drop still has a train braking in time.
 pub fn serves(sign: Warning, needed: Warning) -> Bool {
+  claim result == is_enough(sign, needed)
+
   is_same_drop(sign, needed) and sign.speed <= needed.speed and match needed.direction {
     :increasing => sign.at_m <= needed.at_m
     :decreasing => sign.at_m >= needed.at_m
@@ -55,6 +59,10 @@ pub fn unserved(needed: [Warning], standing: [Warning]) -> List<Warning> {
   by_drop = standing.group_by(sign => sign.drop())
   prove every _, there in by_drop {
     every sign in there { standing.has(sign) }
+  }
+
+  prove every sign in standing {
+    by_drop.get(drop_of(sign)) is some(there) and there.has(sign)
   }
 
   needed.filter(warning => {
