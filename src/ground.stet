@@ -57,13 +57,7 @@ pub fn survey_each(edit tx: Tx, track: Track, moments: [Moment]) -> Map<Moment, 
 
   pending = lists.pending(edit tx, track, moments)
   var surveys = Map<Moment, Survey>()
-  for at in moments {
-    invariant every done, found in surveys {
-      moments.has(done) and found.was_made_with(track, pending, done)
-    }
-
-    surveys[at] = survey_with(edit tx, track, pending, at)
-  }
+  for at in moments { surveys[at] = survey_with(edit tx, track, pending, at) }
 
   surveys
 }

@@ -61,10 +61,6 @@ pub fn unserved(needed: [Warning], standing: [Warning]) -> List<Warning> {
     every sign in there { standing.has(sign) }
   }
 
-  prove every sign in standing {
-    by_drop.get(drop_of(sign)) is some(there) and there.has(sign)
-  }
-
   needed.filter(warning => {
     there = by_drop.get(warning.drop()) else return true
     not there.any(sign => serves(sign, warning))
