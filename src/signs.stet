@@ -8,13 +8,15 @@ import ./units { Direction, Speed }
 // A sign at `at_m`, which tells trains running in `direction` to be down to `speed` by `drop_m`.
 pub data Warning is Json { direction: Direction, at_m: Int, drop_m: Int, speed: Speed }
 
-// A drop in speed is known by its direction and its post. A sign is known by its drop, since two
+// A drop in speed is known by its post and its direction. A sign is known by its drop, since two
 // signs can stand at one post.
-pub type Drop = (Direction, Int)
+//
+// The post comes first because it settles most comparisons, and a full track's plan makes millions.
+pub type Drop = (Int, Direction)
 
-pub spec fn drop_of(sign: Warning) -> Drop { (sign.direction, sign.drop_m) }
+pub spec fn drop_of(sign: Warning) -> Drop { (sign.drop_m, sign.direction) }
 
-pub fn Warning.drop(self) -> Drop { (@direction, @drop_m) }
+pub fn Warning.drop(self) -> Drop { (@drop_m, @direction) }
 
 pub fn is_same_drop(sign: Warning, other: Warning) -> Bool { sign.drop() == other.drop() }
 
