@@ -151,10 +151,7 @@ test "when an approval races tonight's list, the list has the sign or the approv
     _ = send_proposal(eve, Terms { starts_at: "2027-03-02T06:00:00Z" })
     (approval, list) = simulate(
       only: [],
-      () => tasks.all(
-        () => cal.post("/restrictions/1/approve", ""),
-        () => cal.post("/tracks/1/nights/2027-03-01/issue", ""),
-      ),
+      () => tasks.all(() => cal.post("/restrictions/1/approve", ""), () => issue_night(cal)),
     )
     expect [warnings_in(approval, "unwarned"), warnings_in(list, "plan.signs")].sorted()
       == ["", "3300>5000:60"]
