@@ -55,15 +55,16 @@ There are no open questions about the spec. README.md explains the words that ar
 
 ### Tracks, the table and signs
 - A track has one line speed, and never changes. Trains are taken to arrive at that speed, so a
-  restriction at its very start is a drop. A warning that falls past an end keeps its true post,
-  which may be negative.
+  restriction at its very start is a drop. A warning that falls past an end is `off_track`, and
+  keeps its true post, which may be negative.
 - There's one braking table for all tracks. A row covers any drop that lies within its two speeds,
   and nothing is interpolated. It must have a row to 0 from each track's line speed or more.
 - A table is refused if it repeats a pair of speeds, or gives more braking less distance.
 - Signs always go by the present table, even for a past moment. The issued lists are the record.
 - Warnings are the only signs. Nothing marks where a restriction starts or ends.
-- A track's `sign_spacing_m` is 200 unless it's given. Two warnings at one post are crowded, and not out
-  of order.
+- Warnings are crowded if they're under the track's `sign_spacing_m` apart, which is 200 unless it's given.
+- Two warnings are out of order if a train passes one strictly before the other, but reaches its drop
+  after the other's. So two at one post are crowded, and not out of order.
 - Flagged warnings are never moved. Signs on different tracks, or for opposite directions, aren't
   compared.
 
@@ -72,6 +73,8 @@ There are no open questions about the spec. README.md explains the words that ar
   they jumped.
 - A list is for one track, and is never issued automatically. Tonight is the night that ends next, and a
   missed night's work is in the next list.
+- A preview of a later night supposes that the night before will have been issued, and so starts from
+  that night's whole day's signs.
 - A day's sign may take its speed from one moment and its post from another, and so ask for more braking
   than its distance allows. That isn't flagged, since trains still meet the limit in force.
 - A plan's `flags` are about its signs as they stand together, even if they're needed at different hours.
@@ -87,14 +90,16 @@ There are no open questions about the spec. README.md explains the words that ar
 
 ### Signs on the ground
 - Every issued list is taken to be carried out, in order, by its morning.
-- The ground goes by the latest morning at or before the moment. Unless that morning goes by its preview,
-  its signs are those of the track's last list for that morning or an earlier one, or none without one.
+- The ground goes by the latest morning at or before the moment. If that morning is still to come and has no
+  list, its signs are those of its preview. Otherwise they're those of the track's last list for that
+  morning or an earlier one, or none without one.
 - A list's morning is that of its night by the present `MORNING` and `TIME_ZONE`, even if it was
   issued under others. So nights can be issued out of order. A morning that has a list still never goes
   by its preview, and the last list is the one that was issued last.
-- A list only frees the drops where it, or an earlier list of its night, has work that removes or changes
-  a sign. The night's next list has to come strictly before then to prevent that. A list from before
-  `holds` frees its drops as it's issued.
-- A drop stays freed until just before that list's morning. No later list undoes it, even one that holds or
-  installs the sign, or one for an earlier night that `MORNING` has brought back.
+- A list *frees* a drop if it or an earlier list of its night removes or changes a sign there. That's once
+  it's issued and its holds there have ended, unless the night's next list was issued strictly before
+  then. One from before `holds` frees its drops as it's issued.
+- From then until just before the list's morning, a warning at that drop is also unwarned unless the list's
+  `signs` serve it. No later list undoes that, even one that holds or installs the sign, or one for an
+  earlier night that `MORNING` has brought back.
 - An approval or a lifting is never refused on account of what it leaves unwarned.

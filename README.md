@@ -19,6 +19,7 @@ Distances are in meters, and speeds are in km/h. A place on a track is a meter *
 - A sign **serves** a needed warning if it's for the same drop, shows that speed or a lower one, and
   stands at least as far ahead.
 - A warning is **unwarned** if no sign on the ground is sure to serve it. Drivers then have to be cautioned.
+  The ground has the last morning's signs, but one that a crew may since have taken down isn't counted on.
 - A **night** is named by the date on which it begins, and its work is due by its **morning**. Its signs
   protect its whole **day**, which runs from that morning until just before the next.
 - A **hold** tells a crew to leave an old sign as it is until a given time.
@@ -103,15 +104,6 @@ call $cal POST /tracks/1/nights/$tonight/issue | jq -c '{number}, .plan.changes,
 
 Your copies of an approved restriction are approved at once, and each has `unwarned` as its approval
 would. An engineer's copies are always proposals, so their overrun isn't in force until you approve it.
-
-### Which signs count as on the ground
-The ground has the signs that were listed for the last morning. A morning that's still to come and has no
-list yet is taken to have its preview's signs, which serve its whole day.
-
-A sign that a crew may have taken down isn't counted on. Where a night's lists remove or change a sign,
-each list *frees* that drop once it's issued and its holds there have ended, unless the night's next list
-was issued before then. From then until that morning, a warning there is also unwarned unless that list's
-`signs` serve it.
 
 ## What a crew does
 1. **Read all of the night's lists.** `GET /tracks/:id/lists?night=` gives their numbers, newest first,
@@ -223,51 +215,28 @@ still go wrong in three ways:
 
 ## What is proved
 A proof can't see what a SQL statement does. So these hold of each successful answer, for whatever track,
-restrictions, table and lists the route loaded. `stet prove` checks them.
+restrictions, table and lists the route loaded. `stet prove --list-claims` gives them in full.
 
-- **Profiles.** A profile covers the whole track. It gives each meter the lowest of the line speed and the
-  restrictions in force there, at the moment and in the direction that were asked for.
-- **A moment's signs.** Each drop on the track has exactly one warning, which shows the lower speed, and
-  there are no others. It stands at the shortest distance in the table that's enough to brake from the
-  highest limit between the warning and the drop. If the table has a stop from line speed, there's always
-  such a distance.
-- **Flags.** Among an answer's own `signs`, one is crowded exactly when another for the same direction is
-  closer than the track's spacing, and off the track exactly when it's past an end. Two are out of order
-  exactly when a train passes them in one order and reaches their drops in the other.
-- **Unwarned drops.** `unwarned` has exactly those of the moment's warnings that the last morning's signs
-  don't serve, or whose drop is freed by a list whose signs don't. If that morning is still to come and has
-  no list, only freed drops are named. An approval or an approved copy looks at when it comes into
-  force, and a lifting looks at its own time, each once it's saved.
-- **Loading.** A route asks for its own track's restrictions, for a span that includes the moment. Leaving
-  out those that are never in force in that span changes no meter's limit.
-- **Lifting.** A lifting saves just the approved restriction that it was asked about, ends it at once, and
-  changes no earlier moment. Every other restriction still holds on all of its meters, and no meter outside
-  the lifted one changes speed.
-- **Other decisions.** Approving, rejecting and withdrawing each save at most one row, which was a
-  proposal. The only other routes that can write restrictions propose or repeat them. A proposal is refused
-  unless it lies on its track and is below the line speed.
-- **Repeats.** Nothing is stored unless the original is proposed or approved, the caller is its engineer
-  or a controller, and no shift is empty or over. A copy is worked out with a shift's times and the
-  original's other terms. It's approved exactly when a controller repeats an approved original, and is
-  never in force before the repeat.
-- **A night's list.** The list that's issued is the one that's saved, it's for a morning that's still to
-  come, and no other route can add one. Its changes lead from the last list's signs to exactly its own. So
-  do those of tonight's preview, and a later night's lead from the whole day's signs of the night before.
-- **A list's changes.** No drop has two items, and a change stays with its drop. A list takes down no sign
-  that's absent or still right, and puts up none that's already there.
-- **A day's signs.** A plan's signs serve every warning that any moment of its day needs, while the
-  restrictions and the table stay as they were. Each sign's speed is one that some moment needs at its
-  drop, and so is its post.
-- **Reasons, starts and ends.** Each sign's reason has exactly the restrictions that make its drop, and the
-  part of the day that each is in force. Of the restrictions that it loaded, a plan names exactly those
-  that start or end in its day.
-- **Holds.** An old sign is one that a plan starts from, or that an earlier list of the night removed or
-  changed. Its hold and `caution_from` are exactly as described above, and the hold lasts until the need is
-  over. So a crew that keeps to the newest list's holds, and does each drop's work at once, never leaves a
-  warning unserved that was served before, and never takes away the only sign of a drop that needs one.
-- **Roles.** Only a caller who signed in as a controller passes the check that it takes to approve, reject,
-  lift, issue, add a track or set the table. Only an engineer passes the one to propose or withdraw, and
-  only those two pass the one to repeat.
+- **Speeds.** A profile gives each meter the lowest of the line speed and the restrictions in force there.
+- **Warnings.** At any moment, each drop has exactly one warning, and there are no others. It stands at the
+  shortest distance in the table that's enough to brake from the highest limit on the way to the drop.
+- **Flags.** Exactly those of an answer's signs that are crowded, off the track or out of order are flagged.
+- **Plans.** A plan's signs serve every warning of its day, and none is slower or farther out than some
+  moment needs. Its reasons, holds, starts and ends are as described above.
+- **Lists.** A list's changes lead from the last list's signs to exactly its own, with no needless item and
+  at most one for each drop. The list that's given is the one that's saved, and its morning is still to come.
+- **Holds.** A crew that keeps to the newest list's holds, and does each drop's work at once, never leaves
+  a warning unserved that was served before, and never takes away the only sign of a drop that needs one.
+- **What's unwarned.** A warning is named exactly when the last morning's signs don't serve it, or a crew
+  could have followed a list and left it unserved since. A morning that's still to come and has no list is
+  taken to have every sign that its day needs.
+- **Decisions.** Each saves just the restriction that it was asked about. A lifting ends that one at once,
+  changes no earlier moment, and leaves every other restriction as it was.
+- **Proposals and repeats.** A proposal has to lie on its track and be below the line speed. A copy is
+  worked out with its shift's times and the original's other terms, and as approved only if a controller
+  repeats an approved original.
+- **Roles.** Only a caller who signed in as a controller passes the check for a controller, and likewise
+  for an engineer. An engineer can only repeat their own restrictions.
 
 ## What is checked as it runs
 Whenever it uses them, the service checks that the table has a stop from line speed, that a plan has no
